@@ -1,0 +1,40 @@
+# Notes
+
+## Open questions about the spec
+
+SPEC.md is a brief. These are the choices that the owner should confirm.
+
+- **Which formula?** Officials supply the numbers of one family of formulas: a share of the
+  shortfall below one line is paid out, and a share of the excess above another is collected. The
+  canton pays the rest, and never keeps a surplus. Progressive rates and compensation for special
+  burdens can't be expressed.
+- **What does the threshold measure?** Officials choose: the largest difference of any one party
+  (the canton included), or all the francs that would change hands. Reaching it exactly reopens
+  the year.
+- **What if the past transfers don't follow from the formula and the reported figures?** The rerun
+  is compared with what was really paid, so the mismatch counts toward the threshold and is
+  corrected too. It comes with a warning and isn't refused, since an earlier correction that
+  stayed below the threshold leaves just such a mismatch.
+- **Who waits while a repayment is phased?** The canton. It pays those who are owed money in the
+  first year, and collects the installments later. There is no interest.
+- **What if a repayment can't keep to both the yearly limit and the longest term?** The term wins,
+  and the installments exceed the limit.
+- **How do several successors share?** By weights that officials supply with the merger. The same
+  weights divide the dissolved municipality's figures in later averaging windows.
+
+## Rules that must always hold
+
+1. Each year's contributions, the canton's included, equal its payouts in whole francs. That goes
+   for the years that are rerun and for the years of repayment.
+2. Every past year whose averaging window includes the error is rerun, and no other.
+3. A year is reopened for everyone or for no one, according to the threshold.
+4. A dissolved municipality's difference passes in full to its successors, and to nobody else.
+5. Phasing changes when a municipality pays, and never how much.
+6. Only the weak receive, only the strong pay, and nobody pays more than the formula's rate.
+7. Missing or contradictory records are refused, and never guessed at.
+
+## Other rules
+
+- A franc left over from a division goes to the largest remainder, and in a tie to the name that
+  sorts first by its UTF-8 bytes. So the order of the input never matters.
+- Names are compared exactly as they're written.
