@@ -1,0 +1,89 @@
+// Amounts of whole francs that balance. Throughout the library, a positive amount is received and
+// a negative one is paid.
+import json { Json }
+
+pub type Name = Text where not it.is_blank(), "can't be blank"
+
+// A number for each municipality.
+pub type Amounts = Map<Text, Int>
+
+// A municipality that isn't listed neither pays nor receives.
+pub fn amount_of(amounts: Amounts, name: Str) -> Int { amounts.get(name) else 0 }
+
+// What each municipality and the canton pay or receive.
+pub type Ledger { pub readonly municipalities: Amounts, pub readonly canton: Int }
+  // Contributions, including the canton's, equal payouts.
+  claim @municipalities.values().sum() + @canton == 0
+
+pub Ledger is Json
+
+pub fn Ledger.empty() -> Ledger { Ledger { municipalities: Map(), canton: 0 } }
+
+// Returns none if the amounts don't balance.
+pub fn Ledger.of(take municipalities: Amounts, canton: Int) -> Ledger? {
+  claim (result is not none) == ((old municipalities).values().sum() + canton == 0)
+  claim if result is some(ledger) {
+    identical(ledger.municipalities, old municipalities) and ledger.canton == canton
+  }
+
+  if municipalities.values().sum() + canton != 0 { return none }
+  Ledger { municipalities, canton }
+}
+
+pub fn Ledger.amount(self, name: Str) -> Int { amount_of(@municipalities, name) }
+
+// Books a payment from the canton to a municipality, or the other way if it's negative.
+pub fn Ledger.book(edit self, name: Str, amount: Int) {
+  claim @canton == old @canton - amount
+  claim @amount(name) == (old self).amount(name) + amount
+  claim every other: Text { other == name or @amount(other) == (old self).amount(other) }
+
+  @municipalities.get_or_insert(name, 0) += amount
+  @canton -= amount
+}
+
+pub fn Ledger.plus(self, other: Ledger) -> Ledger {
+  claim result.canton == @canton + other.canton
+  claim every name: Text { result.amount(name) == @amount(name) + other.amount(name) }
+
+  var sum = copy self
+  for name, amount in other.municipalities {
+    invariant sum.canton - _rest.entry_list().sum(entry => entry.value) == @canton + other.canton
+
+    sum.book(name, amount)
+  }
+
+  sum
+}
+
+pub fn Ledger.minus(self, other: Ledger) -> Ledger {
+  claim result.canton == @canton - other.canton
+  claim every name: Text { result.amount(name) == @amount(name) - other.amount(name) }
+
+  var difference = copy self
+  for name, amount in other.municipalities {
+    invariant difference.canton + _rest.entry_list().sum(entry => entry.value)
+      == @canton - other.canton
+
+    difference.book(name, -amount)
+  }
+
+  difference
+}
+
+type Whole = Decimal(0)
+
+// Divides an amount in proportion to the weights, by the largest remainder method. A tie goes to
+// the earlier weight, and a debt is divided just as a credit is.
+pub fn split(amount: Int, weights: [Int]) -> List<Int> {
+  require weights.all(weight => weight >= 0), weights.sum() > 0
+  claim result.size == weights.size and result.sum() == amount
+
+  // Each share is less than a franc from its exact value.
+  claim every i in 0..weights.size {
+    -weights.sum() < result[i] * weights.sum() - amount * weights[i] < weights.sum()
+  }
+
+  shares = Whole.units(amount).split_by_weights(weights) else panic("some weight is positive")
+  shares.map(share => share.units)
+}
