@@ -1,0 +1,146 @@
+// The formula that turns tax bases into one year's transfers.
+import json { Json }
+import ./ledger { Ledger, split }
+
+pub type Year = Int where 1 <= it <= 9999
+
+// The bounds in this module are far above any canton's. They keep the arithmetic exact in an i128.
+pub const max_francs = 1_000_000_000_000
+pub const max_residents = 100_000_000
+const max_window_years = 100
+
+pub type Percent = Decimal(2)
+pub type Share = Percent where 0 <= it <= 100
+pub type Line = Percent where 0 <= it <= 1000
+pub type WindowYears = Int where 1 <= it <= max_window_years
+pub type LagYears = Int where 0 <= it <= max_window_years
+
+// 100%, in a Percent's units.
+const hundred_percent = 10_000
+
+// The two lines are percentages of the canton's average revenue per resident.
+pub data Formula {
+  from_year: Year,            // It applies until the next formula does.
+  window_years: WindowYears,  // How many tax years are averaged.
+  lag_years: LagYears,        // The window ends this long before the year of the transfers.
+  payout_below: Share,
+  payout_rate: Share,  // This much of the shortfall below that line is paid out.
+  contribution_above: Line,
+  contribution_rate: Share,  // At most this much of the excess above that line is collected.
+  canton_share: Share = 0,   // The canton pays at least this much of the payouts.
+} where payout_below <= contribution_above, "payout_below is above contribution_above"
+
+pub Formula is Json
+
+// A range of tax years, with both ends included.
+pub data Window { first: Int, last: Int }
+
+pub fn Window.has(self, tax_year: Int) -> Bool { @first <= tax_year <= @last }
+
+pub fn Formula.window(self, year: Year) -> Window {
+  claim result.last == year - @lag_years and result.last - result.first + 1 == @window_years
+
+  last = year - @lag_years
+  Window { first: last - @window_years + 1, last }
+}
+
+type WindowRevenue = Int where 0 <= it <= max_francs * max_window_years
+type WindowResidents = Int where 0 <= it <= max_residents * max_window_years
+
+// Revenue and population, each added up over the years of a window.
+pub data TaxBase { revenue: WindowRevenue, population: WindowResidents }
+
+// Whether a municipality's revenue per resident is under or over a percentage of the canton's.
+spec fn is_below(base: TaxBase, line: Percent, whole: TaxBase) -> Bool {
+  100_00 * base.revenue * whole.population < line.units * whole.revenue * base.population
+}
+
+spec fn is_above(base: TaxBase, line: Percent, whole: TaxBase) -> Bool {
+  100_00 * base.revenue * whole.population > line.units * whole.revenue * base.population
+}
+
+// Returns `rate` of the francs by which a municipality's revenue exceeds a line in an average year
+// of the window, which is negative if it falls short. Only the result is rounded.
+fn Formula.share_of_excess(self, rate: Share, base: TaxBase, line: Line, whole: TaxBase) -> Int {
+  require whole.population > 0
+  claim if result < 0 { is_below(base, line, whole) }
+  claim if result > 0 { is_above(base, line, whole) }
+
+  actual = i128(hundred_percent) * base.revenue * whole.population
+  at_line = i128(line.units) * whole.revenue * base.population
+  scale = i128(hundred_percent * hundred_percent) * whole.population * @window_years
+  francs =
+    ((actual - at_line) * rate.units).div_round(scale, :half_up) else panic("the scale is positive")
+  Int(francs)
+}
+
+fn Formula.payout(self, base: TaxBase, whole: TaxBase) -> Int {
+  max(0, -@share_of_excess(@payout_rate, base, @payout_below, whole))
+}
+
+// The most that a municipality can be asked to contribute.
+fn Formula.ceiling(self, base: TaxBase, whole: TaxBase) -> Int {
+  max(0, @share_of_excess(@contribution_rate, base, @contribution_above, whole))
+}
+
+// Returns what the canton's share leaves of the payouts.
+fn Formula.left_to_municipalities(self, payouts: Int) -> Int {
+  require payouts >= 0
+  claim result >= 0 and (payouts - result) * 100_00 >= payouts * @canton_share.units
+
+  payouts.mul_div(hundred_percent - @canton_share.units, hundred_percent, :floor)
+    else panic("a share is at most the whole")
+}
+
+// Collects the ceilings, all cut in proportion if they come to more than is needed.
+fn collect(needed: Int, ceilings: [Int]) -> List<Int> {
+  require needed >= 0, ceilings.all(ceiling => ceiling >= 0)
+  claim result.size == ceilings.size and result.sum() == min(needed, ceilings.sum())
+  claim every i in 0..ceilings.size { 0 <= result[i] <= ceilings[i] }
+
+  if ceilings.sum() <= needed { copy ceilings } else { split(needed, ceilings) }
+}
+
+pub fn total(bases: Map<Text, TaxBase>) -> TaxBase {
+  TaxBase {
+    revenue: bases.values().sum(base => base.revenue),
+    population: bases.values().sum(base => base.population),
+  }
+}
+
+// Returns one year's transfers. A tie for a leftover franc goes to the earlier municipality.
+pub fn Formula.equalize(self, bases: Map<Text, TaxBase>) -> Ledger {
+  require total(bases).population > 0
+
+  // Only the weak receive, only the strong pay, and nobody pays more than the rate allows.
+  claim every name, base in bases {
+    if result.amount(name) > 0 { is_below(base, @payout_below, total(bases)) }
+  }
+
+  claim every name, base in bases {
+    if result.amount(name) < 0 { is_above(base, @contribution_above, total(bases)) }
+  }
+
+  claim every name, base in bases { -result.amount(name) <= @ceiling(base, total(bases)) }
+
+  // The canton never makes money from it.
+  claim result.canton <= 0
+
+  whole = total(bases)
+  entries = bases.entry_list()
+  payouts = entries.map(entry => @payout(entry.value, whole))
+  ceilings = entries.map(entry => @ceiling(entry.value, whole))
+  contributions = collect(@left_to_municipalities(payouts.sum()), ceilings)
+
+  var transfers = Ledger.empty()
+  for i, entry in entries {
+    invariant transfers.canton == contributions[..i].sum() - payouts[..i].sum()
+    invariant every j in 0..entries.size {
+      transfers.amount(entries[j].key) == if j < i { payouts[j] - contributions[j] } else { 0 }
+    }
+
+    transfers.book(entry.key, payouts[i] - contributions[i])
+  }
+
+  transfers
+}
