@@ -1,0 +1,53 @@
+fn merger(year: Year, dissolved: List<Name>, successors: List<(Name, Weight)>) -> Merger {
+  Merger { year, dissolved, successors: Map.of_pairs(successors) }
+}
+
+fn history_of(mergers: [Merger]) -> History { History.new(["A", "B", "C"], mergers) }
+
+fn passed(mergers: [Merger], from_year: Int = 2000, to_year: Int = 2030) -> List<(Text, Int)> {
+  amounts: Amounts = Map.of_pairs([("A", -101), ("B", 20), ("C", 3)])
+  history_of(mergers).pass_on(amounts, from_year, to_year).into_list().sorted()
+}
+
+test "a new municipality takes on all that its predecessors had" {
+  expect passed([merger(2010, ["A", "B"], [("AB", 1)])]) == [("AB", -81), ("C", 3)]
+}
+
+test "an absorption can be written with or without the one that stays" {
+  expect passed([merger(2010, ["A"], [("B", 1)])]) == [("B", -81), ("C", 3)]
+  expect passed([merger(2010, ["A", "B"], [("B", 1)])]) == [("B", -81), ("C", 3)]
+}
+
+test "a division goes by the weights, and a tie by the name" {
+  expect passed([merger(2010, ["A"], [("B", 3), ("C", 1)])]) == [("B", -56), ("C", -22)]
+  expect passed([merger(2010, ["A"], [("C", 1), ("B", 1)])]) == [("B", -31), ("C", -47)]
+}
+
+test "a chain is followed in order of year, however it's listed" {
+  chain = [merger(2020, ["AB"], [("C", 1)]), merger(2010, ["A", "B"], [("AB", 1)])]
+  expect passed(chain) == [("C", -78)]
+  expect passed(chain, to_year: 2019) == [("AB", -81), ("C", 3)]
+}
+
+test "a merger counts from the start of its year" {
+  mergers = [merger(2010, ["A"], [("A", 1), ("D", 1)])]
+  expect passed(mergers, 2009, 2010) == [("A", -51), ("B", 20), ("C", 3), ("D", -50)]
+  expect passed(mergers, 2010, 2011) == passed([])
+  expect history_of(mergers).municipalities_in(2009).keys().sorted() == ["A", "B", "C"]
+  expect history_of(mergers).municipalities_in(2010).keys().sorted() == ["A", "B", "C", "D"]
+}
+
+test "a history that contradicts itself is refused" {
+  a_into_b = merger(2010, ["A"], [("B", 1)])
+  expect History.new(["A", "A"], []) fails :listed_twice("A")
+  expect history_of([a_into_b, merger(2011, ["A"], [("C", 1)])]) fails :does_not_exist(
+    "A",
+    2011,
+    :mergers,
+  )
+  expect history_of([a_into_b, merger(2010, ["A"], [("C", 1)])]) fails :dissolved_twice("A", 2010)
+  expect history_of([a_into_b, merger(2010, ["B"], [("C", 1)])]) fails :merger_order_unclear(
+    "B",
+    2010,
+  )
+}
