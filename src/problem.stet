@@ -4,9 +4,14 @@ pub type Problem =
   | does_not_exist(name: Text, year: Int, source: Source)
   | dissolved_twice(name: Text, year: Int)
   | merger_order_unclear(name: Text, year: Int)
+  | year_given_twice(year: Int, source: Source)
+  | year_missing(year: Int, source: Source)
+  | figures_missing(name: Text, year: Int)
+  | corrected_twice(name: Text, year: Int)
+  | too_large(year: Int, source: Source)
 
 // The part of the records that a problem is in.
-pub type Source = mergers
+pub type Source = mergers | figures | corrections
 
 pub Problem is Shown {
   fn text(self) -> Text {
@@ -17,6 +22,12 @@ pub Problem is Shown {
       :dissolved_twice(name, year) => "{name} is dissolved twice in {year}"
       :merger_order_unclear(name, year) =>
         "{name} is dissolved by one merger of {year} and a successor in another; write them as one"
+      :year_given_twice(year, source) => "the {source} of {year} are given twice"
+      :year_missing(year, source) => "the {source} of {year} are needed, but missing"
+      :figures_missing(name, year) => "the figures of {year} leave out {name}"
+      :corrected_twice(name, year) => "the revenue of {name} in {year} is corrected twice"
+      :too_large(year, source) =>
+        "the {source} of {year} come to over a trillion francs or 100 million residents"
     }
   }
 }
