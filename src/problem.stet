@@ -9,9 +9,10 @@ pub type Problem =
   | figures_missing(name: Text, year: Int)
   | corrected_twice(name: Text, year: Int)
   | too_large(year: Int, source: Source)
+  | unbalanced(year: Int, surplus: Int)
 
 // The part of the records that a problem is in.
-pub type Source = mergers | figures | corrections
+pub type Source = mergers | figures | corrections | transfers
 
 pub Problem is Shown {
   fn text(self) -> Text {
@@ -28,6 +29,8 @@ pub Problem is Shown {
       :corrected_twice(name, year) => "the revenue of {name} in {year} is corrected twice"
       :too_large(year, source) =>
         "the {source} of {year} come to over a trillion francs or 100 million residents"
+      :unbalanced(year, surplus) =>
+        "the transfers of {year} add up to {surplus} and not 0; what's paid in is negative"
     }
   }
 }

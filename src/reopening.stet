@@ -1,0 +1,113 @@
+// Compares a year's rerun with what was paid, and decides whether the year is reopened.
+import json { Json }
+import ./formula { Year, max_francs }
+import ./history { History }
+import ./ledger { Ledger, Name }
+import ./problem { Problem }
+
+pub type Transfer = Int where -max_francs <= it <= max_francs
+
+// What was paid for a year, including any earlier corrections to it.
+pub data PastTransfers { year: Year, canton: Transfer, municipalities: Map<Name, Transfer> }
+
+pub PastTransfers is Json
+
+// Checks the past transfers, and returns them by year.
+pub fn paid_by_year(transfers: [PastTransfers], history: History) -> Map<Int, Ledger> {
+  var paid = Map<Int, Ledger>()
+  for past in transfers {
+    if paid.has(past.year) { fail Problem.year_given_twice(past.year, :transfers) }
+
+    roster = history.municipalities_in(past.year)
+    var amounts = Map<Text, Int>(), volume = Int(past.canton).abs()
+    for name, amount in past.municipalities {
+      if not roster.has(name) { fail Problem.does_not_exist(name, past.year, :transfers) }
+      amounts[name] = amount
+
+      // Each franc is counted twice, as it's paid in and as it's paid out.
+      volume += Int(amount).abs()
+      if volume > 2 * max_francs { fail Problem.too_large(past.year, :transfers) }
+    }
+
+    paid[past.year] = Ledger.of(amounts, past.canton)
+      else fail Problem.unbalanced(past.year, amounts.values().sum() + past.canton)
+  }
+
+  paid
+}
+
+// How the size of a year's differences is measured. The canton counts as a party in both.
+pub type Measure = largest_difference | total_moved
+
+pub fn Measure.of(self, difference: Ledger) -> Int {
+  match self {
+    :largest_difference => largest(difference)
+    :total_moved => moved(difference)
+  }
+}
+
+fn largest(difference: Ledger) -> Int {
+  spec amounts = difference.municipalities.values()
+  claim result >= difference.canton.abs() and every amount in amounts { result >= amount.abs() }
+  claim result == difference.canton.abs() or any amount in amounts { result == amount.abs() }
+
+  var size = difference.canton.abs()
+  for amount in difference.municipalities.values() { size = max(size, amount.abs()) }
+  size
+}
+
+// What's received, which is also what's paid.
+fn moved(difference: Ledger) -> Int {
+  claim 2 * result
+    == difference.canton.abs() + difference.municipalities.values().sum(amount => amount.abs())
+
+  amounts = difference.municipalities.values()
+  var received = max(difference.canton, 0)
+  for i, amount in amounts {
+    invariant 2 * (received - max(difference.canton, 0))
+      == amounts[..i].sum(each => each.abs()) + amounts[..i].sum()
+
+    received += max(amount, 0)
+  }
+
+  received
+}
+
+pub type Francs = Int where it >= 0
+
+pub data Threshold { measure: Measure, francs: Francs }
+
+pub Threshold is Json
+
+// A year's rerun beside what was paid, both under the names of that year.
+pub data Comparison {
+  paid: Ledger,
+  rerun: Ledger,
+  difference: Ledger,
+  size: Int,  // The difference, by the threshold's measure.
+  is_reopened: Bool,
+}
+
+pub Comparison is Json
+
+pub fn compare(paid: Ledger, rerun: Ledger, threshold: Threshold) -> Comparison {
+  claim result.is_reopened == (threshold.measure.of(result.difference) >= threshold.francs)
+  claim every name: Text {
+    result.difference.amount(name) == rerun.amount(name) - paid.amount(name)
+  }
+
+  // Once it's settled, everyone has what the rerun gives, or everyone keeps what was paid.
+  spec final = if result.is_reopened { rerun } else { paid }
+  claim paid.canton + result.to_settle().canton == final.canton
+  claim every name: Text {
+    paid.amount(name) + result.to_settle().amount(name) == final.amount(name)
+  }
+
+  difference = rerun.minus(paid)
+  size = threshold.measure.of(difference)
+  Comparison { paid, rerun, difference, size, is_reopened: size >= threshold.francs }
+}
+
+pub fn Comparison.to_settle(self) -> Ledger {
+  if @is_reopened { @difference } else { Ledger.empty() }
+}
