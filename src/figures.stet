@@ -97,3 +97,10 @@ pub fn TaxRecords.tax_bases(
 
   bases
 }
+
+// Returns the latest populations, restated for the municipalities of `year`.
+pub fn TaxRecords.residents(self, year: Int, history: History) -> Amounts {
+  latest = @years.keys().filter(tax_year => tax_year <= year).max()
+    else fail Problem.year_missing(year, :figures)
+  history.pass_on(@years[latest].populations, latest, year)
+}

@@ -83,3 +83,10 @@ test "a year's totals are limited" {
     :corrections,
   )
 }
+
+test "residents come from the latest figures, and follow later mergers" {
+  expect two_years().residents(2027, division()) == Map.of_pairs([("A", 21), ("C", 31)])
+
+  only_2020 = TaxRecords.new([tax_year(2020, [("B", 40, 800), ("A", 10, 100)])], division())
+  expect only_2020.residents(2027, division()) == Map.of_pairs([("A", 20), ("C", 30)])
+}

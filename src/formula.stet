@@ -2,7 +2,8 @@
 import json { Json }
 import ./ledger { Ledger, split }
 
-pub type Year = Int where 1 <= it <= 9999
+pub const last_year = 9999
+pub type Year = Int where 1 <= it <= last_year
 
 // The bounds in this module are far above any canton's. They keep the arithmetic exact in an i128.
 pub const max_francs = 1_000_000_000_000

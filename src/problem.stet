@@ -10,6 +10,9 @@ pub type Problem =
   | corrected_twice(name: Text, year: Int)
   | too_large(year: Int, source: Source)
   | unbalanced(year: Int, surplus: Int)
+  | in_the_future(year: Int, source: Source)
+  | no_formula(year: Int)
+  | two_formulas(year: Int)
 
 // The part of the records that a problem is in.
 pub type Source = mergers | figures | corrections | transfers
@@ -31,6 +34,9 @@ pub Problem is Shown {
         "the {source} of {year} come to over a trillion francs or 100 million residents"
       :unbalanced(year, surplus) =>
         "the transfers of {year} add up to {surplus} and not 0; what's paid in is negative"
+      :in_the_future(year, source) => "the {source} of {year} are after the current year"
+      :no_formula(year) => "there are transfers for {year}, but no formula applies to it"
+      :two_formulas(year) => "two formulas apply from {year}"
     }
   }
 }

@@ -1,0 +1,173 @@
+// The library's entry point: `correct` takes a Case and returns its Outcome. It uses no ports.
+import json { Json }
+import ./figures { Correction, TaxRecords, TaxYear }
+import ./formula { Formula, Window, Year }
+import ./history { History, Merger, Names }
+import ./ledger { Ledger }
+import ./phasing { Phasing }
+import ./problem { Problem }
+import ./reopening { Comparison, Measure, PastTransfers, Threshold }
+
+pub type Formulas = List<Formula> where it.size > 0, "can't be empty"
+pub type Corrections = List<Correction> where it.size > 0, "can't be empty"
+
+// All that officials supply. No list has to be in any order.
+pub data Case {
+  current_year: Year,     // Its municipalities are today's, and settlement starts in it.
+  municipalities: Names,  // As they were before the first of the mergers.
+  mergers: List<Merger> = [],
+  formulas: Formulas,
+  figures: List<TaxYear>,  // As they were reported, with the error still in them.
+  transfers: List<PastTransfers>,
+  corrections: Corrections,
+  threshold: Threshold,
+  phasing: Phasing,
+}
+
+pub Case is Json
+
+// A year whose window includes a corrected tax year.
+pub data Review {
+  year: Int,
+  window: Window,
+  comparison: Comparison,
+  // The differences to settle, under today's names. It's empty if the year stays closed.
+  passed_on: Ledger,
+  // The most by which a past transfer differs from the formula on the uncorrected figures. If it
+  // isn't 0, then the correction isn't the only cause of the differences.
+  unexplained: Int,
+}
+
+pub data Outcome {
+  current_year: Int,
+  reviews: List<Review>,       // In order of year.
+  unpaid_years: List<Int>,     // These include the error too, but have nothing to correct yet.
+  municipalities: List<Text>,  // Today's, in order of name.
+  totals: Ledger,
+  schedule: List<Ledger>,  // The payments of each year, starting with the current one.
+}
+
+pub Outcome is Json
+
+// A case's records, once they're known to agree with each other.
+type Checked {
+  history: History,
+  reported: TaxRecords,
+  corrected: TaxRecords,
+  paid: Map<Int, Ledger>,
+}
+
+fn Case.formula_for(self, year: Int) -> Formula? {
+  @formulas.filter(formula => formula.from_year <= year).max_by(formula => formula.from_year)
+}
+
+fn Case.check_years(self) {
+  var starts = Set<Int>()
+  for formula in @formulas {
+    if not starts.add(formula.from_year) { fail Problem.two_formulas(formula.from_year) }
+  }
+
+  for tax_year in @figures {
+    if tax_year.year > @current_year { fail Problem.in_the_future(tax_year.year, :figures) }
+  }
+
+  for past in @transfers {
+    if past.year > @current_year { fail Problem.in_the_future(past.year, :transfers) }
+
+    // Without a formula, there's no telling whether the year's window includes the error.
+    if @formula_for(past.year) is none { fail Problem.no_formula(past.year) }
+  }
+}
+
+fn Case.checked(self) -> Checked {
+  @check_years()
+  history = History.new(@municipalities, @mergers)
+  reported = TaxRecords.new(@figures, history)
+  corrected = reported.corrected(@corrections)
+  paid = reopening.paid_by_year(@transfers, history)
+  Checked { history, reported, corrected, paid }
+}
+
+// Returns each year whose window includes a corrected tax year, with its formula.
+fn Case.affected_years(self) -> List<(Year, Formula)> {
+  tax_years = Set.of(@corrections.map(correction => Int(correction.year)))
+  var affected = List<(Year, Formula)>()
+  for year in 1..=formula.last_year {
+    in_force = @formula_for(year) else continue
+    window = in_force.window(year)
+    if tax_years.any(tax_year => window.has(tax_year)) { affected.push((year, in_force)) }
+  }
+
+  affected
+}
+
+fn Case.review(self, year: Year, in_force: Formula, paid: Ledger, records: Checked) -> Review {
+  claim if succeeds { is_passed_on(result) }
+
+  history = records.history
+  window = in_force.window(year)
+  as_reported = in_force.equalize(records.reported.tax_bases(window, year, history))
+  rerun = in_force.equalize(records.corrected.tax_bases(window, year, history))
+  comparison = reopening.compare(paid, rerun, @threshold)
+  Review {
+    year,
+    window,
+    passed_on: history.pass_on_ledger(comparison.to_settle(), year, @current_year),
+    unexplained: Measure.largest_difference.of(as_reported.minus(paid)),
+    comparison,
+  }
+}
+
+// Today's municipalities together have just what the municipalities of that year had to settle.
+spec fn is_passed_on(review: Review) -> Bool {
+  review.passed_on.municipalities.values().sum()
+    == if review.comparison.is_reopened {
+      review.comparison.difference.municipalities.values().sum()
+    } else {
+      0
+    }
+}
+
+// Reruns every paid year whose window includes a correction, and works out who owes what and when.
+pub fn correct(case: Case) -> Outcome fails Problem {
+  claim if succeeds {
+    every review in result.reviews { is_passed_on(review) }
+  }
+
+  // In the end, each party has paid or received just its differences from the years reviewed.
+  claim if succeeds {
+    every name: Text {
+      result.schedule.sum(year => year.amount(name))
+        == result.reviews.sum(review => review.passed_on.amount(name))
+    }
+  }
+
+  claim if succeeds {
+    result.schedule.sum(year => year.canton)
+      == result.reviews.sum(review => review.passed_on.canton)
+  }
+
+  records = case.checked()
+  var reviews = List<Review>(), unpaid_years = List<Int>(), totals = Ledger.empty()
+  for (year, in_force) in case.affected_years() {
+    if records.paid.get(year) is some(paid) {
+      review = case.review(year, in_force, paid, records)
+      totals = totals.plus(review.passed_on)
+      reviews.push(review)
+    } else if year < case.current_year {
+      fail Problem.year_missing(year, :transfers)
+    } else {
+      unpaid_years.push(year)
+    }
+  }
+
+  residents = records.corrected.residents(case.current_year, records.history)
+  Outcome {
+    current_year: case.current_year,
+    reviews,
+    unpaid_years,
+    municipalities: records.history.municipalities_in(case.current_year).keys().sorted(),
+    schedule: case.phasing.schedule(totals, residents),
+    totals,
+  }
+}

@@ -1,0 +1,105 @@
+import ./figures { Figures }
+
+// Three towns of ten residents report 1,000, 2,000 and 3,000 francs each year, so A gets 500 and C
+// pays 500. A had 2,200 in 2020. That adds 600 to its average over two years and 200 to the average
+// town's, so the rerun gives A 300, gives B 100 and takes 400 from C.
+fn three_towns() -> Case {
+  reported: Map<ledger.Name, Figures> = Map.of_pairs([
+    ("A", Figures { population: 10, revenue: 1000 }),
+    ("B", Figures { population: 10, revenue: 2000 }),
+    ("C", Figures { population: 10, revenue: 3000 }),
+  ])
+  paid: Map<ledger.Name, reopening.Transfer> = Map.of_pairs([("A", 500), ("C", -500)])
+  Case {
+    current_year: 2025,
+    municipalities: ["A", "B", "C"],
+    formulas: [two_year_average],
+    figures: [2019, 2020, 2021].map(year => TaxYear { year, municipalities: reported }),
+    transfers: [2021, 2022, 2023, 2024].map(year => PastTransfers {
+      year,
+      canton: 0,
+      municipalities: paid,
+    }),
+    corrections: [Correction { municipality: "A", year: 2020, revenue: 2200 }],
+    threshold: Threshold { measure: :largest_difference, francs: 200 },
+    phasing: Phasing { yearly_limit: :per_resident(25), max_years: 5 },
+  }
+}
+
+const two_year_average = Formula {
+  from_year: 2021,
+  window_years: 2,
+  lag_years: 2,
+  payout_below: 100,
+  payout_rate: 50,
+  contribution_above: 100,
+  contribution_rate: 50,
+}
+
+fn payments(outcome: Outcome) -> List<List<Int>> {
+  outcome.schedule.map(
+    year => outcome.municipalities.map(name => year.amount(name)) + [year.canton]
+  )
+}
+
+fn years(outcome: Outcome) -> List<Int> { outcome.reviews.map(review => review.year) }
+
+test "one town's correction shifts the average for everyone, in each year that averaged it" {
+  outcome = correct(three_towns())
+  expect years(outcome) == [2022, 2023]
+  expect outcome.reviews.all(review => review.unexplained == 0)
+  expect payments(outcome) == [[-200, 200, 200, -200], [-200, 0, 0, 200]]
+}
+
+test "below the threshold, nobody pays" {
+  threshold = Threshold { measure: :largest_difference, francs: 201 }
+  outcome = correct(Case { ..three_towns(), threshold })
+  expect years(outcome) == [2022, 2023]
+  expect outcome.totals == Ledger.empty() and outcome.schedule.is_empty()
+}
+
+test "today's municipalities settle for those that are gone" {
+  successors: history.Successors = Map.of_pairs([("B", 3), ("C", 1)])
+  var case = Case {
+    ..three_towns(),
+    mergers: [Merger { year: 2025, dissolved: ["A"], successors }],
+  }
+
+  expect correct(case).municipalities == ["B", "C"]
+  expect payments(correct(case)) == [[-100, 100, 0]]
+
+  // A merger that hasn't happened yet changes nothing.
+  case.mergers[0].year = 2026
+  expect correct(case) == correct(three_towns())
+}
+
+test "each year has the window of the formula that applied to it" {
+  one_year = Formula { ..two_year_average, from_year: 2023, window_years: 1 }
+  expect years(correct(Case { ..three_towns(), formulas: [one_year, two_year_average] })) == [2022]
+}
+
+test "a year that was already corrected isn't charged again" {
+  var case = three_towns()
+  case.transfers[1].municipalities = Map.of_pairs([("A", 300), ("B", 100), ("C", -400)])
+  outcome = correct(case)
+  expect outcome.reviews.map(review => review.unexplained) == [200, 0]
+  expect payments(outcome) == [[-200, 100, 100, 0]]
+}
+
+test "a year may be unpaid only from the current one on" {
+  var case = three_towns()
+  case.transfers.truncate(2)
+  expect correct(case) fails :year_missing(2023, :transfers)
+
+  case.current_year = 2023
+  expect years(correct(case)) == [2022] and correct(case).unpaid_years == [2023]
+}
+
+test "years that don't fit the case are refused" {
+  case = three_towns()
+  late = Formula { ..two_year_average, from_year: 2022 }
+  expect correct(Case { ..case, current_year: 2020 }) fails :in_the_future(2021, :figures)
+  expect correct(Case { ..case, current_year: 2023 }) fails :in_the_future(2024, :transfers)
+  expect correct(Case { ..case, formulas: [late] }) fails :no_formula(2021)
+  expect correct(Case { ..case, formulas: [late, late] }) fails :two_formulas(2022)
+}
