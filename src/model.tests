@@ -1,0 +1,150 @@
+// A slow, plain version of the whole library, which uses only its input types.
+import ./equalization { Case }
+import ./formula { Formula }
+
+// Amounts by name, where the canton's name is "".
+pub type Book = Map<Text, Int>
+
+// Rounds each share down, and hands out the rest a franc at a time.
+fn divide(amount: Int, weights: Book) -> Book {
+  whole = weights.values().sum()
+  var shares = Map.of(weights.keys(), name => (name, amount.abs() * weights[name] / whole))
+  while shares.values().sum() < amount.abs() {
+    furthest_behind = weights.keys()
+      .sorted_by(name => (shares[name] * whole - amount.abs() * weights[name], copy name))[0]
+    shares[furthest_behind] += 1
+  }
+
+  Map.of(shares.keys(), name => (name, shares[name] * amount.sign()))
+}
+
+pub fn carry(case: Case, amounts: Book, from_year: Int, to_year: Int) -> Book {
+  var book = copy amounts
+  for year in from_year + 1..=to_year {
+    for merger in case.mergers.filter(each => each.year == year) {
+      pooled = merger.dissolved.sum(name => book[name])
+      book.retain((name, _) => not merger.dissolved.any(gone => gone == name))
+      weights = Map.of(merger.successors.keys(), name => (Text(name), Int(merger.successors[name])))
+      for name, share in divide(pooled, weights) { book.get_or_insert(name, 0) += share }
+    }
+  }
+
+  book
+}
+
+// Every municipality of a year, with 0.
+pub fn zeros(case: Case, year: Int) -> Book {
+  carry(case, Map.of(case.municipalities, name => (Text(name), 0)), 1999, year)
+}
+
+// Returns a tax year's revenues and populations, for the municipalities of `year`.
+fn figures_of(case: Case, tax_year: Int, year: Int, is_corrected: Bool) -> (Book, Book) {
+  var revenues = Book(), populations = Book()
+  for name, reported in case.figures.filter(each => each.year == tax_year)[0].municipalities {
+    revenues[name] = reported.revenue
+    populations[name] = reported.population
+  }
+
+  for correction in case.corrections {
+    if is_corrected and correction.year == tax_year {
+      revenues[correction.municipality] = correction.revenue
+    }
+  }
+
+  (carry(case, revenues, tax_year, year), carry(case, populations, tax_year, year))
+}
+
+fn formula_of(case: Case, year: Int) -> Formula {
+  var in_force = case.formulas.sorted_by(each => -each.from_year)
+  in_force.retain(each => each.from_year <= year)
+  in_force[0]
+}
+
+pub fn window_of(case: Case, year: Int) -> List<Int> {
+  rules = formula_of(case, year)
+  List.filled_by(rules.window_years, back => year - rules.lag_years - back)
+}
+
+pub fn transfers_of(case: Case, year: Int, is_corrected: Bool) -> Book {
+  rules = formula_of(case, year)
+  window = window_of(case, year).map(tax_year => figures_of(case, tax_year, year, is_corrected))
+  all_revenue = window.sum(each => each.0.values().sum())
+  all_residents = window.sum(each => each.1.values().sum())
+
+  // Revenues are multiplied by `scale` to keep them whole, and adding half of `unit` rounds them.
+  scale = 10_000 * all_residents
+  unit = i128(scale) * 10_000 * window.size
+  var book = Book(), owed = Book()
+  for name, _ in zeros(case, year) {
+    revenue = i128(window.sum(each => each.0[name])) * scale
+    at_average = i128(window.sum(each => each.1[name])) * all_revenue
+    shortfall = max(at_average * rules.payout_below.units - revenue, 0)
+    excess = max(revenue - at_average * rules.contribution_above.units, 0)
+    book[name] = Int((shortfall * rules.payout_rate.units + unit / 2) / unit)
+    owed[name] = Int((excess * rules.contribution_rate.units + unit / 2) / unit)
+  }
+
+  payouts = book.values().sum()
+  needed = payouts - (payouts * rules.canton_share.units).ceil_div(10_000)
+  if owed.values().sum() > needed { owed = divide(needed, owed) }
+  for name, amount in owed { book[name] -= amount }
+  book[""] = owed.values().sum() - payouts
+  book
+}
+
+pub data Expected { rerun: List<Int>, reopened: List<Int>, payments: Map<Text, List<Int>> }
+
+// Each party's payments run for the longest term, with 0 for a year in which there's none.
+pub fn expected(case: Case) -> Expected {
+  var rerun = List<Int>(), reopened = List<Int>(), totals = zeros(case, case.current_year)
+  totals[""] = 0
+  for past in case.transfers.sorted_by(each => each.year) {
+    if not case.corrections.any(each => window_of(case, past.year).has(each.year)) { continue }
+    rerun.push(past.year)
+
+    var differences = transfers_of(case, past.year, true)
+    differences[""] -= past.canton
+    for name, amount in past.municipalities { differences[name] -= amount }
+    is_reopened = match case.threshold.measure {
+      :largest_difference => differences.any((_, amount) => amount.abs() >= case.threshold.francs)
+      :total_moved => differences.values().sum(amount => amount.abs()) >= 2 * case.threshold.francs
+    }
+
+    if not is_reopened { continue }
+    reopened.push(past.year)
+    for name, amount in carry(case, differences, past.year, case.current_year) {
+      totals[name] += amount
+    }
+  }
+
+  Expected { rerun, reopened, payments: payments_for(case, totals) }
+}
+
+fn payments_for(case: Case, totals: Book) -> Map<Text, List<Int>> {
+  latest = case.figures.map(each => Int(each.year)).max() else panic("there are figures")
+  (_, residents) = figures_of(case, latest, case.current_year, true)
+  term = Int(case.phasing.max_years)
+  var payments = Map<Text, List<Int>>(), canton = List.filled(term, 0)
+  for name, count in residents {
+    limit: Int = match case.phasing.yearly_limit {
+      :per_municipality(francs) => francs
+      :per_resident(francs) => francs * count
+    }
+
+    total = totals[name]
+    years = if total >= 0 {
+      1
+    } else if limit == 0 {
+      term
+    } else {
+      min((-total).ceil_div(limit), term)
+    }
+
+    shares = divide(total, Map.of(List.filled_by(years, i => i), i => (i.zero_pad(3), 1)))
+    payments[name] = List.filled_by(term, i => shares.get(i.zero_pad(3)) else 0)
+    for i in 0..term { canton[i] -= payments[name][i] }
+  }
+
+  payments[""] = canton
+  payments
+}

@@ -1,0 +1,177 @@
+// Compares the library with the model, on made-up cantons with a busy history of mergers.
+import random { Rng }
+import ./equalization { Case, correct }
+import ./figures { Correction, Figures, TaxYear }
+import ./formula { Formula, Percent }
+import ./history { Merger }
+import ./ledger { Name }
+import ./model
+import ./phasing { Phasing }
+import ./reopening { PastTransfers, Threshold }
+
+const names: List<Name> = ["A", "B", "C", "D", "E", "F", "G"]
+
+fn some_of(edit rng: Rng, choices: [Name], most: Int) -> List<Name> {
+  var chosen = copy choices
+  rng.shuffle(edit chosen)
+  chosen.truncate(1 + rng.below(most))
+  chosen
+}
+
+fn random_formula(edit rng: Rng, from_year: Int) -> Formula {
+  payout_below = 7000 + rng.below(3001)
+  Formula {
+    from_year,
+    window_years: 1 + rng.below(4),
+    lag_years: rng.below(3),
+    payout_below: Percent.units(payout_below),
+    payout_rate: Percent.units(rng.below(10_001)),
+    contribution_above: Percent.units(payout_below + rng.below(2) * rng.below(4000)),
+    contribution_rate: Percent.units(rng.below(10_001)),
+    canton_share: Percent.units(rng.below(2) * rng.below(10_001)),
+  }
+}
+
+// Adds up to two mergers a year. Names are reused, and the last mergers are still to come.
+fn add_mergers(edit rng: Rng, edit case: Case) {
+  for year in 2001..=2014 {
+    var untouched = copy names
+    existing = model.zeros(case, year - 1)
+    for _ in 0..2 {
+      candidates = untouched.filter(name => existing.has(name))
+      if rng.below(4) > 0 or candidates.is_empty() { continue }
+      dissolved = some_of(edit rng, candidates, 2)
+      heirs = some_of(edit rng, untouched, 3)
+      var successors = Map<Name, history.Weight>()
+      for name in heirs { successors[name] = 1 + rng.below(3) }
+      untouched.retain(name => not dissolved.has(name) and not heirs.has(name))
+      case.mergers.push(Merger { year, dissolved, successors })
+    }
+  }
+}
+
+// Small revenues make ties and leftover francs common.
+fn add_figures(edit rng: Rng, edit case: Case, most_revenue: Int) {
+  for year in 2000..=2012 {
+    var municipalities = Map<Name, Figures>()
+    for name, _ in model.zeros(case, year) {
+      municipalities[name] = Figures {
+        population: 1 + rng.below(9),
+        revenue: rng.below(most_revenue),
+      }
+
+      if year != 2004 and rng.below(30) == 0 {
+        case.corrections.push(Correction {
+          municipality: name,
+          year,
+          revenue: rng.below(most_revenue),
+        })
+      }
+    }
+
+    case.figures.push(TaxYear { year, municipalities })
+  }
+}
+
+// Now and then, a year's transfers stray from the formula.
+fn add_transfers(edit rng: Rng, edit case: Case) {
+  for year in 2006..=2011 + rng.below(2) {
+    var municipalities = Map<Name, reopening.Transfer>()
+    for name, amount in model.transfers_of(case, year, false) {
+      if name != "" {
+        municipalities[name] = amount + if rng.below(20) == 0 { 3 } else { 0 }
+      }
+    }
+
+    canton = -municipalities.values().sum(amount => Int(amount))
+    case.transfers.push(PastTransfers { year, canton, municipalities })
+  }
+}
+
+fn random_case(seed: u64) -> Case {
+  var rng = random.new(seed)
+  most_revenue = if rng.below(2) == 0 { 40 } else { 10_000_000 }
+  limit = rng.below(most_revenue / 40 + 1)
+  var case = Case {
+    current_year: 2012,
+    municipalities: ["A", "B", "C", "D", "E"],
+    formulas: [random_formula(edit rng, 2009), random_formula(edit rng, 2006)],
+    figures: [],
+    transfers: [],
+    corrections: [Correction { municipality: "A", year: 2004, revenue: rng.below(most_revenue) }],
+    threshold: Threshold {
+      measure: if rng.below(2) == 0 { :largest_difference } else { :total_moved },
+      francs: rng.below(most_revenue / 10),
+    },
+    phasing: Phasing {
+      yearly_limit: if rng.below(2) == 0 { :per_resident(limit) } else { :per_municipality(limit) },
+      max_years: 1 + rng.below(5),
+    },
+  }
+
+  add_mergers(edit rng, edit case)
+  case.corrections[0].municipality = model.zeros(case, 2004).keys()[0]
+  add_figures(edit rng, edit case, most_revenue)
+  add_transfers(edit rng, edit case)
+  case
+}
+
+test "the library agrees with the model" (seed: u64) {
+  case = random_case(seed)
+  outcome = correct(case)
+  var payments = Map<Text, List<Int>>()
+  for name in outcome.municipalities + [""] {
+    payments[name] = List.filled(case.phasing.max_years, 0)
+    for i, year in outcome.schedule {
+      payments[name][i] = if name == "" { year.canton } else { year.amount(name) }
+    }
+  }
+
+  rerun = outcome.reviews.map(review => review.year)
+  reopened =
+    outcome.reviews.filter(review => review.comparison.is_reopened).map(review => review.year)
+  expect model.Expected { rerun, reopened, payments } == model.expected(case)
+}
+
+test "the order of the input doesn't matter" (seed: u64) {
+  case = random_case(seed)
+  var backward = copy case
+  backward.municipalities.reverse()
+  backward.mergers.reverse()
+  backward.formulas.reverse()
+  backward.figures.reverse()
+  backward.transfers.reverse()
+  backward.corrections.reverse()
+  for edit merger in backward.mergers {
+    merger.dissolved.reverse()
+    merger.successors = Map.of_pairs(merger.successors.into_list().reversed())
+  }
+
+  for edit year in backward.figures {
+    year.municipalities = Map.of_pairs(year.municipalities.into_list().reversed())
+  }
+
+  expect correct(backward) == correct(case)
+}
+
+test "once the reopened years are on record, nobody is charged again" (seed: u64) {
+  var case = random_case(seed)
+  for review in correct(case).reviews.filter(each => each.comparison.is_reopened) {
+    edit past =
+      case.transfers.first_where(each => each.year == review.year) else panic("it was paid")
+    past.canton = review.comparison.rerun.canton
+    for name, amount in review.comparison.rerun.municipalities {
+      past.municipalities[name] = amount
+    }
+  }
+
+  expect correct(case).totals.municipalities.all((_, amount) => amount == 0)
+}
+
+test "the made-up cases include closed years, dissolved municipalities and phasing" {
+  outcomes = List.filled_by(100, seed => correct(random_case(u64(seed))))
+  reviews = outcomes.flat_map(outcome => outcome.reviews)
+  expect reviews.count(review => not review.comparison.is_reopened) >= 20
+  expect reviews.count(review => review.comparison.to_settle() != review.passed_on) >= 20
+  expect outcomes.count(outcome => outcome.schedule.size > 1) >= 20
+}
