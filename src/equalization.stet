@@ -40,6 +40,7 @@ pub data Review {
 
 pub data Outcome {
   current_year: Int,
+  threshold: Threshold,
   reviews: List<Review>,       // In order of year.
   unpaid_years: List<Int>,     // These include the error too, but have nothing to correct yet.
   municipalities: List<Text>,  // Today's, in order of name.
@@ -164,6 +165,7 @@ pub fn correct(case: Case) -> Outcome fails Problem {
   residents = records.corrected.residents(case.current_year, records.history)
   Outcome {
     current_year: case.current_year,
+    threshold: case.threshold,
     reviews,
     unpaid_years,
     municipalities: records.history.municipalities_in(case.current_year).keys().sorted(),

@@ -1,0 +1,123 @@
+// Lays out an Outcome for people and for spreadsheets.
+import csv
+import unicode { Align }
+import ./equalization { Outcome, Review }
+import ./ledger { Ledger }
+import ./reopening { Threshold }
+
+// The parentheses keep it apart from the municipalities' names.
+const canton_label = "(canton)"
+
+data Column { title: Text, amounts: Ledger }
+
+// Returns a heading, a row for each municipality and a row for the canton.
+fn rows(names: [Text], columns: [Column], show: fn(Int) -> Text) -> List<List<Text>> {
+  var rows: List<List<Text>> = [["Municipality"] + columns.map(column => column.title)]
+  for name in names {
+    rows.push([name] + columns.map(column => show(column.amounts.amount(name))))
+  }
+
+  rows.push([canton_label] + columns.map(column => show(column.amounts.canton)))
+  rows
+}
+
+fn correction_columns(outcome: Outcome) -> List<Column> {
+  var columns = outcome.reviews
+    .filter(review => review.comparison.is_reopened)
+    .map(review => Column { title: "For {review.year}", amounts: review.passed_on })
+  columns.push(Column { title: "Total", amounts: outcome.totals })
+  for i, amounts in outcome.schedule {
+    columns.push(Column { title: "Due {outcome.current_year + i}", amounts })
+  }
+
+  columns
+}
+
+// Writes an amount the Swiss way, as in -1'250'000.
+fn francs(amount: Int) -> Text { amount.with_commas().replace(",", "'") }
+
+fn aligned(names: [Text], columns: [Column]) -> Text {
+  alignments = [Align.left] + List.filled(columns.size, Align.right)
+  unicode.format_table(rows(names, columns, francs), alignments)
+}
+
+fn decisions(reviews: [Review], threshold: Threshold) -> Text {
+  measure = match threshold.measure {
+    :largest_difference => "Largest difference"
+    :total_moved => "Total moved"
+  }
+
+  var rows: List<List<Text>> = [["Year", "Tax years", measure, "Unexplained", "Decision"]]
+  for review in reviews {
+    rows.push([
+      "{review.year}",
+      "{review.window.first}-{review.window.last}",
+      francs(review.comparison.size),
+      francs(review.unexplained),
+      if review.comparison.is_reopened { "reopened" } else { "stays closed" },
+    ])
+  }
+
+  "Threshold: CHF {francs(threshold.francs)}\n"
+    + unicode.format_table(rows, [:left, :left, :right, :right])
+}
+
+// Returns the decision on each year, and then the correction table.
+pub fn summary(outcome: Outcome) -> Text {
+  var text = if outcome.reviews.is_empty() {
+    "No year that has been paid averages the corrected figures.\n"
+  } else {
+    decisions(outcome.reviews, outcome.threshold)
+  }
+
+  if not outcome.unpaid_years.is_empty() {
+    years = outcome.unpaid_years.map(year => "{year}").join(", ")
+    text.add("Not paid yet, so use the corrected figures for: {years}\n")
+  }
+
+  if outcome.reviews.any(review => review.comparison.is_reopened) {
+    text.add(
+      "\nCorrections in francs. A positive amount is received, and a negative one is paid.\n"
+    )
+    text.add(aligned(outcome.municipalities, correction_columns(outcome)))
+  } else {
+    text.add("\nNo year is reopened, so nothing is due.\n")
+  }
+
+  text
+}
+
+// Returns each rerun beside what was paid, under the names of its year.
+pub fn details(outcome: Outcome) -> Text {
+  var text = ""
+  for review in outcome.reviews {
+    comparison = review.comparison
+    columns = [
+      Column { title: "Paid", amounts: comparison.paid },
+      Column { title: "Rerun", amounts: comparison.rerun },
+      Column { title: "Difference", amounts: comparison.difference },
+    ]
+    text.add("\nRerun of {review.year}\n")
+    text.add(aligned(comparison.rerun.municipalities.keys(), columns))
+  }
+
+  text
+}
+
+// Returns the correction table as CSV. The byte-order mark makes Excel read it as UTF-8.
+pub fn spreadsheet(outcome: Outcome) -> Text {
+  var writer = csv.Writer.for_people(',', [:words])
+  for row in rows(outcome.municipalities, correction_columns(outcome), amount => "{amount}") {
+    writer.write_row(row)
+  }
+
+  "\u{feff}{writer.take_text()}"
+}
+
+// Returns a line for each year whose differences don't all come from the corrections.
+pub fn warnings(outcome: Outcome) -> List<Text> {
+  outcome.reviews.filter(review => review.unexplained > 0).map(review => {
+    "the transfers of {review.year} differ from the formula on the uncorrected figures by up to "
+      + "CHF {francs(review.unexplained)}, which is included in that year's differences"
+  })
+}
