@@ -1,0 +1,58 @@
+#!/usr/bin/env python3
+# Runs the built program on a canton larger than Switzerland, with figures near the limits, and
+# checks the rules on the table that it prints.
+import csv, io, json, os, random, subprocess
+
+FIRST, TODAY, TERM = 1970, 2027, 10
+rng = random.Random(1)
+original = [f"Town {n}" for n in range(3000)]
+roster, mergers, figures = set(original), [], []
+for year in range(FIRST, TODAY + 1):
+    involved = rng.sample(sorted(roster), 60) if year > FIRST else []
+    for n in range(0, len(involved), 3):
+        first, second, neighbor = involved[n : n + 3]
+        successors = {f"New {year}-{n}": 5, neighbor: 2}
+        mergers.append({"year": year, "dissolved": [first, second], "successors": successors})
+        roster = (roster - {first, second}) | set(successors)
+    reported = {
+        name: {"population": rng.randint(1, 33_000), "revenue": rng.randint(0, 330_000_000)}
+        for name in sorted(roster)
+    }
+    figures.append({"year": year, "municipalities": reported})
+
+formula = {
+    "from_year": FIRST + 11, "window_years": 10, "lag_years": 2, "payout_below": 95,
+    "payout_rate": 87.5, "contribution_above": 100, "contribution_rate": 70, "canton_share": 33.33,
+}
+years = range(formula["from_year"], TODAY)
+# Nothing was paid, so the differences are as large as they can be.
+case = {
+    "current_year": TODAY, "municipalities": original, "mergers": mergers, "figures": figures,
+    "formulas": [formula],
+    "transfers": [{"year": year, "canton": 0, "municipalities": {}} for year in years],
+    "corrections": [
+        {"municipality": min(each["municipalities"]), "year": each["year"], "revenue": 10**11}
+        for each in figures
+    ],
+    "threshold": {"measure": "total_moved", "francs": 1},
+    "phasing": {"yearly_limit": {"per_resident": 20_000}, "max_years": TERM},
+}
+with open("case.json", "w") as file:
+    json.dump(case, file)
+
+
+def run(output_format):
+    command = [os.environ["PROGRAM"], "case.json", "--format", output_format]
+    return subprocess.run(command, check=True, capture_output=True).stdout.decode("utf-8-sig")
+
+
+heading, *rows = csv.reader(io.StringIO(run("csv")))
+due = [f"Due {TODAY + n}" for n in range(TERM)]
+assert heading == ["Municipality", *(f"For {year}" for year in years), "Total", *due]
+assert [row[0] for row in rows] == sorted(roster) + ["(canton)"]
+table = [[int(cell) for cell in row[1:]] for row in rows]
+assert all(sum(column) == 0 and any(column) for column in zip(*table))
+assert all(sum(row[: len(years)]) == row[len(years)] == sum(row[-TERM:]) for row in table)
+
+assert json.loads(run("json"))["totals"]["canton"] == table[-1][len(years)]
+assert run("details").count("\nRerun of ") == len(years)
