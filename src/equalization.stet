@@ -119,14 +119,15 @@ fn Case.review(self, year: Year, in_force: Formula, paid: Ledger, records: Check
   }
 }
 
-// Today's municipalities together have just what the municipalities of that year had to settle.
+// Today's municipalities together take on all of a reopened year's differences, and nobody gets
+// anything for a year that stays closed.
 spec fn is_passed_on(review: Review) -> Bool {
-  review.passed_on.municipalities.values().sum()
-    == if review.comparison.is_reopened {
-      review.comparison.difference.municipalities.values().sum()
-    } else {
-      0
-    }
+  passed = review.passed_on.municipalities
+  if review.comparison.is_reopened {
+    passed.values().sum() == review.comparison.difference.municipalities.values().sum()
+  } else {
+    passed.is_empty()
+  }
 }
 
 // Reruns every paid year whose window includes a correction, and works out who owes what and when.

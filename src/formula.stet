@@ -124,6 +124,11 @@ pub fn Formula.equalize(self, bases: Map<Text, TaxBase>) -> Ledger {
 
   claim every name, base in bases { -result.amount(name) <= @ceiling(base, total(bases)) }
 
+  // A payout is never cut, however little the strong contribute.
+  claim every name, base in bases {
+    if @payout(base, total(bases)) > 0 { result.amount(name) == @payout(base, total(bases)) }
+  }
+
   // The canton never makes money from it.
   claim result.canton <= 0
 

@@ -18,6 +18,7 @@ pub Merger is Json
 // Pools the amounts of the dissolved municipalities, and divides them among the successors.
 fn Merger.pass_on(self, edit amounts: Amounts) {
   claim amounts.values().sum() == (old amounts).values().sum()
+  claim if (old amounts).is_empty() { amounts.is_empty() }
 
   // Nothing stays with a municipality that's gone.
   claim every name in @dissolved { @successors.has(name) or not amounts.has(name) }
@@ -34,6 +35,8 @@ fn Merger.pass_on(self, edit amounts: Amounts) {
 
     pooled += amounts.swap_remove(name) else 0
   }
+
+  if pooled == 0 { return }
 
   heirs = @successors.keys().sorted()
   shares = split(pooled, heirs.map(name => Int(@successors[name])))
@@ -102,6 +105,7 @@ pub fn History.municipalities_in(self, year: Int) -> Set<Text> {
 // Restates amounts of the municipalities of one year as amounts of those of a later year.
 pub fn History.pass_on(self, amounts: Amounts, from_year: Int, to_year: Int) -> Amounts {
   claim result.values().sum() == amounts.values().sum()
+  claim if amounts.is_empty() { result.is_empty() }
 
   var passed = copy amounts
   for merger in @mergers {
