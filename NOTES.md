@@ -38,3 +38,18 @@ SPEC.md is a brief. These are the choices that the owner should confirm.
 - A franc left over from a division goes to the largest remainder, and in a tie to the name that
   sorts first by its UTF-8 bytes. So the order of the input never matters.
 - Names are compared exactly as they're written.
+- The threshold applies to each year by itself, before differences are passed on to successors.
+  Each year's differences are passed on and rounded separately, and then netted for phasing.
+- A limit per resident goes by the latest population in the figures, passed on through later
+  mergers. Earlier installments take the leftover francs.
+- A merger after the current year is checked, but has no effect, even on installments that fall due
+  after it.
+- The mergers of one year take effect together. A municipality can't be dissolved by one of them
+  and be a successor in another.
+- Every tax year that's supplied has to cover all of its municipalities, even if no window needs it.
+  A revenue can't be negative, and a population can't be 0.
+- Only revenues can be corrected. Corrections that are supplied together are judged together.
+- An affected year before the current one has to have transfers. From the current year on, one
+  without transfers is listed as not paid yet.
+- Figures or transfers after the current year are refused, and so are transfers from before the
+  first formula, and unknown or repeated names in the JSON.
