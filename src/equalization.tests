@@ -73,6 +73,18 @@ test "today's municipalities settle for those that are gone" {
   expect correct(case) == correct(three_towns())
 }
 
+test "a limit per resident counts those who joined after the latest figures" {
+  successors: history.Successors = Map.of_pairs([("AB", 1)])
+  case = Case {
+    ..three_towns(),
+    mergers: [Merger { year: 2025, dissolved: ["A", "B"], successors }],
+    phasing: Phasing { yearly_limit: :per_resident(5), max_years: 5 },
+  }
+
+  // AB owes 200 francs, and can repay 100 a year for its 20 residents.
+  expect payments(correct(case)) == [[-100, 200, -100], [-100, 0, 100]]
+}
+
 test "each year has the window of the formula that applied to it" {
   one_year = Formula { ..two_year_average, from_year: 2023, window_years: 1 }
   expect years(correct(Case { ..three_towns(), formulas: [one_year, two_year_average] })) == [2022]

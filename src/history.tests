@@ -23,6 +23,12 @@ test "a division goes by the weights, and a tie by the name" {
   expect passed([merger(2010, ["A"], [("C", 1), ("B", 1)])]) == [("B", -31), ("C", -47)]
 }
 
+test "two mergers of one year can have the same successor" {
+  into_c = [merger(2010, ["A"], [("C", 1), ("D", 1)]), merger(2010, ["B"], [("C", 1)])]
+  expect passed(into_c) == [("C", -28), ("D", -50)]
+  expect passed([into_c[1], into_c[0]]) == [("C", -28), ("D", -50)]
+}
+
 test "a chain is followed in order of year, however it's listed" {
   chain = [merger(2020, ["AB"], [("C", 1)]), merger(2010, ["A", "B"], [("AB", 1)])]
   expect passed(chain) == [("C", -78)]

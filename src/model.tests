@@ -18,12 +18,15 @@ fn divide(amount: Int, weights: Book) -> Book {
   Map.of(shares.keys(), name => (name, shares[name] * amount.sign()))
 }
 
+// A year's mergers take effect together: all give up their amounts before anyone receives.
 pub fn carry(case: Case, amounts: Book, from_year: Int, to_year: Int) -> Book {
   var book = copy amounts
   for year in from_year + 1..=to_year {
-    for merger in case.mergers.filter(each => each.year == year) {
-      pooled = merger.dissolved.sum(name => book[name])
-      book.retain((name, _) => not merger.dissolved.any(gone => gone == name))
+    mergers = case.mergers.filter(each => each.year == year)
+    earlier = copy book
+    book.retain((name, _) => not mergers.any(each => each.dissolved.any(gone => gone == name)))
+    for merger in mergers {
+      pooled = merger.dissolved.sum(name => earlier[name])
       weights = Map.of(merger.successors.keys(), name => (Text(name), Int(merger.successors[name])))
       for name, share in divide(pooled, weights) { book.get_or_insert(name, 0) += share }
     }

@@ -32,27 +32,31 @@ fn random_formula(edit rng: Rng, from_year: Int) -> Formula {
   }
 }
 
-// Adds up to two mergers a year. Names are reused, and the last mergers are still to come.
+// Adds up to two mergers a year, which may share a successor. Names are reused, and the last
+// mergers are still to come.
 fn add_mergers(edit rng: Rng, edit case: Case) {
   for year in 2001..=2014 {
-    var untouched = copy names
+    var untouched = copy names, undissolved = copy names
     existing = model.zeros(case, year - 1)
     for _ in 0..2 {
       candidates = untouched.filter(name => existing.has(name))
       if rng.below(4) > 0 or candidates.is_empty() { continue }
       dissolved = some_of(edit rng, candidates, 2)
-      heirs = some_of(edit rng, untouched, 3)
+      heirs = some_of(edit rng, undissolved, 3)
       var successors = Map<Name, history.Weight>()
       for name in heirs { successors[name] = 1 + rng.below(3) }
       untouched.retain(name => not dissolved.has(name) and not heirs.has(name))
+      undissolved.retain(name => not dissolved.has(name))
       case.mergers.push(Merger { year, dissolved, successors })
     }
   }
 }
 
-// Small revenues make ties and leftover francs common.
+// Small revenues make ties and leftover francs common. The figures may stop as early as the lag
+// allows, so that a merger can come after the latest of them.
 fn add_figures(edit rng: Rng, edit case: Case, most_revenue: Int) {
-  for year in 2000..=2012 {
+  latest = 2012 - rng.below(case.formulas[0].lag_years + 1)
+  for year in 2000..=latest {
     var municipalities = Map<Name, Figures>()
     for name, _ in model.zeros(case, year) {
       municipalities[name] = Figures {
@@ -174,4 +178,23 @@ test "the made-up cases include closed years, dissolved municipalities and phasi
   expect reviews.count(review => not review.comparison.is_reopened) >= 20
   expect reviews.count(review => review.comparison.to_settle() != review.passed_on) >= 20
   expect outcomes.count(outcome => outcome.schedule.size > 1) >= 20
+}
+
+fn has_shared_successor(case: Case) -> Bool {
+  heirs = case.mergers
+    .filter(merger => merger.year <= case.current_year)
+    .flat_map(merger => merger.successors.keys().map(name => (merger.year, name)))
+  Set.of(heirs).size < heirs.size
+}
+
+fn has_merger_after_figures(case: Case) -> Bool {
+  case.mergers.any(
+    merger => merger.year <= case.current_year and case.figures.all(each => each.year < merger.year)
+  )
+}
+
+test "the made-up cases include shared successors, and mergers after the latest figures" {
+  cases = List.filled_by(100, seed => random_case(u64(seed)))
+  expect cases.count(has_shared_successor) >= 10
+  expect cases.count(has_merger_after_figures) >= 10
 }
