@@ -1,6 +1,7 @@
 // A slow, plain version of the whole library, which uses only its input types.
 import ./equalization { Case }
 import ./formula { Formula }
+import ./reopening { PastTransfers }
 
 // Amounts by name, where the canton's name is "".
 pub type Book = Map<Text, Int>
@@ -95,32 +96,90 @@ pub fn transfers_of(case: Case, year: Int, is_corrected: Bool) -> Book {
   book
 }
 
-pub data Expected { rerun: List<Int>, reopened: List<Int>, payments: Map<Text, List<Int>> }
+// One year's rerun. The first three Books have the names of that year, and the last has today's.
+pub data Rerun {
+  year: Int,
+  tax_years: List<Int>,
+  paid: Book,
+  transfers: Book,
+  differences: Book,
+  size: Int,
+  is_reopened: Bool,
+  unexplained: Int,
+  passed_on: Book,
+}
 
 // Each party's payments run for the longest term, with 0 for a year in which there's none.
+pub data Expected {
+  reruns: List<Rerun>,
+  unpaid_years: List<Int>,
+  totals: Book,
+  payments: Map<Text, List<Int>>,
+}
+
+// Every municipality of a year and the canton, with 0.
+pub fn parties(case: Case, year: Int) -> Book {
+  var book = zeros(case, year)
+  book[""] = 0
+  book
+}
+
+fn minus(book: Book, other: Book) -> Book {
+  Map.of(book.keys(), name => (name, book[name] - other[name]))
+}
+
+fn largest(book: Book) -> Int {
+  book.values().map(amount => amount.abs()).max() else panic("the canton is there")
+}
+
+fn rerun_of(case: Case, past: PastTransfers) -> Rerun {
+  year = past.year
+  var paid = zeros(case, year)
+  paid[""] = past.canton
+  for name, amount in past.municipalities { paid[name] = amount }
+
+  transfers = transfers_of(case, year, true)
+  differences = minus(transfers, paid)
+  size = match case.threshold.measure {
+    :largest_difference => largest(differences)
+    :total_moved => differences.values().sum(amount => amount.abs()) / 2
+  }
+
+  is_reopened = size >= case.threshold.francs
+  Rerun {
+    year,
+    tax_years: window_of(case, year).sorted(),
+    paid,
+    transfers,
+    differences,
+    size,
+    is_reopened,
+    unexplained: largest(minus(transfers_of(case, year, false), paid)),
+    passed_on: if is_reopened {
+      carry(case, differences, year, case.current_year)
+    } else {
+      parties(case, case.current_year)
+    },
+  }
+}
+
+// The made-up cases have formulas from 2006, and no window reaches from 2030 back to a correction.
 pub fn expected(case: Case) -> Expected {
-  var rerun = List<Int>(), reopened = List<Int>(), totals = zeros(case, case.current_year)
-  totals[""] = 0
-  for past in case.transfers.sorted_by(each => each.year) {
-    if not case.corrections.any(each => window_of(case, past.year).has(each.year)) { continue }
-    rerun.push(past.year)
-
-    var differences = transfers_of(case, past.year, true)
-    differences[""] -= past.canton
-    for name, amount in past.municipalities { differences[name] -= amount }
-    is_reopened = match case.threshold.measure {
-      :largest_difference => differences.any((_, amount) => amount.abs() >= case.threshold.francs)
-      :total_moved => differences.values().sum(amount => amount.abs()) >= 2 * case.threshold.francs
-    }
-
-    if not is_reopened { continue }
-    reopened.push(past.year)
-    for name, amount in carry(case, differences, past.year, case.current_year) {
-      totals[name] += amount
+  var reruns = List<Rerun>(), unpaid_years = List<Int>(), totals = parties(case, case.current_year)
+  for year in 2006..2030 {
+    if not case.corrections.any(each => window_of(case, year).has(each.year)) { continue }
+    if case.transfers.first_where(each => each.year == year) is some(past) {
+      reruns.push(rerun_of(case, past))
+    } else {
+      unpaid_years.push(year)
     }
   }
 
-  Expected { rerun, reopened, payments: payments_for(case, totals) }
+  for rerun in reruns {
+    for name, amount in rerun.passed_on { totals[name] += amount }
+  }
+
+  Expected { reruns, unpaid_years, payments: payments_for(case, totals), totals }
 }
 
 fn payments_for(case: Case, totals: Book) -> Map<Text, List<Int>> {

@@ -1,13 +1,15 @@
 // Compares the library with the model, on made-up cantons with a busy history of mergers.
+import csv
 import random { Rng }
-import ./equalization { Case, correct }
+import ./equalization { Case, Review, correct }
 import ./figures { Correction, Figures, TaxYear }
 import ./formula { Formula, Percent }
 import ./history { Merger }
-import ./ledger { Name }
+import ./ledger { Ledger, Name }
 import ./model
 import ./phasing { Phasing }
 import ./reopening { PastTransfers, Threshold }
+import ./report
 
 const names: List<Name> = ["A", "B", "C", "D", "E", "F", "G"]
 
@@ -120,21 +122,79 @@ fn random_case(seed: u64) -> Case {
   case
 }
 
+// Returns all of a ledger's entries, even under a name that shouldn't be there, and 0 for each
+// municipality of the year that it leaves out.
+fn book_of(case: Case, year: Int, amounts: Ledger) -> model.Book {
+  var book = model.zeros(case, year)
+  for name, amount in amounts.municipalities { book[name] = amount }
+  book[""] = amounts.canton
+  book
+}
+
+fn rerun_of(case: Case, review: Review) -> model.Rerun {
+  (year, window, comparison) = (review.year, review.window, review.comparison)
+  model.Rerun {
+    year,
+    tax_years: List.filled_by(window.last - window.first + 1, i => window.first + i),
+    paid: book_of(case, year, comparison.paid),
+    transfers: book_of(case, year, comparison.rerun),
+    differences: book_of(case, year, comparison.difference),
+    size: comparison.size,
+    is_reopened: comparison.is_reopened,
+    unexplained: review.unexplained,
+    passed_on: book_of(case, case.current_year, review.passed_on),
+  }
+}
+
 test "the library agrees with the model" (seed: u64) {
   case = random_case(seed)
   outcome = correct(case)
+  expected = model.expected(case)
+  expect outcome.reviews.map(review => rerun_of(case, review)) == expected.reruns
+  expect outcome.unpaid_years == expected.unpaid_years
+  expect outcome.municipalities == model.zeros(case, case.current_year).keys().sorted()
+  expect book_of(case, case.current_year, outcome.totals) == expected.totals
+
   var payments = Map<Text, List<Int>>()
   for name in outcome.municipalities + [""] {
     payments[name] = List.filled(case.phasing.max_years, 0)
-    for i, year in outcome.schedule {
-      payments[name][i] = if name == "" { year.canton } else { year.amount(name) }
-    }
   }
 
-  rerun = outcome.reviews.map(review => review.year)
-  reopened =
-    outcome.reviews.filter(review => review.comparison.is_reopened).map(review => review.year)
-  expect model.Expected { rerun, reopened, payments } == model.expected(case)
+  for i, due in outcome.schedule {
+    for name, amount in book_of(case, case.current_year, due) { payments[name][i] = amount }
+  }
+
+  expect payments == expected.payments
+}
+
+test "the printed table has the model's amounts, and each of its columns balances" (seed: u64) {
+  case = random_case(seed)
+  outcome = correct(case)
+  expected = model.expected(case)
+
+  // The table may leave out the last years of the term if nothing is due in them.
+  years_due = outcome.schedule.size
+  expect expected.payments.all((_, row) => row[years_due..].all(due => due == 0))
+
+  reopened = expected.reruns.filter(rerun => rerun.is_reopened)
+  heading = ["Municipality"]
+    + reopened.map(rerun => "For {rerun.year}")
+    + ["Total"]
+    + List.filled_by(years_due, i => "Due {case.current_year + i}")
+  var rows: List<List<Text>> = [heading]
+  for name in model.zeros(case, case.current_year).keys().sorted() + [""] {
+    amounts = reopened.map(rerun => rerun.passed_on[name])
+      + [expected.totals[name]]
+      + expected.payments[name][..years_due]
+    label: Text = if name == "" { "(canton)" } else { name }
+    rows.push([label] + amounts.map(amount => "{amount}"))
+  }
+
+  printed = csv.rows(report.spreadsheet(outcome), ',')
+  expect printed == rows
+  for column in 1..heading.size {
+    expect printed[1..].sum(row => row[column].to_int() else panic("it's an amount")) == 0
+  }
 }
 
 test "the order of the input doesn't matter" (seed: u64) {
@@ -172,12 +232,14 @@ test "once the reopened years are on record, nobody is charged again" (seed: u64
   expect correct(case).totals.municipalities.all((_, amount) => amount == 0)
 }
 
-test "the made-up cases include closed years, dissolved municipalities and phasing" {
+test "the made-up cases include closed and unpaid years, strays, mergers and phasing" {
   outcomes = List.filled_by(100, seed => correct(random_case(u64(seed))))
   reviews = outcomes.flat_map(outcome => outcome.reviews)
   expect reviews.count(review => not review.comparison.is_reopened) >= 20
   expect reviews.count(review => review.comparison.to_settle() != review.passed_on) >= 20
   expect outcomes.count(outcome => outcome.schedule.size > 1) >= 20
+  expect outcomes.count(outcome => not outcome.unpaid_years.is_empty()) >= 20
+  expect reviews.count(review => review.unexplained > 0) >= 20
 }
 
 fn has_shared_successor(case: Case) -> Bool {
