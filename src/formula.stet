@@ -60,10 +60,29 @@ spec fn is_above(base: TaxBase, line: Percent, whole: TaxBase) -> Bool {
   100_00 * base.revenue * whole.population > line.units * whole.revenue * base.population
 }
 
+// Whether an amount is `rate` of the francs by which a municipality's revenue exceeds a line in an
+// average year of the window, to the nearest franc. Halves go away from 0.
+spec fn Formula.is_share_of_excess(
+  self,
+  francs: Int,
+  rate: Percent,
+  base: TaxBase,
+  line: Percent,
+  whole: TaxBase,
+) -> Bool {
+  // The exact amount is `scaled / scale`.
+  scaled = rate.units
+    * (100_00 * base.revenue * whole.population - line.units * whole.revenue * base.population)
+  scale = 100_00 * 100_00 * whole.population * @window_years
+  error = 2 * (francs * scale - scaled)
+  if scaled >= 0 { -scale < error <= scale } else { -scale <= error < scale }
+}
+
 // Returns `rate` of the francs by which a municipality's revenue exceeds a line in an average year
 // of the window, which is negative if it falls short. Only the result is rounded.
 fn Formula.share_of_excess(self, rate: Share, base: TaxBase, line: Line, whole: TaxBase) -> Int {
   require whole.population > 0
+  claim @is_share_of_excess(result, rate, base, line, whole)
   claim if result < 0 { is_below(base, line, whole) }
   claim if result > 0 { is_above(base, line, whole) }
 
@@ -76,11 +95,23 @@ fn Formula.share_of_excess(self, rate: Share, base: TaxBase, line: Line, whole: 
 }
 
 fn Formula.payout(self, base: TaxBase, whole: TaxBase) -> Int {
+  claim if is_below(base, @payout_below, whole) {
+    @is_share_of_excess(-result, @payout_rate, base, @payout_below, whole)
+  } else {
+    result == 0
+  }
+
   max(0, -@share_of_excess(@payout_rate, base, @payout_below, whole))
 }
 
 // The most that a municipality can be asked to contribute.
 fn Formula.ceiling(self, base: TaxBase, whole: TaxBase) -> Int {
+  claim if is_above(base, @contribution_above, whole) {
+    @is_share_of_excess(result, @contribution_rate, base, @contribution_above, whole)
+  } else {
+    result == 0
+  }
+
   max(0, @share_of_excess(@contribution_rate, base, @contribution_above, whole))
 }
 
@@ -88,6 +119,7 @@ fn Formula.ceiling(self, base: TaxBase, whole: TaxBase) -> Int {
 fn Formula.left_to_municipalities(self, payouts: Int) -> Int {
   require payouts >= 0
   claim result >= 0 and (payouts - result) * 100_00 >= payouts * @canton_share.units
+  claim (payouts - result - 1) * 100_00 < payouts * @canton_share.units
 
   payouts.mul_div(hundred_percent - @canton_share.units, hundred_percent, :floor)
     else panic("a share is at most the whole")
@@ -103,6 +135,9 @@ fn collect(needed: Int, ceilings: [Int]) -> List<Int> {
 }
 
 pub fn total(bases: Map<Text, TaxBase>) -> TaxBase {
+  claim result.revenue == bases.values().sum(base => base.revenue)
+  claim result.population == bases.values().sum(base => base.population)
+
   TaxBase {
     revenue: bases.values().sum(base => base.revenue),
     population: bases.values().sum(base => base.population),
@@ -132,6 +167,20 @@ pub fn Formula.equalize(self, bases: Map<Text, TaxBase>) -> Ledger {
   // The canton never makes money from it.
   claim result.canton <= 0
 
+  // It pays at least its share of all that the municipalities receive.
+  spec received = bases.entry_list().sum(entry => max(result.amount(entry.key), 0))
+  claim -result.canton * 100_00 >= received * @canton_share.units
+
+  // It pays a franc more than that only if everyone pays all that the rate allows.
+  claim if (-result.canton - 1) * 100_00 >= received * @canton_share.units {
+    every name, base in bases {
+      result.amount(name) == @payout(base, total(bases)) - @ceiling(base, total(bases))
+    }
+  }
+
+  // Each municipality has an entry, and nobody else does.
+  claim every name: Text { result.municipalities.has(name) == bases.has(name) }
+
   whole = total(bases)
   entries = bases.entry_list()
   payouts = entries.map(entry => @payout(entry.value, whole))
@@ -148,5 +197,8 @@ pub fn Formula.equalize(self, bases: Map<Text, TaxBase>) -> Ledger {
     transfers.book(entry.key, payouts[i] - contributions[i])
   }
 
+  // Nobody both receives and contributes, so what's received is the payouts.
+  prove every i, entry in entries { max(transfers.amount(entry.key), 0) == payouts[i] }
+  prove entries.sum(entry => max(transfers.amount(entry.key), 0)) == payouts.sum()
   transfers
 }

@@ -37,6 +37,9 @@ pub fn Ledger.book(edit self, name: Str, amount: Int) {
   claim @canton == old @canton - amount
   claim @amount(name) == (old self).amount(name) + amount
   claim every other: Text { other == name or @amount(other) == (old self).amount(other) }
+  claim every other: Text {
+    @municipalities.has(other) == (other == name or (old @municipalities).has(other))
+  }
 
   @municipalities.get_or_insert(name, 0) += amount
   @canton -= amount
