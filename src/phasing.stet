@@ -23,6 +23,32 @@ fn YearlyLimit.francs(self, residents: Int) -> Int {
   }
 }
 
+pub spec fn Phasing.limit_for(self, residents: Int) -> Int {
+  match @yearly_limit {
+    :per_municipality(francs) => francs
+    :per_resident(francs) => francs * residents
+  }
+}
+
+// Whether a part of a municipality's total may fall due `delay` years from now.
+pub spec fn may_be_due(amount: Int, delay: Int, total: Int, limit: Int, max_years: Int) -> Bool {
+  opaque
+
+  claim if amount == 0 { result }
+
+  // The limit is kept whenever the term allows it. Otherwise an installment is no more than an even
+  // share over the whole term, rounded up.
+  is_bearable =
+    -amount <= limit or (-total > limit * max_years and (-amount - 1) * max_years < -total)
+
+  // Nothing waits if the years before could have settled it all. So a credit never waits.
+  is_prompt = delay == 0 or -total > limit * delay
+
+  // Nobody who owes is paid anything, and nobody who is owed has to pay.
+  has_same_sign = (amount < 0 and total < 0) or (amount > 0 and total > 0)
+  amount == 0 or (is_bearable and is_prompt and has_same_sign)
+}
+
 // Divides a repayment evenly over as few years as the limit allows.
 fn installments(total: Int, limit: Int, max_years: Term) -> List<Int> {
   require limit >= 0
@@ -36,9 +62,20 @@ fn installments(total: Int, limit: Int, max_years: Term) -> List<Int> {
     every amount in result { -amount <= limit }
   }
 
+  claim every i, amount in result { may_be_due(amount, i, total, limit, max_years) }
+
   var years = 1
-  while years < max_years and -total > limit * years { years += 1 }
+  while years < max_years and -total > limit * years {
+    invariant years == 1 or -total > limit * (years - 1)
+
+    years += 1
+  }
+
   split(total, List.filled(years, 1))
+}
+
+spec fn due(schedule: [Ledger], delay: Int, name: Str) -> Int {
+  if schedule.get(delay) is some(year) { year.amount(name) } else { 0 }
 }
 
 // Books a municipality's installments, one to a year.
@@ -49,6 +86,19 @@ fn book_yearly(edit schedule: List<Ledger>, name: Str, amounts: [Int]) {
     schedule.sum(year => year.amount(other))
       == (old schedule).sum(year => year.amount(other))
         + if other == name { amounts.sum() } else { 0 }
+  }
+
+  claim every i, year in schedule {
+    every other: Text {
+      year.amount(other)
+        == due(old schedule, i, other) + if other == name { amounts.get(i) else 0 } else { 0 }
+    }
+  }
+
+  claim every i, year in schedule {
+    every other, _ in year.municipalities {
+      other == name or ((old schedule).get(i) is some(was) and was.municipalities.has(other))
+    }
   }
 
   for i, amount in amounts {
@@ -66,10 +116,35 @@ pub fn Phasing.schedule(self, totals: Ledger, residents: Amounts) -> List<Ledger
   claim every name: Text { result.sum(year => year.amount(name)) == totals.amount(name) }
   claim result.sum(year => year.canton) == totals.canton
 
+  // Each municipality keeps to its own yearly limit, in as few years as that allows.
+  claim every delay, year in result {
+    every name: Text {
+      limit = @limit_for(amount_of(residents, name))
+      may_be_due(year.amount(name), delay, totals.amount(name), limit, @max_years)
+    }
+  }
+
+  // Only those who have a total are listed.
+  claim every year in result {
+    every name, _ in year.municipalities { totals.municipalities.has(name) }
+  }
+
   var schedule = List<Ledger>()
   for name, total in totals.municipalities {
     invariant schedule.sum(year => year.canton) - _rest.entry_list().sum(entry => entry.value)
       == totals.canton
+    invariant every year in schedule {
+      every other, _ in year.municipalities {
+        totals.municipalities.has(other) and not _rest.has(other)
+      }
+    }
+
+    invariant every delay, year in schedule {
+      every other: Text {
+        its_limit = @limit_for(amount_of(residents, other))
+        may_be_due(year.amount(other), delay, totals.amount(other), its_limit, @max_years)
+      }
+    }
 
     limit = @yearly_limit.francs(amount_of(residents, name))
     book_yearly(edit schedule, name, installments(total, limit, @max_years))
