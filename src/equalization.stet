@@ -2,7 +2,7 @@
 import json { Json }
 import ./figures { Correction, TaxRecords, TaxYear }
 import ./formula { Formula, Window, Year }
-import ./history { History, Merger, Names }
+import ./history { History, Merger, Names, by_year, chain_turns, only_successors_gain }
 import ./ledger { Ledger }
 import ./phasing { Phasing }
 import ./problem { Problem }
@@ -80,7 +80,13 @@ fn Case.check_years(self) {
   }
 }
 
+spec fn Case.is_source_of(self, records: Checked) -> Bool {
+  identical(records.history.mergers, by_year(@mergers))
+}
+
 fn Case.checked(self) -> Checked {
+  claim if succeeds { @is_source_of(result) }
+
   @check_years()
   history = History.new(@municipalities, @mergers)
   reported = TaxRecords.new(@figures, history)
@@ -103,7 +109,9 @@ fn Case.affected_years(self) -> List<(Year, Formula)> {
 }
 
 fn Case.review(self, year: Year, in_force: Formula, paid: Ledger, records: Checked) -> Review {
+  proved require @is_source_of(records)
   claim if succeeds { is_passed_on(result) }
+  claim if succeeds { @reaches_successors(result) }
 
   history = records.history
   window = in_force.window(year)
@@ -130,10 +138,24 @@ spec fn is_passed_on(review: Review) -> Bool {
   }
 }
 
+// A reopened year's differences follow each merger from then until today, and go to nobody else.
+spec fn Case.reaches_successors(self, review: Review) -> Bool {
+  before = review.comparison.difference.municipalities
+  after = review.passed_on.municipalities
+  if review.comparison.is_reopened {
+    chain_turns(by_year(@mergers), review.year, @current_year, before, after)
+      and only_successors_gain(@mergers, review.year, @current_year, before, after)
+  }
+}
+
 // Reruns every paid year whose window includes a correction, and works out who owes what and when.
 pub fn correct(case: Case) -> Outcome fails Problem {
   claim if succeeds {
     every review in result.reviews { is_passed_on(review) }
+  }
+
+  claim if succeeds {
+    every review in result.reviews { case.reaches_successors(review) }
   }
 
   // In the end, each party has paid or received just its differences from the years reviewed.

@@ -1,7 +1,7 @@
 // Which municipalities existed when, and who succeeded whom.
 import json { Json }
 import ./formula { Year, max_francs }
-import ./ledger { Amounts, Ledger, Name, split }
+import ./ledger { Amounts, Ledger, Name, amount_of, is_fair_share, split }
 import ./problem { Problem }
 
 // The bound lets a weight be a population or a revenue.
@@ -15,8 +15,38 @@ pub data Merger { year: Year, dissolved: Names, successors: Successors }
 
 pub Merger is Json
 
+// Whether the dissolved municipalities give up all that they have, the successors gain it in
+// proportion to their weights, and everyone else keeps just what it had.
+pub spec fn Merger.turns(self, before: Amounts, after: Amounts) -> Bool {
+  opaque
+
+  pooled = pool(@dissolved, before)
+  whole = @successors.values().sum()
+  after.values().sum() == before.values().sum() and every name: Text {
+    kept = if @dissolves(name) { 0 } else { amount_of(before, name) }
+    gain = amount_of(after, name) - kept
+    if @successors.get(name) is some(weight) {
+      is_fair_share(gain, pooled, weight, whole)
+    } else {
+      gain == 0
+    }
+  }
+}
+
+pub spec fn Merger.dissolves(self, name: Str) -> Bool {
+  any gone in @dissolved { gone == name }
+}
+
+// What the dissolved municipalities have between them. A name that's repeated counts once.
+spec fn pool(dissolved: [Name], amounts: Amounts) -> Int {
+  last = dissolved.last() else return 0
+  earlier = dissolved[..dissolved.size - 1]
+  pool(earlier, amounts) + if earlier.has(last) { 0 } else { amount_of(amounts, last) }
+}
+
 // Pools the amounts of the dissolved municipalities, and divides them among the successors.
 fn Merger.pass_on(self, edit amounts: Amounts) {
+  claim @turns(old amounts, amounts)
   claim amounts.values().sum() == (old amounts).values().sum()
   claim if (old amounts).is_empty() { amounts.is_empty() }
 
@@ -32,17 +62,42 @@ fn Merger.pass_on(self, edit amounts: Amounts) {
   for i, name in @dissolved {
     invariant amounts.values().sum() + pooled == (old amounts).values().sum()
     invariant every gone in @dissolved[..i] { not amounts.has(gone) }
+    invariant pooled == pool(@dissolved[..i], old amounts)
+    invariant every other: Text {
+      (any gone in @dissolved[..i] { gone == other })
+        or amounts.get(other) == (old amounts).get(other)
+    }
 
     pooled += amounts.swap_remove(name) else 0
   }
 
-  if pooled == 0 { return }
+  prove every name: Text {
+    amount_of(amounts, name) == if @dissolves(name) { 0 } else { amount_of(old amounts, name) }
+  }
+
+  if pooled != 0 { @hand_out(pooled, edit amounts) }
+}
+
+fn Merger.hand_out(self, pooled: Int, edit amounts: Amounts) {
+  claim amounts.values().sum() == (old amounts).values().sum() + pooled
+  claim every name: Text {
+    @successors.has(name) or amounts.get(name) == (old amounts).get(name)
+  }
+
+  claim every name, weight in @successors {
+    gain = amount_of(amounts, name) - amount_of(old amounts, name)
+    is_fair_share(gain, pooled, weight, @successors.values().sum())
+  }
 
   heirs = @successors.keys().sorted()
-  shares = split(pooled, heirs.map(name => Int(@successors[name])))
+  weights = heirs.map(name => Int(@successors[name]))
+  prove weights.sum() == @successors.values().sum()
+  shares = split(pooled, weights)
   for i, name in heirs {
-    invariant amounts.values().sum() + pooled - shares[..i].sum() == (old amounts).values().sum()
-    invariant every gone in @dissolved { @successors.has(gone) or not amounts.has(gone) }
+    invariant amounts.values().sum() == (old amounts).values().sum() + shares[..i].sum()
+    invariant every j, heir in heirs {
+      amount_of(amounts, heir) == amount_of(old amounts, heir) + if j < i { shares[j] } else { 0 }
+    }
 
     amounts.get_or_insert(name, 0) += shares[i]
   }
@@ -73,17 +128,52 @@ fn check_year(mergers: [Merger], roster: Set<Text>) {
   }
 }
 
-// `original` is the municipalities before the first merger, and `mergers` is in order of year.
-pub type History { original: Set<Text>, mergers: List<Merger> }
+// Whether the mergers after one year and up to another, taken one by one, turn `before` into
+// `after`.
+pub spec fn chain_turns(
+  mergers: [Merger],
+  from_year: Int,
+  to_year: Int,
+  before: Amounts,
+  after: Amounts,
+) -> Bool {
+  last = mergers.last() else return identical(before, after)
+  earlier = mergers[..mergers.size - 1]
+  if from_year < last.year <= to_year {
+    any between: Amounts {
+      chain_turns(earlier, from_year, to_year, before, between) and last.turns(between, after)
+    }
+  } else {
+    chain_turns(earlier, from_year, to_year, before, after)
+  }
+}
+
+pub spec fn is_by_year(mergers: [Merger]) -> Bool {
+  every j in 0..mergers.size {
+    every i in 0..j { mergers[i].year <= mergers[j].year }
+  }
+}
+
+pub fn by_year(mergers: [Merger]) -> List<Merger> {
+  claim is_permutation(result, mergers) and is_by_year(result)
+
+  mergers.sorted_by(merger => merger.year)
+}
+
+// `original` is the municipalities before the first merger.
+pub type History { pub readonly original: Set<Text>, pub readonly mergers: List<Merger> }
+  claim is_by_year(@mergers)
 
 pub fn History.new(municipalities: [Name], mergers: [Merger]) -> History {
+  claim if succeeds { identical(result.mergers, by_year(mergers)) }
+
   var original = Set<Text>()
   for name in municipalities {
     if original.has(name) { fail Problem.listed_twice(name) }
     _ = original.add(name)
   }
 
-  in_order = mergers.sorted_by(merger => merger.year)
+  in_order = by_year(mergers)
   var roster = copy original
   for same_year in in_order.chunks_by(merger => merger.year) {
     check_year(same_year, roster)
@@ -102,13 +192,40 @@ pub fn History.municipalities_in(self, year: Int) -> Set<Text> {
   roster
 }
 
+// Whether everyone who isn't a successor in those years keeps just its own amount, or has nothing
+// if it's dissolved. The mergers may be in any order.
+pub spec fn only_successors_gain(
+  mergers: [Merger],
+  from_year: Int,
+  to_year: Int,
+  before: Amounts,
+  after: Amounts,
+) -> Bool {
+  every name: Text {
+    inherits = any merger in mergers {
+      from_year < merger.year <= to_year and merger.successors.has(name)
+    }
+
+    is_dissolved = any merger in mergers {
+      from_year < merger.year <= to_year and merger.dissolves(name)
+    }
+
+    inherits or amount_of(after, name) == if is_dissolved { 0 } else { amount_of(before, name) }
+  }
+}
+
 // Restates amounts of the municipalities of one year as amounts of those of a later year.
 pub fn History.pass_on(self, amounts: Amounts, from_year: Int, to_year: Int) -> Amounts {
   claim result.values().sum() == amounts.values().sum()
   claim if amounts.is_empty() { result.is_empty() }
+  claim chain_turns(@mergers, from_year, to_year, amounts, result)
+  claim only_successors_gain(@mergers, from_year, to_year, amounts, result)
 
   var passed = copy amounts
-  for merger in @mergers {
+  for i, merger in @mergers {
+    invariant chain_turns(@mergers[..i], from_year, to_year, amounts, passed)
+    invariant only_successors_gain(@mergers[..i], from_year, to_year, amounts, passed)
+
     if from_year < merger.year <= to_year { merger.pass_on(edit passed) }
   }
 
@@ -118,6 +235,7 @@ pub fn History.pass_on(self, amounts: Amounts, from_year: Int, to_year: Int) -> 
 pub fn History.pass_on_ledger(self, amounts: Ledger, from_year: Int, to_year: Int) -> Ledger {
   // The canton neither keeps nor makes up any of it.
   claim result.canton == amounts.canton
+  claim identical(result.municipalities, @pass_on(amounts.municipalities, from_year, to_year))
 
   Ledger.of(@pass_on(amounts.municipalities, from_year, to_year), amounts.canton) else never
 }

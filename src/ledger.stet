@@ -76,16 +76,19 @@ pub fn Ledger.minus(self, other: Ledger) -> Ledger {
 
 type Whole = Decimal(0)
 
+// Whether a share is less than a franc from its exact value.
+pub spec fn is_fair_share(share: Int, amount: Int, weight: Int, whole: Int) -> Bool {
+  opaque
+
+  -whole < share * whole - amount * weight < whole
+}
+
 // Divides an amount in proportion to the weights, by the largest remainder method. A tie goes to
 // the earlier weight, and a debt is divided just as a credit is.
 pub fn split(amount: Int, weights: [Int]) -> List<Int> {
   require weights.all(weight => weight >= 0), weights.sum() > 0
   claim result.size == weights.size and result.sum() == amount
-
-  // Each share is less than a franc from its exact value.
-  claim every i in 0..weights.size {
-    -weights.sum() < result[i] * weights.sum() - amount * weights[i] < weights.sum()
-  }
+  claim every i in 0..weights.size { is_fair_share(result[i], amount, weights[i], weights.sum()) }
 
   shares = Whole.units(amount).split_by_weights(weights) else panic("some weight is positive")
   shares.map(share => share.units)
