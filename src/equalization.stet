@@ -2,7 +2,7 @@
 import json { Json }
 import ./figures { Correction, TaxRecords, TaxYear }
 import ./formula { Formula, Window, Year }
-import ./history { History, Merger, Names, by_year, chain_turns, only_successors_gain }
+import ./history { History, Merger, Names, by_year, chain_turns, exists_in, only_successors_gain }
 import ./ledger { Ledger }
 import ./phasing { Phasing }
 import ./problem { Problem }
@@ -63,6 +63,10 @@ fn Case.formula_for(self, year: Int) -> Formula? {
 }
 
 fn Case.check_years(self) {
+  claim if succeeds {
+    every past in @transfers { past.year <= @current_year }
+  }
+
   var starts = Set<Int>()
   for formula in @formulas {
     if not starts.add(formula.from_year) { fail Problem.two_formulas(formula.from_year) }
@@ -80,12 +84,29 @@ fn Case.check_years(self) {
   }
 }
 
+spec fn Case.has_municipality(self, name: Str, year: Int) -> Bool {
+  is_original = any listed in @municipalities { listed == name }
+  exists_in(year, name, is_original, by_year(@mergers))
+}
+
+// Whether a ledger lists nobody but today's municipalities.
+spec fn Case.is_for_today(self, amounts: Ledger) -> Bool {
+  every name, _ in amounts.municipalities { @has_municipality(name, @current_year) }
+}
+
 spec fn Case.is_source_of(self, records: Checked) -> Bool {
-  identical(records.history.mergers, by_year(@mergers))
+  identical(records.history.mergers, by_year(@mergers)) and every name: Text {
+    records.history.original.has(name) == any listed in @municipalities { listed == name }
+  }
 }
 
 fn Case.checked(self) -> Checked {
   claim if succeeds { @is_source_of(result) }
+  claim if succeeds {
+    every year, amounts in result.paid {
+      year <= @current_year and result.history.covers(amounts.municipalities, year)
+    }
+  }
 
   @check_years()
   history = History.new(@municipalities, @mergers)
@@ -110,6 +131,8 @@ fn Case.affected_years(self) -> List<(Year, Formula)> {
 
 fn Case.review(self, year: Year, in_force: Formula, paid: Ledger, records: Checked) -> Review {
   proved require @is_source_of(records)
+  proved require year <= @current_year and records.history.covers(paid.municipalities, year)
+  claim if succeeds { @is_for_today(result.passed_on) }
   claim if succeeds { is_passed_on(result) }
   claim if succeeds { @reaches_successors(result) }
 
@@ -156,6 +179,37 @@ pub fn correct(case: Case) -> Outcome fails Problem {
 
   claim if succeeds {
     every review in result.reviews { case.reaches_successors(review) }
+  }
+
+  // The table has a row for each of today's municipalities, once, and for nobody else.
+  claim if succeeds {
+    every name: Text {
+      result.municipalities.has(name) == case.has_municipality(name, case.current_year)
+    }
+  }
+
+  claim if succeeds {
+    every i in 1..result.municipalities.size {
+      result.municipalities[i - 1] < result.municipalities[i]
+    }
+  }
+
+  // Nothing is left under any other name, where it would drop out of the table.
+  claim if succeeds {
+    case.is_for_today(result.totals)
+      and (every review in result.reviews { case.is_for_today(review.passed_on) })
+      and every year in result.schedule { case.is_for_today(year) }
+  }
+
+  // Each party's total is its differences from the years reviewed.
+  claim if succeeds {
+    every name: Text {
+      result.totals.amount(name) == result.reviews.sum(review => review.passed_on.amount(name))
+    }
+  }
+
+  claim if succeeds {
+    result.totals.canton == result.reviews.sum(review => review.passed_on.canton)
   }
 
   // In the end, each party has paid or received just its differences from the years reviewed.

@@ -81,6 +81,9 @@ pub fn TaxRecords.tax_bases(
   history: History,
 ) -> Map<Text, TaxBase> {
   require window.last <= year
+  claim if succeeds {
+    every name: Text { result.has(name) == history.has(name, year) }
+  }
 
   names = history.municipalities_in(year).keys().sorted()
   var bases = Map.of(names, name => (name, TaxBase { revenue: 0, population: 0 }))

@@ -50,6 +50,8 @@ fn Merger.pass_on(self, edit amounts: Amounts) {
   claim amounts.values().sum() == (old amounts).values().sum()
   claim if (old amounts).is_empty() { amounts.is_empty() }
 
+  claim every name, _ in amounts { (old amounts).has(name) or @successors.has(name) }
+
   // Nothing stays with a municipality that's gone.
   claim every name in @dissolved { @successors.has(name) or not amounts.has(name) }
 
@@ -103,9 +105,38 @@ fn Merger.hand_out(self, pooled: Int, edit amounts: Amounts) {
   }
 }
 
+// Whether a municipality exists after the merger.
+spec fn Merger.leaves(self, name: Str, existed: Bool) -> Bool {
+  @successors.has(name) or (existed and not @dissolves(name))
+}
+
+// Whether a municipality exists in a year, given whether it did before the first of the mergers.
+pub spec fn exists_in(year: Int, name: Str, is_original: Bool, mergers: [Merger]) -> Bool {
+  last = mergers.last() else return is_original
+  existed = exists_in(year, name, is_original, mergers[..mergers.size - 1])
+  if last.year <= year { last.leaves(name, existed) } else { existed }
+}
+
 fn Merger.change_roster(self, edit roster: Set<Text>) {
-  for name in @dissolved { _ = roster.swap_remove(name) }
-  for name, _ in @successors { _ = roster.add(name) }
+  claim every name: Text { roster.has(name) == @leaves(name, (old roster).has(name)) }
+
+  for i, name in @dissolved {
+    invariant every other: Text {
+      roster.has(other)
+        == ((old roster).has(other) and not any gone in @dissolved[..i] { gone == other })
+    }
+
+    _ = roster.swap_remove(name)
+  }
+
+  spec kept = roster
+  for name, _ in @successors {
+    invariant every other: Text {
+      roster.has(other) == (kept.has(other) or (@successors.has(other) and not _rest.has(other)))
+    }
+
+    _ = roster.add(name)
+  }
 }
 
 // Checks one year's mergers. They take effect together, so none may depend on another.
@@ -166,6 +197,11 @@ pub type History { pub readonly original: Set<Text>, pub readonly mergers: List<
 
 pub fn History.new(municipalities: [Name], mergers: [Merger]) -> History {
   claim if succeeds { identical(result.mergers, by_year(mergers)) }
+  claim if succeeds {
+    every name: Text {
+      result.original.has(name) == any listed in municipalities { listed == name }
+    }
+  }
 
   var original = Set<Text>()
   for name in municipalities {
@@ -183,9 +219,24 @@ pub fn History.new(municipalities: [Name], mergers: [Merger]) -> History {
   History { original, mergers: in_order }
 }
 
+pub spec fn History.has(self, name: Str, year: Int) -> Bool {
+  exists_in(year, name, @original.has(name), @mergers)
+}
+
+// Whether everyone who has an amount is a municipality of the year.
+pub spec fn History.covers(self, amounts: Amounts, year: Int) -> Bool {
+  every name, _ in amounts { @has(name, year) }
+}
+
 pub fn History.municipalities_in(self, year: Int) -> Set<Text> {
+  claim every name: Text { result.has(name) == @has(name, year) }
+
   var roster = copy @original
-  for merger in @mergers {
+  for i, merger in @mergers {
+    invariant every name: Text {
+      roster.has(name) == exists_in(year, name, @original.has(name), @mergers[..i])
+    }
+
     if merger.year <= year { merger.change_roster(edit roster) }
   }
 
@@ -214,6 +265,25 @@ pub spec fn only_successors_gain(
   }
 }
 
+// If the first `count` mergers are just those up to a year, then they leave that year's roster.
+proof fn roster_after_first(mergers: [Merger], count: Int, year: Int, later: Int) {
+  require is_by_year(mergers), 0 <= count <= mergers.size
+  claim if year <= later
+      and (count == 0 or mergers[count - 1].year <= year)
+      and (count == mergers.size or mergers[count].year > year) {
+    every name: Text {
+      every is_original: Bool {
+        exists_in(later, name, is_original, mergers[..count])
+          == exists_in(year, name, is_original, mergers)
+      }
+    }
+  }
+
+  if mergers.size > 0 {
+    roster_after_first(mergers[..mergers.size - 1], min(count, mergers.size - 1), year, later)
+  }
+}
+
 // Restates amounts of the municipalities of one year as amounts of those of a later year.
 pub fn History.pass_on(self, amounts: Amounts, from_year: Int, to_year: Int) -> Amounts {
   claim result.values().sum() == amounts.values().sum()
@@ -221,14 +291,28 @@ pub fn History.pass_on(self, amounts: Amounts, from_year: Int, to_year: Int) -> 
   claim chain_turns(@mergers, from_year, to_year, amounts, result)
   claim only_successors_gain(@mergers, from_year, to_year, amounts, result)
 
+  // Nothing is left with a municipality that's gone by then.
+  claim if from_year <= to_year and @covers(amounts, from_year) { @covers(result, to_year) }
+
   var passed = copy amounts
   for i, merger in @mergers {
     invariant chain_turns(@mergers[..i], from_year, to_year, amounts, passed)
     invariant only_successors_gain(@mergers[..i], from_year, to_year, amounts, passed)
+    invariant if from_year <= to_year and @covers(amounts, from_year) {
+      every name, _ in passed {
+        if i == 0 or @mergers[i - 1].year <= from_year {
+          @has(name, from_year)
+        } else {
+          exists_in(to_year, name, @original.has(name), @mergers[..i])
+        }
+      }
+    }
 
+    proof roster_after_first(@mergers, i, from_year, to_year)
     if from_year < merger.year <= to_year { merger.pass_on(edit passed) }
   }
 
+  proof roster_after_first(@mergers, @mergers.size, from_year, to_year)
   passed
 }
 

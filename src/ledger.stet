@@ -48,6 +48,9 @@ pub fn Ledger.book(edit self, name: Str, amount: Int) {
 pub fn Ledger.plus(self, other: Ledger) -> Ledger {
   claim result.canton == @canton + other.canton
   claim every name: Text { result.amount(name) == @amount(name) + other.amount(name) }
+  claim every name: Text {
+    result.municipalities.has(name) == (@municipalities.has(name) or other.municipalities.has(name))
+  }
 
   var sum = copy self
   for name, amount in other.municipalities {
@@ -62,6 +65,9 @@ pub fn Ledger.plus(self, other: Ledger) -> Ledger {
 pub fn Ledger.minus(self, other: Ledger) -> Ledger {
   claim result.canton == @canton - other.canton
   claim every name: Text { result.amount(name) == @amount(name) - other.amount(name) }
+  claim every name: Text {
+    result.municipalities.has(name) == (@municipalities.has(name) or other.municipalities.has(name))
+  }
 
   var difference = copy self
   for name, amount in other.municipalities {

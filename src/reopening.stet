@@ -14,13 +14,27 @@ pub PastTransfers is Json
 
 // Checks the past transfers, and returns them by year.
 pub fn paid_by_year(transfers: [PastTransfers], history: History) -> Map<Int, Ledger> {
+  claim if succeeds {
+    every year, amounts in result { history.covers(amounts.municipalities, year) }
+  }
+
+  claim if succeeds {
+    every year, _ in result {
+      any past in transfers { past.year == year }
+    }
+  }
+
   var paid = Map<Int, Ledger>()
   for past in transfers {
+    invariant every year, amounts in paid { history.covers(amounts.municipalities, year) }
+
     if paid.has(past.year) { fail Problem.year_given_twice(past.year, :transfers) }
 
     roster = history.municipalities_in(past.year)
     var amounts = Map<Text, Int>(), volume = Int(past.canton).abs()
     for name, amount in past.municipalities {
+      invariant history.covers(amounts, past.year)
+
       if not roster.has(name) { fail Problem.does_not_exist(name, past.year, :transfers) }
       amounts[name] = amount
 
