@@ -58,11 +58,43 @@ type Checked {
   paid: Map<Int, Ledger>,
 }
 
+// Whether a formula is the latest one to have started by a year.
+spec fn Case.is_in_force(self, rules: Formula, year: Int) -> Bool {
+  @formulas.has(rules)
+    and rules.from_year <= year
+    and not any other in @formulas { rules.from_year < other.from_year <= year }
+}
+
+spec fn Case.has_distinct_formulas(self) -> Bool {
+  every j in 0..@formulas.size {
+    every i in 0..j { @formulas[i].from_year != @formulas[j].from_year }
+  }
+}
+
+// Whether a year's window, by the formula that's in force then, includes a corrected tax year.
+spec fn Case.averages_error(self, year: Int) -> Bool {
+  opaque
+
+  any rules in @formulas {
+    @is_in_force(rules, year) and any correction in @corrections {
+      0 <= year - rules.lag_years - correction.year < rules.window_years
+    }
+  }
+}
+
+spec fn Case.was_paid(self, year: Int) -> Bool {
+  any past in @transfers { past.year == year }
+}
+
 fn Case.formula_for(self, year: Int) -> Formula? {
+  claim (result is none) == @formulas.all(rules => rules.from_year > year)
+  claim if result is some(rules) { @is_in_force(rules, year) }
+
   @formulas.filter(formula => formula.from_year <= year).max_by(formula => formula.from_year)
 }
 
 fn Case.check_years(self) {
+  claim if succeeds { @has_distinct_formulas() }
   claim if succeeds {
     every past in @transfers { past.year <= @current_year }
   }
@@ -101,7 +133,11 @@ spec fn Case.is_source_of(self, records: Checked) -> Bool {
 }
 
 fn Case.checked(self) -> Checked {
-  claim if succeeds { @is_source_of(result) }
+  claim if succeeds { @is_source_of(result) and @has_distinct_formulas() }
+  claim if succeeds {
+    every year: Int { result.paid.has(year) == @was_paid(year) }
+  }
+
   claim if succeeds {
     every year, amounts in result.paid {
       year <= @current_year and result.history.covers(amounts.municipalities, year)
@@ -118,11 +154,35 @@ fn Case.checked(self) -> Checked {
 
 // Returns each year whose window includes a corrected tax year, with its formula.
 fn Case.affected_years(self) -> List<(Year, Formula)> {
+  proved require @has_distinct_formulas()
+  claim every entry in result { @averages_error(entry.0) and @is_in_force(entry.1, entry.0) }
+  claim every year: Year {
+    if @averages_error(year) {
+      any entry in result { entry.0 == year }
+    }
+  }
+
+  claim every j in 0..result.size {
+    every i in 0..j { result[i].0 < result[j].0 }
+  }
+
   tax_years = Set.of(@corrections.map(correction => Int(correction.year)))
   var affected = List<(Year, Formula)>()
   for year in 1..=formula.last_year {
+    invariant every entry in affected {
+      entry.0 < year and @averages_error(entry.0) and @is_in_force(entry.1, entry.0)
+    }
+
+    invariant every earlier in 1..year {
+      if @averages_error(earlier) {
+        any entry in affected { entry.0 == earlier }
+      }
+    }
+
     in_force = @formula_for(year) else continue
     window = in_force.window(year)
+    prove @averages_error(year)
+      == any correction in @corrections { window.first <= correction.year <= window.last }
     if tax_years.any(tax_year => window.has(tax_year)) { affected.push((year, in_force)) }
   }
 
@@ -133,7 +193,7 @@ fn Case.review(self, year: Year, in_force: Formula, paid: Ledger, records: Check
   proved require @is_source_of(records)
   proved require year <= @current_year and records.history.covers(paid.municipalities, year)
   claim if succeeds { @is_for_today(result.passed_on) }
-  claim if succeeds { is_passed_on(result) }
+  claim if succeeds { result.year == year and is_passed_on(result) }
   claim if succeeds { @reaches_successors(result) }
 
   history = records.history
@@ -173,6 +233,35 @@ spec fn Case.reaches_successors(self, review: Review) -> Bool {
 
 // Reruns every paid year whose window includes a correction, and works out who owes what and when.
 pub fn correct(case: Case) -> Outcome fails Problem {
+  // Every paid year whose window includes the error is rerun, and no other.
+  claim if succeeds {
+    every review in result.reviews {
+      case.averages_error(review.year) and case.was_paid(review.year)
+    }
+  }
+
+  claim if succeeds {
+    every year: Year {
+      if case.averages_error(year) {
+        result.unpaid_years.has(year) or any review in result.reviews { review.year == year }
+      }
+    }
+  }
+
+  // No past year escapes by being listed as unpaid.
+  claim if succeeds {
+    every year in result.unpaid_years {
+      year >= case.current_year and case.averages_error(year) and not case.was_paid(year)
+    }
+  }
+
+  // No year is charged twice.
+  claim if succeeds {
+    every j in 0..result.reviews.size {
+      every i in 0..j { result.reviews[i].year < result.reviews[j].year }
+    }
+  }
+
   claim if succeeds {
     every review in result.reviews { is_passed_on(review) }
   }
@@ -227,7 +316,14 @@ pub fn correct(case: Case) -> Outcome fails Problem {
 
   records = case.checked()
   var reviews = List<Review>(), unpaid_years = List<Int>(), totals = Ledger.empty()
-  for (year, in_force) in case.affected_years() {
+  affected = case.affected_years()
+  for at, (year, in_force) in affected {
+    invariant every entry in affected[..at] {
+      unpaid_years.has(entry.0) or any done in reviews { done.year == entry.0 }
+    }
+
+    invariant every done in reviews { at > 0 and done.year <= affected[at - 1].0 }
+
     if records.paid.get(year) is some(paid) {
       review = case.review(year, in_force, paid, records)
       totals = totals.plus(review.passed_on)

@@ -19,8 +19,8 @@ pub fn paid_by_year(transfers: [PastTransfers], history: History) -> Map<Int, Le
   }
 
   claim if succeeds {
-    every year, _ in result {
-      any past in transfers { past.year == year }
+    every year: Int {
+      result.has(year) == any past in transfers { past.year == year }
     }
   }
 
