@@ -135,6 +135,12 @@ spec fn Case.is_source_of(self, records: Checked) -> Bool {
 fn Case.checked(self) -> Checked {
   claim if succeeds { @is_source_of(result) and @has_distinct_formulas() }
   claim if succeeds {
+    every past in @transfers {
+      result.paid.get(past.year) is some(paid) and past.matches(paid)
+    }
+  }
+
+  claim if succeeds {
     every year: Int { result.paid.has(year) == @was_paid(year) }
   }
 
@@ -192,6 +198,10 @@ fn Case.affected_years(self) -> List<(Year, Formula)> {
 fn Case.review(self, year: Year, in_force: Formula, paid: Ledger, records: Checked) -> Review {
   proved require @is_source_of(records)
   proved require year <= @current_year and records.history.covers(paid.municipalities, year)
+  claim if succeeds {
+    identical(result.comparison.paid, paid) and result.comparison.goes_by(@threshold)
+  }
+
   claim if succeeds { @is_for_today(result.passed_on) }
   claim if succeeds { result.year == year and is_passed_on(result) }
   claim if succeeds { @reaches_successors(result) }
@@ -231,6 +241,13 @@ spec fn Case.reaches_successors(self, review: Review) -> Bool {
   }
 }
 
+// Whether a review starts from the case's own transfers for its year.
+spec fn Case.has_paid(self, review: Review) -> Bool {
+  every past in @transfers {
+    if past.year == review.year { past.matches(review.comparison.paid) }
+  }
+}
+
 // Reruns every paid year whose window includes a correction, and works out who owes what and when.
 pub fn correct(case: Case) -> Outcome fails Problem {
   // Every paid year whose window includes the error is rerun, and no other.
@@ -260,6 +277,17 @@ pub fn correct(case: Case) -> Outcome fails Problem {
     every j in 0..result.reviews.size {
       every i in 0..j { result.reviews[i].year < result.reviews[j].year }
     }
+  }
+
+  // Each rerun is compared with what was paid for its year, by the case's own threshold.
+  claim if succeeds {
+    every review in result.reviews {
+      case.has_paid(review) and review.comparison.goes_by(case.threshold)
+    }
+  }
+
+  claim if succeeds {
+    result.threshold == case.threshold and result.current_year == case.current_year
   }
 
   claim if succeeds {

@@ -2,7 +2,7 @@
 import json { Json }
 import ./formula { Year, max_francs }
 import ./history { History }
-import ./ledger { Ledger, Name }
+import ./ledger { Ledger, Name, amount_of }
 import ./problem { Problem }
 
 pub type Transfer = Int where -max_francs <= it <= max_francs
@@ -11,6 +11,12 @@ pub type Transfer = Int where -max_francs <= it <= max_francs
 pub data PastTransfers { year: Year, canton: Transfer, municipalities: Map<Name, Transfer> }
 
 pub PastTransfers is Json
+
+// Whether a ledger has just these transfers.
+pub spec fn PastTransfers.matches(self, amounts: Ledger) -> Bool {
+  amounts.canton == @canton
+    and every name: Text { amounts.amount(name) == (@municipalities.get(name) else 0) }
+}
 
 // Checks the past transfers, and returns them by year.
 pub fn paid_by_year(transfers: [PastTransfers], history: History) -> Map<Int, Ledger> {
@@ -24,8 +30,18 @@ pub fn paid_by_year(transfers: [PastTransfers], history: History) -> Map<Int, Le
     }
   }
 
+  claim if succeeds {
+    every past in transfers {
+      result.get(past.year) is some(amounts) and past.matches(amounts)
+    }
+  }
+
   var paid = Map<Int, Ledger>()
-  for past in transfers {
+  for at, past in transfers {
+    invariant every done in transfers[..at] {
+      paid.get(done.year) is some(amounts) and done.matches(amounts)
+    }
+
     invariant every year, amounts in paid { history.covers(amounts.municipalities, year) }
 
     if paid.has(past.year) { fail Problem.year_given_twice(past.year, :transfers) }
@@ -34,6 +50,10 @@ pub fn paid_by_year(transfers: [PastTransfers], history: History) -> Map<Int, Le
     var amounts = Map<Text, Int>(), volume = Int(past.canton).abs()
     for name, amount in past.municipalities {
       invariant history.covers(amounts, past.year)
+      invariant every other: Text {
+        amount_of(amounts, other)
+          == if _rest.has(other) { 0 } else { past.municipalities.get(other) else 0 }
+      }
 
       if not roster.has(name) { fail Problem.does_not_exist(name, past.year, :transfers) }
       amounts[name] = amount
@@ -53,7 +73,22 @@ pub fn paid_by_year(transfers: [PastTransfers], history: History) -> Map<Int, Le
 // How the size of a year's differences is measured. The canton counts as a party in both.
 pub type Measure = largest_difference | total_moved
 
+pub spec fn Measure.gives(self, size: Int, difference: Ledger) -> Bool {
+  opaque
+
+  amounts = difference.municipalities.values()
+  canton = difference.canton.abs()
+  match self {
+    :largest_difference => size >= canton
+      and (every amount in amounts { size >= amount.abs() })
+      and (size == canton or any amount in amounts { size == amount.abs() })
+    :total_moved => 2 * size == canton + amounts.sum(amount => amount.abs())
+  }
+}
+
 pub fn Measure.of(self, difference: Ledger) -> Int {
+  claim @gives(result, difference)
+
   match self {
     :largest_difference => largest(difference)
     :total_moved => moved(difference)
@@ -104,7 +139,19 @@ pub data Comparison {
 
 pub Comparison is Json
 
+// Whether the differences are the rerun less what was paid, and the threshold decides on them.
+pub spec fn Comparison.goes_by(self, threshold: Threshold) -> Bool {
+  @difference.canton == @rerun.canton - @paid.canton
+    and (every name: Text {
+      @difference.amount(name) == @rerun.amount(name) - @paid.amount(name)
+    })
+    and threshold.measure.gives(@size, @difference)
+    and @is_reopened == (@size >= threshold.francs)
+}
+
 pub fn compare(paid: Ledger, rerun: Ledger, threshold: Threshold) -> Comparison {
+  claim identical(result.paid, paid) and identical(result.rerun, rerun)
+  claim result.goes_by(threshold)
   claim result.is_reopened == (threshold.measure.of(result.difference) >= threshold.francs)
   claim every name: Text {
     result.difference.amount(name) == rerun.amount(name) - paid.amount(name)
