@@ -135,6 +135,10 @@ spec fn Case.is_source_of(self, records: Checked) -> Bool {
 fn Case.checked(self) -> Checked {
   claim if succeeds { @is_source_of(result) and @has_distinct_formulas() }
   claim if succeeds {
+    result.reported.matches(@figures) and result.corrected.corrects(result.reported, @corrections)
+  }
+
+  claim if succeeds {
     every past in @transfers {
       result.paid.get(past.year) is some(paid) and past.matches(paid)
     }

@@ -2,7 +2,7 @@
 import json { Json }
 import ./formula { TaxBase, Window, Year, max_francs, max_residents }
 import ./history { History }
-import ./ledger { Amounts, Name }
+import ./ledger { Amounts, Name, amount_of }
 import ./problem { Problem, Source }
 
 pub type Revenue = Int where 0 <= it <= max_francs
@@ -31,15 +31,73 @@ fn Totals.check_size(self, year: Int, source: Source) {
   }
 }
 
+spec fn Totals.matches(self, tax_year: TaxYear) -> Bool {
+  every name: Text {
+    if tax_year.municipalities.get(name) is some(reported) {
+      @revenues.get(name) == Int(reported.revenue)
+        and @populations.get(name) == Int(reported.population)
+    } else {
+      not @revenues.has(name) and not @populations.has(name)
+    }
+  }
+}
+
+// Whether the records hold just these figures.
+pub spec fn TaxRecords.matches(self, tax_years: [TaxYear]) -> Bool {
+  opaque
+
+  (every year, _ in @years {
+    any tax_year in tax_years { tax_year.year == year }
+  })
+    and every tax_year in tax_years {
+      @years.get(tax_year.year) is some(totals) and totals.matches(tax_year)
+    }
+}
+
 pub fn TaxRecords.new(tax_years: [TaxYear], history: History) -> TaxRecords {
+  claim if succeeds { result.matches(tax_years) }
+
+  // Figures are refused unless they cover just the municipalities of their year.
+  claim if succeeds {
+    every tax_year in tax_years {
+      every name: Text {
+        tax_year.municipalities.has(name) == history.has(name, tax_year.year)
+      }
+    }
+  }
+
   var years = Map<Int, Totals>()
-  for tax_year in tax_years {
+  for at, tax_year in tax_years {
+    invariant every known, _ in years {
+      any done in tax_years[..at] { done.year == known }
+    }
+
+    invariant every done in tax_years[..at] {
+      years.get(done.year) is some(totals) and totals.matches(done)
+    }
+
+    invariant every done in tax_years[..at] {
+      every name: Text {
+        done.municipalities.has(name) == history.has(name, done.year)
+      }
+    }
+
     year = tax_year.year
     if years.has(year) { fail Problem.year_given_twice(year, :figures) }
 
     roster = history.municipalities_in(year)
     var totals = Totals { revenues: Map(), populations: Map() }
     for name, reported in tax_year.municipalities {
+      invariant every other: Text {
+        if tax_year.municipalities.get(other) is some(given) and not _rest.has(other) {
+          roster.has(other)
+            and totals.revenues.get(other) == Int(given.revenue)
+            and totals.populations.get(other) == Int(given.population)
+        } else {
+          not totals.revenues.has(other) and not totals.populations.has(other)
+        }
+      }
+
       if not roster.has(name) { fail Problem.does_not_exist(name, year, :figures) }
       totals.revenues[name] = reported.revenue
       totals.populations[name] = reported.population
@@ -56,9 +114,53 @@ pub fn TaxRecords.new(tax_years: [TaxYear], history: History) -> TaxRecords {
   TaxRecords { years }
 }
 
+spec fn revenue_in(years: Map<Int, Totals>, year: Int, name: Str) -> Int? {
+  totals = try years.get(year)
+  totals.revenues.get(name)
+}
+
+// Whether each correction has replaced a revenue that was there, and nothing else has changed.
+spec fn are_applied(
+  corrections: [Correction],
+  before: Map<Int, Totals>,
+  after: Map<Int, Totals>,
+) -> Bool {
+  are_replaced = every correction in corrections {
+    revenue_in(before, correction.year, correction.municipality) is not none
+      and revenue_in(after, correction.year, correction.municipality) == Int(correction.revenue)
+  }
+
+  others_stay = every year: Int {
+    every name: Text {
+      revenue_in(after, year, name) == revenue_in(before, year, name)
+        or any correction in corrections {
+          correction.year == year and correction.municipality == name
+        }
+    }
+  }
+
+  populations_stay = every year: Int {
+    after.has(year) == before.has(year)
+      and if before.has(year) { identical(after[year].populations, before[year].populations) }
+  }
+
+  are_replaced and others_stay and populations_stay
+}
+
+pub spec fn TaxRecords.corrects(self, reported: TaxRecords, corrections: [Correction]) -> Bool {
+  opaque
+
+  are_applied(corrections, reported.years, @years)
+}
+
 pub fn TaxRecords.corrected(self, corrections: [Correction]) -> TaxRecords {
+  claim if succeeds { result.corrects(self, corrections) }
+
   var years = copy @years, done = Set<(Text, Int)>()
-  for correction in corrections {
+  for at, correction in corrections {
+    invariant are_applied(corrections[..at], @years, years)
+    invariant every earlier in corrections[..at] { done.has((earlier.municipality, earlier.year)) }
+
     name = correction.municipality
     year = correction.year
     edit totals = years.get(year) else fail Problem.year_missing(year, :figures)
