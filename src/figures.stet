@@ -1,7 +1,7 @@
 // The populations and revenues of each tax year, and their totals over an averaging window.
 import json { Json }
 import ./formula { TaxBase, Window, Year, max_francs, max_residents }
-import ./history { History }
+import ./history { History, chain_turns }
 import ./ledger { Amounts, Name, amount_of }
 import ./problem { Problem, Source }
 
@@ -174,6 +174,94 @@ pub fn TaxRecords.corrected(self, corrections: [Correction]) -> TaxRecords {
   TaxRecords { years }
 }
 
+spec fn base_of(bases: Map<Text, TaxBase>, name: Str) -> TaxBase {
+  bases.get(name) else TaxBase { revenue: 0, population: 0 }
+}
+
+// Whether `bases` adds up the tax years from `first` to `last`, each passed on through the mergers
+// until `year`.
+pub spec fn TaxRecords.add_up_to(
+  self,
+  bases: Map<Text, TaxBase>,
+  first: Int,
+  last: Int,
+  year: Int,
+  history: History,
+) -> Bool {
+  decreases max(last - first + 1, 0)
+
+  if last < first {
+    return every _, base in bases { base.revenue == 0 and base.population == 0 }
+  }
+
+  totals = @years.get(last) else return false
+  any earlier: Map<Text, TaxBase> {
+    @add_up_to(earlier, first, last - 1, year, history)
+      and totals.are_added(earlier, bases, last, year, history)
+  }
+}
+
+spec fn Totals.are_added(
+  self,
+  before: Map<Text, TaxBase>,
+  after: Map<Text, TaxBase>,
+  tax_year: Int,
+  year: Int,
+  history: History,
+) -> Bool {
+  opaque
+
+  has_revenues = any passed: Amounts {
+    chain_turns(history.mergers, tax_year, year, @revenues, passed) and every name: Text {
+      base_of(after, name).revenue == base_of(before, name).revenue + amount_of(passed, name)
+    }
+  }
+
+  has_populations = any passed: Amounts {
+    chain_turns(history.mergers, tax_year, year, @populations, passed) and every name: Text {
+      base_of(after, name).population == base_of(before, name).population + amount_of(passed, name)
+    }
+  }
+
+  has_revenues and has_populations
+}
+
+fn Totals.add_to(self, edit bases: Map<Text, TaxBase>, tax_year: Int, year: Int, history: History) {
+  claim @are_added(old bases, bases, tax_year, year, history)
+  claim every name: Text { bases.has(name) == (old bases).has(name) }
+
+  revenues = history.pass_on(@revenues, tax_year, year)
+  for name, revenue in revenues {
+    invariant every other: Text {
+      base_of(bases, other).revenue
+        == base_of(old bases, other).revenue
+          + if _rest.has(other) { 0 } else { amount_of(revenues, other) }
+    }
+
+    invariant every other: Text {
+      base_of(bases, other).population == base_of(old bases, other).population
+    }
+
+    bases[name].revenue += revenue
+  }
+
+  populations = history.pass_on(@populations, tax_year, year)
+  for name, population in populations {
+    invariant every other: Text {
+      base_of(bases, other).revenue
+        == base_of(old bases, other).revenue + amount_of(revenues, other)
+    }
+
+    invariant every other: Text {
+      base_of(bases, other).population
+        == base_of(old bases, other).population
+          + if _rest.has(other) { 0 } else { amount_of(populations, other) }
+    }
+
+    bases[name].population += population
+  }
+}
+
 // Adds up a window's figures for the municipalities of `year`, in order of name. One that's newer
 // than a tax year counts its predecessors' figures.
 pub fn TaxRecords.tax_bases(
@@ -183,28 +271,43 @@ pub fn TaxRecords.tax_bases(
   history: History,
 ) -> Map<Text, TaxBase> {
   require window.last <= year
+  claim if succeeds { @add_up_to(result, window.first, window.last, year, history) }
   claim if succeeds {
     every name: Text { result.has(name) == history.has(name, year) }
   }
 
   names = history.municipalities_in(year).keys().sorted()
   var bases = Map.of(names, name => (name, TaxBase { revenue: 0, population: 0 }))
-  for tax_year in window.first..=window.last {
-    totals = @years.get(tax_year) else fail Problem.year_missing(tax_year, :figures)
-    for name, revenue in history.pass_on(totals.revenues, tax_year, year) {
-      bases[name].revenue += revenue
-    }
+  for tax_year in window.first..window.last + 1 {
+    invariant @add_up_to(bases, window.first, tax_year - 1, year, history)
 
-    for name, population in history.pass_on(totals.populations, tax_year, year) {
-      bases[name].population += population
-    }
+    totals = @years.get(tax_year) else fail Problem.year_missing(tax_year, :figures)
+    totals.add_to(edit bases, tax_year, year, history)
   }
 
   bases
 }
 
+// Whether `residents` is the populations of the latest tax year, passed on until `year`.
+pub spec fn TaxRecords.have_residents(
+  self,
+  residents: Amounts,
+  year: Int,
+  history: History,
+) -> Bool {
+  opaque
+
+  any latest, totals in @years {
+    latest <= year
+      and not (any later, _ in @years { latest < later <= year })
+      and chain_turns(history.mergers, latest, year, totals.populations, residents)
+  }
+}
+
 // Returns the latest populations, restated for the municipalities of `year`.
 pub fn TaxRecords.residents(self, year: Int, history: History) -> Amounts {
+  claim if succeeds { @have_residents(result, year, history) }
+
   latest = @years.keys().filter(tax_year => tax_year <= year).max()
     else fail Problem.year_missing(year, :figures)
   history.pass_on(@years[latest].populations, latest, year)
