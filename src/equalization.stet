@@ -1,7 +1,7 @@
 // The library's entry point: `correct` takes a Case and returns its Outcome. It uses no ports.
 import json { Json }
 import ./figures { Correction, TaxRecords, TaxYear }
-import ./formula { Formula, Window, Year }
+import ./formula { Formula, TaxBase, Window, Year }
 import ./history { History, Merger, Names, by_year, chain_turns, exists_in, only_successors_gain }
 import ./ledger { Ledger }
 import ./phasing { Phasing }
@@ -127,17 +127,16 @@ spec fn Case.is_for_today(self, amounts: Ledger) -> Bool {
 }
 
 spec fn Case.is_source_of(self, records: Checked) -> Bool {
-  identical(records.history.mergers, by_year(@mergers)) and every name: Text {
-    records.history.original.has(name) == any listed in @municipalities { listed == name }
-  }
+  records.reported.matches(@figures)
+    and records.corrected.corrects(records.reported, @corrections)
+    and identical(records.history.mergers, by_year(@mergers))
+    and every name: Text {
+      records.history.original.has(name) == any listed in @municipalities { listed == name }
+    }
 }
 
 fn Case.checked(self) -> Checked {
   claim if succeeds { @is_source_of(result) and @has_distinct_formulas() }
-  claim if succeeds {
-    result.reported.matches(@figures) and result.corrected.corrects(result.reported, @corrections)
-  }
-
   claim if succeeds {
     every past in @transfers {
       result.paid.get(past.year) is some(paid) and past.matches(paid)
@@ -206,6 +205,7 @@ fn Case.review(self, year: Year, in_force: Formula, paid: Ledger, records: Check
     identical(result.comparison.paid, paid) and result.comparison.goes_by(@threshold)
   }
 
+  claim if succeeds { is_rerun(result, in_force, records) }
   claim if succeeds { @is_for_today(result.passed_on) }
   claim if succeeds { result.year == year and is_passed_on(result) }
   claim if succeeds { @reaches_successors(result) }
@@ -215,6 +215,8 @@ fn Case.review(self, year: Year, in_force: Formula, paid: Ledger, records: Check
   as_reported = in_force.equalize(records.reported.tax_bases(window, year, history))
   rerun = in_force.equalize(records.corrected.tax_bases(window, year, history))
   comparison = reopening.compare(paid, rerun, @threshold)
+  prove history.covers(rerun.municipalities, year)
+  prove history.covers(comparison.difference.municipalities, year)
   Review {
     year,
     window,
@@ -252,6 +254,30 @@ spec fn Case.has_paid(self, review: Review) -> Bool {
   }
 }
 
+// Whether a review's rerun is a formula's result on the corrected figures of its window.
+spec fn is_rerun(review: Review, rules: Formula, records: Checked) -> Bool {
+  opaque
+
+  (year, window, history) = (review.year, review.window, records.history)
+  window.last == year - rules.lag_years
+    and window.first == window.last - rules.window_years + 1
+    and any bases: Map<Text, TaxBase> {
+      records.corrected.add_up_to(bases, window.first, window.last, year, history)
+        and (every name: Text { bases.has(name) == history.has(name, year) })
+        and rules.gives(review.comparison.rerun, bases)
+    }
+}
+
+spec fn Case.are_reruns(self, reviews: [Review], records: Checked) -> Bool {
+  opaque
+
+  every review in reviews {
+    any rules in @formulas {
+      @is_in_force(rules, review.year) and is_rerun(review, rules, records)
+    }
+  }
+}
+
 // Reruns every paid year whose window includes a correction, and works out who owes what and when.
 pub fn correct(case: Case) -> Outcome fails Problem {
   // Every paid year whose window includes the error is rerun, and no other.
@@ -280,6 +306,13 @@ pub fn correct(case: Case) -> Outcome fails Problem {
   claim if succeeds {
     every j in 0..result.reviews.size {
       every i in 0..j { result.reviews[i].year < result.reviews[j].year }
+    }
+  }
+
+  // Each rerun is the formula of its year, on the case's figures with its corrections.
+  claim if succeeds {
+    any records: Checked {
+      case.is_source_of(records) and case.are_reruns(result.reviews, records)
     }
   }
 
@@ -354,6 +387,7 @@ pub fn correct(case: Case) -> Outcome fails Problem {
       unpaid_years.has(entry.0) or any done in reviews { done.year == entry.0 }
     }
 
+    invariant case.are_reruns(reviews, records)
     invariant every done in reviews { at > 0 and done.year <= affected[at - 1].0 }
 
     if records.paid.get(year) is some(paid) {

@@ -144,9 +144,44 @@ pub fn total(bases: Map<Text, TaxBase>) -> TaxBase {
   }
 }
 
+// Whether the weak get their full payout, the strong pay their ceiling or less if it may be cut,
+// and those between the lines have nothing.
+spec fn Formula.allows(self, amount: Int, base: TaxBase, whole: TaxBase, may_be_cut: Bool) -> Bool {
+  opaque
+
+  if is_below(base, @payout_below, whole) {
+    @is_share_of_excess(-amount, @payout_rate, base, @payout_below, whole)
+  } else if is_above(base, @contribution_above, whole) {
+    any ceiling: Int {
+      @is_share_of_excess(ceiling, @contribution_rate, base, @contribution_above, whole)
+        and (-amount == ceiling or (may_be_cut and 0 <= -amount <= ceiling))
+    }
+  } else {
+    amount == 0
+  }
+}
+
+// Whether a year's transfers follow from the formula. It doesn't say how a cut is shared out.
+pub spec fn Formula.gives(self, transfers: Ledger, bases: Map<Text, TaxBase>) -> Bool {
+  opaque
+
+  // Contributions may be cut only until the canton is down to its least share, rounded up.
+  received = bases.entry_list().sum(entry => max(transfers.amount(entry.key), 0))
+  pays_share = -transfers.canton * 100_00 >= received * @canton_share.units
+  may_be_cut = (-transfers.canton - 1) * 100_00 < received * @canton_share.units
+
+  has_same_names = every name: Text { transfers.municipalities.has(name) == bases.has(name) }
+  pays_share and has_same_names and any whole: TaxBase {
+    whole.revenue == bases.values().sum(base => base.revenue)
+      and whole.population == bases.values().sum(base => base.population)
+      and every name, base in bases { @allows(transfers.amount(name), base, whole, may_be_cut) }
+  }
+}
+
 // Returns one year's transfers. A tie for a leftover franc goes to the earlier municipality.
 pub fn Formula.equalize(self, bases: Map<Text, TaxBase>) -> Ledger {
   require total(bases).population > 0
+  claim @gives(result, bases)
 
   // Only the weak receive, only the strong pay, and nobody pays more than the rate allows.
   claim every name, base in bases {
@@ -171,13 +206,6 @@ pub fn Formula.equalize(self, bases: Map<Text, TaxBase>) -> Ledger {
   spec received = bases.entry_list().sum(entry => max(result.amount(entry.key), 0))
   claim -result.canton * 100_00 >= received * @canton_share.units
 
-  // It pays a franc more than that only if everyone pays all that the rate allows.
-  claim if (-result.canton - 1) * 100_00 >= received * @canton_share.units {
-    every name, base in bases {
-      result.amount(name) == @payout(base, total(bases)) - @ceiling(base, total(bases))
-    }
-  }
-
   // Each municipality has an entry, and nobody else does.
   claim every name: Text { result.municipalities.has(name) == bases.has(name) }
 
@@ -200,5 +228,11 @@ pub fn Formula.equalize(self, bases: Map<Text, TaxBase>) -> Ledger {
   // Nobody both receives and contributes, so what's received is the payouts.
   prove every i, entry in entries { max(transfers.amount(entry.key), 0) == payouts[i] }
   prove entries.sum(entry => max(transfers.amount(entry.key), 0)) == payouts.sum()
+  spec may_be_cut = (-transfers.canton - 1) * 100_00 < payouts.sum() * @canton_share.units
+  prove may_be_cut or every i in 0..entries.size { contributions[i] == ceilings[i] }
+  prove every i, entry in entries {
+    @allows(payouts[i] - contributions[i], entry.value, whole, may_be_cut)
+  }
+
   transfers
 }
