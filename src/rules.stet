@@ -1,0 +1,102 @@
+// The terms of the claims in equalization.stet. None of this is built into the program.
+part of equalization
+
+// Whether a formula is the latest one to have started by a year.
+spec fn Case.is_in_force(self, rules: Formula, year: Int) -> Bool {
+  @formulas.has(rules)
+    and rules.from_year <= year
+    and not any other in @formulas { rules.from_year < other.from_year <= year }
+}
+
+spec fn Case.has_distinct_formulas(self) -> Bool {
+  every j in 0..@formulas.size {
+    every i in 0..j { @formulas[i].from_year != @formulas[j].from_year }
+  }
+}
+
+// Whether a year's window, by the formula that's in force then, includes a corrected tax year.
+spec fn Case.averages_error(self, year: Int) -> Bool {
+  opaque
+
+  any rules in @formulas {
+    @is_in_force(rules, year) and any correction in @corrections {
+      0 <= year - rules.lag_years - correction.year < rules.window_years
+    }
+  }
+}
+
+spec fn Case.was_paid(self, year: Int) -> Bool {
+  any past in @transfers { past.year == year }
+}
+
+// Whether the records are the case's figures, with and without its corrections, and its history.
+spec fn Case.is_source_of(self, records: Checked) -> Bool {
+  records.reported.matches(@figures)
+    and records.corrected.corrects(records.reported, @corrections)
+    and identical(records.history.mergers, by_year(@mergers))
+    and every name: Text {
+      records.history.original.has(name) == any listed in @municipalities { listed == name }
+    }
+}
+
+// Whether a review's rerun is a formula's result on the corrected figures of its window.
+spec fn is_rerun(review: Review, rules: Formula, records: Checked) -> Bool {
+  opaque
+
+  (year, window, history) = (review.year, review.window, records.history)
+  window.last == year - rules.lag_years
+    and window.first == window.last - rules.window_years + 1
+    and any bases: Map<Text, TaxBase> {
+      records.corrected.add_up_to(bases, window.first, window.last, year, history)
+        and (every name: Text { bases.has(name) == history.has(name, year) })
+        and rules.gives(review.comparison.rerun, bases)
+    }
+}
+
+spec fn Case.are_reruns(self, reviews: [Review], records: Checked) -> Bool {
+  opaque
+
+  every review in reviews {
+    any rules in @formulas {
+      @is_in_force(rules, review.year) and is_rerun(review, rules, records)
+    }
+  }
+}
+
+// Whether a review starts from the case's own transfers for its year.
+spec fn Case.has_paid(self, review: Review) -> Bool {
+  every past in @transfers {
+    if past.year == review.year { past.matches(review.comparison.paid) }
+  }
+}
+
+spec fn Case.has_municipality(self, name: Str, year: Int) -> Bool {
+  is_original = any listed in @municipalities { listed == name }
+  exists_in(year, name, is_original, by_year(@mergers))
+}
+
+// Whether a ledger lists nobody but today's municipalities.
+spec fn Case.is_for_today(self, amounts: Ledger) -> Bool {
+  every name, _ in amounts.municipalities { @has_municipality(name, @current_year) }
+}
+
+// Today's municipalities together take on all of a reopened year's differences, and nobody gets
+// anything for a year that stays closed.
+spec fn is_passed_on(review: Review) -> Bool {
+  passed = review.passed_on.municipalities
+  if review.comparison.is_reopened {
+    passed.values().sum() == review.comparison.difference.municipalities.values().sum()
+  } else {
+    passed.is_empty()
+  }
+}
+
+// A reopened year's differences follow each merger from then until today, and go to nobody else.
+spec fn Case.reaches_successors(self, review: Review) -> Bool {
+  before = review.comparison.difference.municipalities
+  after = review.passed_on.municipalities
+  if review.comparison.is_reopened {
+    chain_turns(by_year(@mergers), review.year, @current_year, before, after)
+      and only_successors_gain(@mergers, review.year, @current_year, before, after)
+  }
+}
