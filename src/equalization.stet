@@ -3,7 +3,7 @@ import json { Json }
 import ./figures { Correction, TaxRecords, TaxYear }
 import ./formula { Formula, TaxBase, Window, Year }
 import ./history { History, Merger, Names, by_year, chain_turns, exists_in, only_successors_gain }
-import ./ledger { Ledger }
+import ./ledger { Amounts, Ledger }
 import ./phasing { Phasing }
 import ./problem { Problem }
 import ./reopening { Comparison, Measure, PastTransfers, Threshold }
@@ -282,6 +282,14 @@ pub fn correct(case: Case) -> Outcome fails Problem {
       == result.reviews.sum(review => review.passed_on.canton)
   }
 
+  // Repayments keep to the case's longest term, and to its yearly limit for today's residents.
+  claim if succeeds { result.schedule.size <= case.phasing.max_years }
+  claim if succeeds {
+    any records: Checked {
+      case.is_source_of(records) and case.is_phased(result.schedule, result.totals, records)
+    }
+  }
+
   records = case.checked()
   var reviews = List<Review>(), unpaid_years = List<Int>(), totals = Ledger.empty()
   affected = case.affected_years()
@@ -305,13 +313,15 @@ pub fn correct(case: Case) -> Outcome fails Problem {
   }
 
   residents = records.corrected.residents(case.current_year, records.history)
+  schedule = case.phasing.schedule(totals, residents)
+  prove case.is_phased(schedule, totals, records)
   Outcome {
     current_year: case.current_year,
     threshold: case.threshold,
     reviews,
     unpaid_years,
     municipalities: records.history.municipalities_in(case.current_year).keys().sorted(),
-    schedule: case.phasing.schedule(totals, residents),
     totals,
+    schedule,
   }
 }

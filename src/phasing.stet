@@ -23,7 +23,7 @@ fn YearlyLimit.francs(self, residents: Int) -> Int {
   }
 }
 
-pub spec fn Phasing.limit_for(self, residents: Int) -> Int {
+spec fn Phasing.limit_for(self, residents: Int) -> Int {
   match @yearly_limit {
     :per_municipality(francs) => francs
     :per_resident(francs) => francs * residents
@@ -31,7 +31,7 @@ pub spec fn Phasing.limit_for(self, residents: Int) -> Int {
 }
 
 // Whether a part of a municipality's total may fall due `delay` years from now.
-pub spec fn may_be_due(amount: Int, delay: Int, total: Int, limit: Int, max_years: Int) -> Bool {
+spec fn may_be_due(amount: Int, delay: Int, total: Int, limit: Int, max_years: Int) -> Bool {
   opaque
 
   claim if amount == 0 { result }
@@ -47,6 +47,15 @@ pub spec fn may_be_due(amount: Int, delay: Int, total: Int, limit: Int, max_year
   // Nobody who owes is paid anything, and nobody who is owed has to pay.
   has_same_sign = (amount < 0 and total < 0) or (amount > 0 and total > 0)
   amount == 0 or (is_bearable and is_prompt and has_same_sign)
+}
+
+pub spec fn Phasing.is_kept(self, schedule: [Ledger], totals: Ledger, residents: Amounts) -> Bool {
+  every delay, year in schedule {
+    every name: Text {
+      limit = @limit_for(amount_of(residents, name))
+      may_be_due(year.amount(name), delay, totals.amount(name), limit, @max_years)
+    }
+  }
 }
 
 // Divides a repayment evenly over as few years as the limit allows.
@@ -117,12 +126,7 @@ pub fn Phasing.schedule(self, totals: Ledger, residents: Amounts) -> List<Ledger
   claim result.sum(year => year.canton) == totals.canton
 
   // Each municipality keeps to its own yearly limit, in as few years as that allows.
-  claim every delay, year in result {
-    every name: Text {
-      limit = @limit_for(amount_of(residents, name))
-      may_be_due(year.amount(name), delay, totals.amount(name), limit, @max_years)
-    }
-  }
+  claim @is_kept(result, totals, residents)
 
   // Only those who have a total are listed.
   claim every year in result {
@@ -139,12 +143,7 @@ pub fn Phasing.schedule(self, totals: Ledger, residents: Amounts) -> List<Ledger
       }
     }
 
-    invariant every delay, year in schedule {
-      every other: Text {
-        its_limit = @limit_for(amount_of(residents, other))
-        may_be_due(year.amount(other), delay, totals.amount(other), its_limit, @max_years)
-      }
-    }
+    invariant @is_kept(schedule, totals, residents)
 
     limit = @yearly_limit.francs(amount_of(residents, name))
     book_yearly(edit schedule, name, installments(total, limit, @max_years))

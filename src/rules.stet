@@ -100,3 +100,13 @@ spec fn Case.reaches_successors(self, review: Review) -> Bool {
       and only_successors_gain(@mergers, review.year, @current_year, before, after)
   }
 }
+
+// Whether a schedule keeps to the yearly limits that follow from the latest populations.
+spec fn Case.is_phased(self, schedule: [Ledger], totals: Ledger, records: Checked) -> Bool {
+  opaque
+
+  any residents: Amounts {
+    records.corrected.have_residents(residents, @current_year, records.history)
+      and @phasing.is_kept(schedule, totals, residents)
+  }
+}
