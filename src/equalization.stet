@@ -258,6 +258,13 @@ pub fn correct(case: Case) -> Outcome fails Problem {
       and every year in result.schedule { case.is_for_today(year) }
   }
 
+  // So each column balances over the table's rows.
+  claim if succeeds {
+    result.totals.balances_over(result.municipalities)
+      and (every review in result.reviews { review.passed_on.balances_over(result.municipalities) })
+      and every year in result.schedule { year.balances_over(result.municipalities) }
+  }
+
   // Each party's total is its differences from the years reviewed.
   claim if succeeds {
     every name: Text {
@@ -315,12 +322,24 @@ pub fn correct(case: Case) -> Outcome fails Problem {
   residents = records.corrected.residents(case.current_year, records.history)
   schedule = case.phasing.schedule(totals, residents)
   prove case.is_phased(schedule, totals, records)
+
+  municipalities = records.history.municipalities_in(case.current_year).keys().sorted()
+  prove every name: Text {
+    municipalities.has(name) == case.has_municipality(name, case.current_year)
+  }
+
+  prove every column: Ledger {
+    if case.is_for_today(column) { column.balances_over(municipalities) }
+  } by {
+    ledger.column_balances(column, municipalities)
+  }
+
   Outcome {
     current_year: case.current_year,
     threshold: case.threshold,
     reviews,
     unpaid_years,
-    municipalities: records.history.municipalities_in(case.current_year).keys().sorted(),
+    municipalities,
     totals,
     schedule,
   }

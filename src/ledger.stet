@@ -80,6 +80,29 @@ pub fn Ledger.minus(self, other: Ledger) -> Ledger {
   difference
 }
 
+// Whether the named municipalities' amounts and the canton's add up to 0.
+pub spec fn Ledger.balances_over(self, names: [Text]) -> Bool {
+  opaque
+
+  names.sum(name => @amount(name)) + @canton == 0
+}
+
+// A column that has a row for each name in a ledger, and no name twice, balances too.
+pub proof fn column_balances(amounts: Ledger, names: [Text]) {
+  require names.all_distinct(name => name)
+  require every name, _ in amounts.municipalities { names.has(name) }
+  claim amounts.balances_over(names)
+
+  entries = amounts.municipalities.entry_list()
+  sum_by_rows_or_columns(
+    names,
+    entries,
+    (name, entry) => if entry.key == name { entry.value } else { 0 },
+    name => amounts.amount(name),
+    entry => entry.value,
+  )
+}
+
 type Whole = Decimal(0)
 
 // Whether a share is less than a franc from its exact value.
