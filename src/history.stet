@@ -139,18 +139,79 @@ fn Merger.change_roster(self, edit roster: Set<Text>) {
   }
 }
 
+// Whether two mergers can take effect together: the other neither dissolves nor enlarges any
+// municipality that this one dissolves.
+spec fn Merger.is_clear_of(self, other: Merger) -> Bool {
+  every name in @dissolved { not other.dissolves(name) and not other.successors.has(name) }
+}
+
+// Whether no merger depends on another of the same year, so that their order doesn't matter.
+spec fn are_independent(mergers: [Merger]) -> Bool {
+  every i, merger in mergers {
+    every j, other in mergers {
+      i == j or merger.year != other.year or merger.is_clear_of(other)
+    }
+  }
+}
+
+proof fn independent_year_by_year(mergers: [Merger]) {
+  decreases mergers.size
+  require is_by_year(mergers)
+  require every same_year in mergers.chunks_by(merger => merger.year) { are_independent(same_year) }
+  claim are_independent(mergers)
+
+  if mergers.size == 0 { return }
+  end = mergers.chunks_by(merger => merger.year)[0].size
+  prove are_independent(mergers[..end])
+  prove every i in 0..end { mergers[i].year == mergers[0].year }
+  prove end == mergers.size or mergers[end].year != mergers[0].year
+  prove identical(
+    mergers[end..].chunks_by(merger => merger.year),
+    mergers.chunks_by(merger => merger.year)[1..],
+  )
+  independent_year_by_year(mergers[end..])
+}
+
 // Checks one year's mergers. They take effect together, so none may depend on another.
 fn check_year(mergers: [Merger], roster: Set<Text>) {
+  claim if succeeds {
+    every merger in mergers {
+      every name in merger.dissolved { roster.has(name) }
+    }
+  }
+
+  claim if succeeds { are_independent(mergers) }
+
   var dissolved = Set<Text>()
-  for merger in mergers {
-    for name in merger.dissolved {
+  for at, merger in mergers {
+    invariant every done in mergers[..at] {
+      every gone in done.dissolved { dissolved.has(gone) and roster.has(gone) }
+    }
+
+    invariant every j in 0..at {
+      every i in 0..j {
+        every gone in mergers[i].dissolved { not mergers[j].dissolves(gone) }
+      }
+    }
+
+    for n, name in merger.dissolved {
+      invariant every done in mergers[..at] {
+        every gone in done.dissolved { dissolved.has(gone) and not merger.dissolved[..n].has(gone) }
+      }
+
+      invariant every gone in merger.dissolved[..n] { dissolved.has(gone) and roster.has(gone) }
+
       if not roster.has(name) { fail Problem.does_not_exist(name, merger.year, :mergers) }
       if dissolved.has(name) { fail Problem.dissolved_twice(name, merger.year) }
       _ = dissolved.add(name)
     }
   }
 
-  for merger in mergers {
+  for at, merger in mergers {
+    invariant every done in mergers[..at] {
+      every heir, _ in done.successors { not dissolved.has(heir) or done.dissolves(heir) }
+    }
+
     for name, _ in merger.successors {
       if dissolved.has(name) and not merger.dissolved.has(name) {
         fail Problem.merger_order_unclear(name, merger.year)
@@ -194,6 +255,7 @@ pub fn by_year(mergers: [Merger]) -> List<Merger> {
 // `original` is the municipalities before the first merger.
 pub type History { pub readonly original: Set<Text>, pub readonly mergers: List<Merger> }
   claim is_by_year(@mergers)
+  claim are_independent(@mergers)
 
 pub fn History.new(municipalities: [Name], mergers: [Merger]) -> History {
   claim if succeeds { identical(result.mergers, by_year(mergers)) }
@@ -216,6 +278,7 @@ pub fn History.new(municipalities: [Name], mergers: [Merger]) -> History {
     for merger in same_year { merger.change_roster(edit roster) }
   }
 
+  proof independent_year_by_year(in_order)
   History { original, mergers: in_order }
 }
 
