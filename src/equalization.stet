@@ -170,6 +170,8 @@ fn Case.review(self, year: Year, in_force: Formula, paid: Ledger, records: Check
   as_reported = in_force.equalize(records.reported.tax_bases(window, year, history))
   rerun = in_force.equalize(records.corrected.tax_bases(window, year, history))
   comparison = reopening.compare(paid, rerun, @threshold)
+  prove is_result(as_reported, in_force, year, records.reported, history)
+  prove is_result(rerun, in_force, year, records.corrected, history)
   prove history.covers(rerun.municipalities, year)
   prove history.covers(comparison.difference.municipalities, year)
   Review {

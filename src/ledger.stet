@@ -62,6 +62,11 @@ pub fn Ledger.plus(self, other: Ledger) -> Ledger {
   sum
 }
 
+pub spec fn Ledger.is_difference_of(self, first: Ledger, second: Ledger) -> Bool {
+  @canton == first.canton - second.canton
+    and every name: Text { @amount(name) == first.amount(name) - second.amount(name) }
+}
+
 pub fn Ledger.minus(self, other: Ledger) -> Ledger {
   claim result.canton == @canton - other.canton
   claim every name: Text { result.amount(name) == @amount(name) - other.amount(name) }

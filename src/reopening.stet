@@ -141,10 +141,7 @@ pub Comparison is Json
 
 // Whether the differences are the rerun less what was paid, and the threshold decides on them.
 pub spec fn Comparison.goes_by(self, threshold: Threshold) -> Bool {
-  @difference.canton == @rerun.canton - @paid.canton
-    and (every name: Text {
-      @difference.amount(name) == @rerun.amount(name) - @paid.amount(name)
-    })
+  @difference.is_difference_of(@rerun, @paid)
     and threshold.measure.gives(@size, @difference)
     and @is_reopened == (@size >= threshold.francs)
 }

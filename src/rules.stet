@@ -39,17 +39,38 @@ spec fn Case.is_source_of(self, records: Checked) -> Bool {
     }
 }
 
-// Whether a review's rerun is a formula's result on the corrected figures of its window.
+// Whether the transfers are a formula's result for a year, on the figures of its window.
+spec fn is_result(
+  transfers: Ledger,
+  rules: Formula,
+  year: Int,
+  figures: TaxRecords,
+  history: History,
+) -> Bool {
+  opaque
+
+  last = year - rules.lag_years
+  any bases: Map<Text, TaxBase> {
+    figures.add_up_to(bases, last - rules.window_years + 1, last, year, history)
+      and (every name: Text { bases.has(name) == history.has(name, year) })
+      and rules.gives(transfers, bases)
+  }
+}
+
+// Whether a review's rerun is on the corrected figures, and what's unexplained is the most by which
+// a result on the reported ones differs from what was paid.
 spec fn is_rerun(review: Review, rules: Formula, records: Checked) -> Bool {
   opaque
 
-  (year, window, history) = (review.year, review.window, records.history)
+  (year, window, comparison) = (review.year, review.window, review.comparison)
   window.last == year - rules.lag_years
     and window.first == window.last - rules.window_years + 1
-    and any bases: Map<Text, TaxBase> {
-      records.corrected.add_up_to(bases, window.first, window.last, year, history)
-        and (every name: Text { bases.has(name) == history.has(name, year) })
-        and rules.gives(review.comparison.rerun, bases)
+    and is_result(comparison.rerun, rules, year, records.corrected, records.history)
+    and any as_reported: Ledger {
+      is_result(as_reported, rules, year, records.reported, records.history) and any stray: Ledger {
+        stray.is_difference_of(as_reported, comparison.paid)
+          and Measure.largest_difference.gives(review.unexplained, stray)
+      }
     }
 }
 
