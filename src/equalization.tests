@@ -115,3 +115,39 @@ test "years that don't fit the case are refused" {
   expect correct(Case { ..case, formulas: [late] }) fails :no_formula(2021)
   expect correct(Case { ..case, formulas: [late, late] }) fails :two_formulas(2022)
 }
+
+test "the largest amounts, weights, window and term are exact together" {
+  most = formula.max_francs
+  reported: Map<ledger.Name, Figures> = Map.of_pairs([
+    ("A", Figures { population: 1, revenue: 0 }),
+    ("B", Figures { population: formula.max_residents - 1, revenue: 0 }),
+  ])
+  paid: Map<ledger.Name, reopening.Transfer> = Map.of_pairs([("A", most), ("B", -most)])
+  successors: history.Successors = Map.of_pairs([("C", most), ("D", most)])
+  tax_years = List.filled_by(100, i => 9800 + i)
+  outcome = correct(Case {
+    current_year: 9999,
+    municipalities: ["A", "B"],
+    mergers: [Merger { year: 9999, dissolved: ["A"], successors }],
+    formulas: [
+      Formula {
+        ..two_year_average,
+        from_year: 9998,
+        window_years: 100,
+        lag_years: 99,
+        payout_rate: 100,
+        contribution_rate: 100,
+      },
+    ],
+    figures: tax_years.map(year => TaxYear { year, municipalities: reported }),
+    transfers: [PastTransfers { year: 9998, canton: 0, municipalities: paid }],
+    corrections: tax_years.map(year => Correction { municipality: "A", year, revenue: most }),
+    threshold: Threshold { measure: :total_moved, francs: most },
+    phasing: Phasing { yearly_limit: :per_resident(1_000_000), max_years: 100 },
+  })
+
+  // A had all the revenue. It owes all but its own 10,000 francs of it, and what it was paid.
+  owed = 2 * most - 10_000
+  expect payments(outcome)[0] == [owed, -owed / 200, -owed / 200, owed / 100 - owed]
+  expect payments(outcome)[1..] == List.filled(99, [0, -owed / 200, -owed / 200, owed / 100])
+}

@@ -34,3 +34,11 @@ echo '{}' | "$PROGRAM" > out 2> err || code=$?
 test "$code" = 1
 test ! -s out
 grep -q current_year err
+
+# A table that couldn't be written mustn't pass for a finished one.
+if [ -c /dev/full ]; then
+  code=0
+  "$PROGRAM" case.json > /dev/full 2> err || code=$?
+  test "$code" = 3
+  grep -q 'the output is incomplete' err
+fi
