@@ -68,14 +68,6 @@ pub fn TaxRecords.new(tax_years: [TaxYear], history: History) -> TaxRecords {
 
   var years = Map<Int, Totals>()
   for at, tax_year in tax_years {
-    invariant every known, _ in years {
-      any done in tax_years[..at] { done.year == known }
-    }
-
-    invariant every done in tax_years[..at] {
-      years.get(done.year) is some(totals) and totals.matches(done)
-    }
-
     invariant every done in tax_years[..at] {
       every name: Text {
         done.municipalities.has(name) == history.has(name, done.year)

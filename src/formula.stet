@@ -222,6 +222,11 @@ pub fn Formula.equalize(self, bases: Map<Text, TaxBase>) -> Ledger {
       transfers.amount(entries[j].key) == if j < i { payouts[j] - contributions[j] } else { 0 }
     }
 
+    // Just the municipalities so far have entries.
+    invariant every name: Text {
+      transfers.municipalities.has(name) == any done in entries[..i] { done.key == name }
+    }
+
     transfers.book(entry.key, payouts[i] - contributions[i])
   }
 
@@ -234,5 +239,7 @@ pub fn Formula.equalize(self, bases: Map<Text, TaxBase>) -> Ledger {
     @allows(payouts[i] - contributions[i], entry.value, whole, may_be_cut)
   }
 
+  prove every name, base in bases { @allows(transfers.amount(name), base, whole, may_be_cut) }
+  prove -transfers.canton * 100_00 >= payouts.sum() * @canton_share.units
   transfers
 }

@@ -129,14 +129,7 @@ fn Merger.change_roster(self, edit roster: Set<Text>) {
     _ = roster.swap_remove(name)
   }
 
-  spec kept = roster
-  for name, _ in @successors {
-    invariant every other: Text {
-      roster.has(other) == (kept.has(other) or (@successors.has(other) and not _rest.has(other)))
-    }
-
-    _ = roster.add(name)
-  }
+  for name, _ in @successors { _ = roster.add(name) }
 }
 
 // Whether two mergers can take effect together: the other neither dissolves nor enlarges any
@@ -162,13 +155,6 @@ proof fn independent_year_by_year(mergers: [Merger]) {
 
   if mergers.size == 0 { return }
   end = mergers.chunks_by(merger => merger.year)[0].size
-  prove are_independent(mergers[..end])
-  prove every i in 0..end { mergers[i].year == mergers[0].year }
-  prove end == mergers.size or mergers[end].year != mergers[0].year
-  prove identical(
-    mergers[end..].chunks_by(merger => merger.year),
-    mergers.chunks_by(merger => merger.year)[1..],
-  )
   independent_year_by_year(mergers[end..])
 }
 
@@ -295,11 +281,7 @@ pub fn History.municipalities_in(self, year: Int) -> Set<Text> {
   claim every name: Text { result.has(name) == @has(name, year) }
 
   var roster = copy @original
-  for i, merger in @mergers {
-    invariant every name: Text {
-      roster.has(name) == exists_in(year, name, @original.has(name), @mergers[..i])
-    }
-
+  for merger in @mergers {
     if merger.year <= year { merger.change_roster(edit roster) }
   }
 

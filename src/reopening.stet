@@ -149,6 +149,10 @@ pub spec fn Comparison.goes_by(self, threshold: Threshold) -> Bool {
 pub fn compare(paid: Ledger, rerun: Ledger, threshold: Threshold) -> Comparison {
   claim identical(result.paid, paid) and identical(result.rerun, rerun)
   claim result.goes_by(threshold)
+  claim every name, _ in result.difference.municipalities {
+    rerun.municipalities.has(name) or paid.municipalities.has(name)
+  }
+
   claim result.is_reopened == (threshold.measure.of(result.difference) >= threshold.francs)
   claim every name: Text {
     result.difference.amount(name) == rerun.amount(name) - paid.amount(name)
