@@ -90,25 +90,41 @@ pub fn due_this_year(case_json: Str, municipality: Str) -> Int {
 
 ## What's proved, and what's tested
 
-Proved, for every call that returns:
+Proved of every outcome that `correct` returns, in terms of the case that it was given. The claims
+are in src/equalization.stet, and src/rules.stet defines their terms.
 
-- Contributions, including the canton's, equal payouts in whole francs: in every rerun, every
-  year's differences and every year of repayment.
-- For the tax bases that the formula is given, only those under the lower line receive, only those
-  over the upper line pay, and the canton never makes money from a year.
-- Comparing a rerun with what was paid leaves everyone with the rerun's amount if the threshold is
-  reached, and everyone with what was paid if it isn't. Nothing is passed on for a closed year.
-- A merger moves all of a dissolved municipality's amount to its successors, and changes nobody
-  else's. No chain of mergers loses or adds a franc.
-- Each party's installments add up to its differences as passed on, within the longest term.
+- **Balance.** Contributions, including the canton's, equal payouts in whole francs: in every rerun,
+  every year's differences and every year of repayment.
+- **Which years.** Every paid year whose window includes a corrected tax year, by the formula in
+  force then, is rerun once, and no other year is. Such a year can be unpaid only from the current
+  one on.
+- **The rerun.** It's on the corrected figures, added up over the window and passed on through the
+  mergers. Those under the lower line get the formula's payout, to the nearest franc, and nobody else
+  receives. Only those over the upper line pay, and no more than the rate. The canton pays at least
+  its share, and contributions are cut only if it pays no more than that.
+- **Reopening.** The rerun is compared with the case's transfers for that year. If the case's
+  threshold is reached, everyone's difference is passed on, and if not, nobody's is. "Unexplained" is
+  what's described above.
+- **Successors.** Each merger from then until today, in order of year, hands all that the dissolved
+  have to its successors, by their weights to within a franc, and changes nobody else's amount. A
+  history in which two mergers of one year depend on each other is never accepted.
+- **Today's names.** The outcome lists each of today's municipalities once, and nobody else has an
+  amount in a year's column, the totals or the schedule. So each of those balances over that list.
+- **Totals.** Each party's total is its differences as passed on, and its installments add up to
+  that, within the longest term.
+- **Phasing.** No installment is over the municipality's yearly limit if the term allows that, and
+  otherwise none is over an even share, rounded up. Nothing waits that the years before could have
+  settled within the limit, so a credit is paid at once.
 
-Only tested, by examples and against a separately written model on random cantons:
+The proofs stop there. These are only tested, by examples and on random cantons, where the whole
+outcome and the CSV table are compared with a separately written model:
 
-- which years are rerun, and which formula and mergers apply to them
-- the totals over a window, and the exact amounts that the formula gives
-- how much each of several successors gets
-- each municipality's yearly limit, and which installment falls in which year
+- that a valid case is accepted, since the claims say nothing of one that's refused
+- that other mistakes in the records are refused, and named rightly
+- who gets a leftover franc, and that the order of the input doesn't matter
+- that a cut in contributions is in proportion, and that installments are as even as they can be
+- that the table prints the outcome's amounts
 
-Refusing bad records and printing the tables are tested by examples, and the built program is run on
-3,000 municipalities over 58 years. Overflow isn't proved impossible: it's checked at run time, and
-would stop the program.
+Reading JSON, the text tables, the warnings and the exit codes are tested by examples, and the built
+program is run on 3,000 municipalities over 58 years. Overflow isn't proved impossible: it's checked
+at run time, and would stop the program. One test tries the largest amounts, window and term at once.
