@@ -78,9 +78,15 @@ It's the modules in src/ other than main.stet, and it does no input or output. B
 read one from JSON, and call `correct`. That returns an `Outcome`, or fails with a `Problem` that
 says which record is wrong. src/report.stet lays an Outcome out.
 
+To use it in another Stet project, add this one's src/ folder there:
+
+    stet add PATH/src canton/equalization
+
+Its other modules are then `canton/equalization/report`, `canton/equalization/figures` and so on.
+
 ```stet
 import json
-import /src/equalization { Case, correct }
+import canton/equalization { Case, correct }
 
 pub fn due_this_year(case_json: Str, municipality: Str) -> Int {
   outcome = correct(json.decode_strict<Case>(case_json))

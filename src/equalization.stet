@@ -1,4 +1,7 @@
 // The library's entry point: `correct` takes a Case and returns its Outcome. It uses no ports.
+
+pub module
+
 import json { Json }
 import ./figures { Correction, TaxRecords, TaxYear }
 import ./formula { Formula, TaxBase, Window, Year }

@@ -1,4 +1,7 @@
 // The populations and revenues of each tax year, and their totals over an averaging window.
+
+pub module
+
 import json { Json }
 import ./formula { TaxBase, Window, Year, max_francs, max_residents }
 import ./history { History, chain_turns }
@@ -54,7 +57,7 @@ pub spec fn TaxRecords.matches(self, tax_years: [TaxYear]) -> Bool {
     }
 }
 
-pub fn TaxRecords.new(tax_years: [TaxYear], history: History) -> TaxRecords {
+pub fn TaxRecords.new(tax_years: [TaxYear], history: History) -> TaxRecords fails Problem {
   claim if succeeds { result.matches(tax_years) }
 
   // Figures are refused unless they cover just the municipalities of their year.
@@ -145,7 +148,7 @@ pub spec fn TaxRecords.corrects(self, reported: TaxRecords, corrections: [Correc
   are_applied(corrections, reported.years, @years)
 }
 
-pub fn TaxRecords.corrected(self, corrections: [Correction]) -> TaxRecords {
+pub fn TaxRecords.corrected(self, corrections: [Correction]) -> TaxRecords fails Problem {
   claim if succeeds { result.corrects(self, corrections) }
 
   var years = copy @years, done = Set<(Text, Int)>()
@@ -256,12 +259,8 @@ fn Totals.add_to(self, edit bases: Map<Text, TaxBase>, tax_year: Int, year: Int,
 
 // Adds up a window's figures for the municipalities of `year`, in order of name. One that's newer
 // than a tax year counts its predecessors' figures.
-pub fn TaxRecords.tax_bases(
-  self,
-  window: Window,
-  year: Int,
-  history: History,
-) -> Map<Text, TaxBase> {
+pub fn TaxRecords.tax_bases(self, window: Window, year: Int, history: History) -> Map<Text, TaxBase>
+    fails Problem {
   require window.last <= year
   claim if succeeds { @add_up_to(result, window.first, window.last, year, history) }
   claim if succeeds {
@@ -297,7 +296,7 @@ pub spec fn TaxRecords.have_residents(
 }
 
 // Returns the latest populations, restated for the municipalities of `year`.
-pub fn TaxRecords.residents(self, year: Int, history: History) -> Amounts {
+pub fn TaxRecords.residents(self, year: Int, history: History) -> Amounts fails Problem {
   claim if succeeds { @have_residents(result, year, history) }
 
   latest = @years.keys().filter(tax_year => tax_year <= year).max()

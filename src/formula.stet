@@ -1,4 +1,7 @@
 // The formula that turns tax bases into one year's transfers.
+
+pub module
+
 import json { Json }
 import ./ledger { Ledger, split }
 

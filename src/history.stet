@@ -1,4 +1,7 @@
 // Which municipalities existed when, and who succeeded whom.
+
+pub module
+
 import json { Json }
 import ./formula { Year, max_francs }
 import ./ledger { Amounts, Ledger, Name, amount_of, is_fair_share, split }
@@ -243,7 +246,7 @@ pub type History { pub readonly original: Set<Text>, pub readonly mergers: List<
   claim is_by_year(@mergers)
   claim are_independent(@mergers)
 
-pub fn History.new(municipalities: [Name], mergers: [Merger]) -> History {
+pub fn History.new(municipalities: [Name], mergers: [Merger]) -> History fails Problem {
   claim if succeeds { identical(result.mergers, by_year(mergers)) }
   claim if succeeds {
     every name: Text {

@@ -1,5 +1,8 @@
 // Amounts of whole francs that balance. Throughout the library, a positive amount is received and
 // a negative one is paid.
+
+pub module
+
 import json { Json }
 
 pub type Name = Text where not it.is_blank(), "can't be blank"

@@ -1,4 +1,7 @@
 // Spreads large repayments over several years.
+
+pub module
+
 import json { Json }
 import ./formula { max_francs, max_residents }
 import ./ledger { Amounts, Ledger, amount_of, split }

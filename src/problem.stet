@@ -1,4 +1,7 @@
 // The ways in which the supplied records can be incomplete or contradict each other.
+
+pub module
+
 pub type Problem =
   | listed_twice(name: Text)
   | does_not_exist(name: Text, year: Int, source: Source)

@@ -1,4 +1,7 @@
 // Compares a year's rerun with what was paid, and decides whether the year is reopened.
+
+pub module
+
 import json { Json }
 import ./formula { Year, max_francs }
 import ./history { History }
@@ -19,7 +22,8 @@ pub spec fn PastTransfers.matches(self, amounts: Ledger) -> Bool {
 }
 
 // Checks the past transfers, and returns them by year.
-pub fn paid_by_year(transfers: [PastTransfers], history: History) -> Map<Int, Ledger> {
+pub fn paid_by_year(transfers: [PastTransfers], history: History) -> Map<Int, Ledger>
+    fails Problem {
   claim if succeeds {
     every year, amounts in result { history.covers(amounts.municipalities, year) }
   }

@@ -1,4 +1,7 @@
 // Lays out an Outcome for people and for spreadsheets.
+
+pub module
+
 import csv
 import unicode { Align }
 import ./equalization { Outcome, Review }
