@@ -29,6 +29,18 @@ test "two mergers of one year can have the same successor" {
   expect passed([into_c[1], into_c[0]]) == [("C", -28), ("D", -50)]
 }
 
+test "a municipality can be divided in the year that one of its heirs merges" {
+  b_and_c = merger(2010, ["B", "C"], [("BC", 1)])
+  expect passed([merger(2010, ["A"], [("B", 1), ("D", 1)]), b_and_c]) fails :merger_order_unclear(
+    "B",
+    2010,
+  )
+  expect passed([merger(2010, ["A"], [("BC", 1), ("D", 1)]), b_and_c]) == [("BC", -28), ("D", -50)]
+
+  // It isn't the same as one merger, which gives D a share of what B and C had.
+  expect passed([merger(2010, ["A", "B", "C"], [("BC", 1), ("D", 1)])]) == [("BC", -39), ("D", -39)]
+}
+
 test "a chain is followed in order of year, however it's listed" {
   chain = [merger(2020, ["AB"], [("C", 1)]), merger(2010, ["A", "B"], [("AB", 1)])]
   expect passed(chain) == [("C", -78)]

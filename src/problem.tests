@@ -4,7 +4,7 @@ test message {
   :listed_twice("Au")                   => "Au is listed twice among the municipalities"
   :does_not_exist("Au", 2020, :mergers) => "the mergers of 2020 name Au, which didn't exist then"
   :dissolved_twice("Au", 2020)          => "Au is dissolved twice in 2020"
-  :merger_order_unclear("Au", 2020)     => "Au is dissolved by one merger of 2020 and a successor in another; write them as one"
+  :merger_order_unclear("Au", 2020)     => "Au is dissolved by one merger of 2020 and a successor in another, so their order is unclear"
   :year_given_twice(2020, :transfers)   => "the transfers of 2020 are given twice"
   :figures_missing("Au", 2020)          => "the figures of 2020 leave out Au"
   :corrected_twice("Au", 2020)          => "the revenue of Au in 2020 is corrected twice"
