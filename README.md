@@ -53,6 +53,11 @@ if received and negative if paid. Each year's records use the names of that year
 | `threshold` | A year is reopened if its `measure` is at least `francs`. That's `largest_difference`, of any one municipality or the canton, or `total_moved`, all that changes hands. |
 | `phasing` | A `yearly_limit`, in francs `per_resident` or `per_municipality`, and `max_years`. A municipality's net repayment is spread evenly over as few years as keep to the limit, but no more than `max_years`. Credits are paid at once, and the canton advances the gap. |
 
+A merger pools all that its `dissolved` have, and divides that by the weights. So if they go
+different ways, write a merger for each. Successors have to be the municipalities that are left
+after all of that year's mergers. If A is divided between B and D in the year that B and C become
+BC, then A's successors are BC and D. One that absorbs another needn't be listed as dissolved.
+
 A formula applies from its `from_year`. Its percentages may have two decimal places.
 
 1. A year's window is `window_years` tax years, and ends `lag_years` before it. A municipality's

@@ -28,7 +28,8 @@ pub Problem is Shown {
         "the {source} of {year} name {name}, which didn't exist then"
       :dissolved_twice(name, year) => "{name} is dissolved twice in {year}"
       :merger_order_unclear(name, year) =>
-        "{name} is dissolved by one merger of {year} and a successor in another; write them as one"
+        "{name} is dissolved by one merger of {year} and a successor in another, "
+          + "so their order is unclear"
       :year_given_twice(year, source) => "the {source} of {year} are given twice"
       :year_missing(year, source) => "the {source} of {year} are needed, but missing"
       :figures_missing(name, year) => "the figures of {year} leave out {name}"
