@@ -85,6 +85,22 @@ test "a limit per resident counts those who joined after the latest figures" {
   expect payments(correct(case)) == [[-100, 200, -100], [-100, 0, 100]]
 }
 
+test "the schedule ends with the last year in which something is due" {
+  // A owes 4 francs, which can't fill five years.
+  var case = three_towns()
+  case.corrections[0].revenue = 1012
+  case.threshold.francs = 0
+  case.phasing.yearly_limit = :per_resident(0)
+  expect payments(correct(case)) == [[-1, 2, 2, -3], [-1, 0, 0, 1], [-1, 0, 0, 1], [-1, 0, 0, 1]]
+}
+
+test "years that are reopened with no differences leave nothing to schedule" {
+  var case = three_towns()
+  case.corrections[0].revenue = 1000
+  case.threshold.francs = 0
+  expect correct(case).schedule.is_empty()
+}
+
 test "each year has the window of the formula that applied to it" {
   one_year = Formula { ..two_year_average, from_year: 2023, window_years: 1 }
   expect years(correct(Case { ..three_towns(), formulas: [one_year, two_year_average] })) == [2022]
