@@ -294,6 +294,11 @@ pub fn correct(case: Case) -> Outcome fails Problem {
       == result.reviews.sum(review => review.passed_on.canton)
   }
 
+  // Somebody pays or receives in each year of the schedule.
+  claim if succeeds {
+    every year in result.schedule { year.has_payment() }
+  }
+
   // Repayments keep to the case's longest term, and to its yearly limit for today's residents.
   claim if succeeds { result.schedule.size <= case.phasing.max_years }
   claim if succeeds {

@@ -35,6 +35,10 @@ pub fn Ledger.of(take municipalities: Amounts, canton: Int) -> Ledger? {
 
 pub fn Ledger.amount(self, name: Str) -> Int { amount_of(@municipalities, name) }
 
+pub spec fn Ledger.has_payment(self) -> Bool {
+  any name: Text { @amount(name) != 0 }
+}
+
 // Books a payment from the canton to a municipality, or the other way if it's negative.
 pub fn Ledger.book(edit self, name: Str, amount: Int) {
   claim @canton == old @canton - amount

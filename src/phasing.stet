@@ -123,6 +123,7 @@ fn book_yearly(edit schedule: List<Ledger>, name: Str, amounts: [Int]) {
 // so advances the installments that come later.
 pub fn Phasing.schedule(self, totals: Ledger, residents: Amounts) -> List<Ledger> {
   claim result.size <= @max_years
+  claim every year in result { year.has_payment() }
 
   // Phasing changes when a party pays, and never how much.
   claim every name: Text { result.sum(year => year.amount(name)) == totals.amount(name) }
