@@ -42,8 +42,8 @@ SPEC.md is a brief. These are the choices that the owner should confirm.
   Each year's differences are passed on and rounded separately, and then netted for phasing.
 - A limit per resident goes by the latest population in the figures, passed on through later
   mergers. Earlier installments take the leftover francs.
-- The schedule may end with years in which nothing is due, as when a limit of 0 spreads 3 francs
-  over 5 years.
+- An installment is at least a franc, so a limit of 0 spreads 3 francs over 3 years, even if the
+  term is longer. A year of the schedule lists only those who pay or receive in it.
 - A merger after the current year is checked, but has no effect, even on installments that fall due
   after it.
 - The mergers of one year take effect together. A municipality can't be dissolved by one of them

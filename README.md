@@ -122,7 +122,7 @@ are in src/equalization.stet, and src/rules.stet defines their terms.
 - **Today's names.** The outcome lists each of today's municipalities once, and nobody else has an
   amount in a year's column, the totals or the schedule. So each of those balances over that list.
 - **Totals.** Each party's total is its differences as passed on, and its installments add up to
-  that, within the longest term.
+  that, within the longest term. Something is due in each year of the schedule.
 - **Phasing.** No installment is over the municipality's yearly limit if the term allows that, and
   otherwise none is over an even share, rounded up. Nothing waits that the years before could have
   settled within the limit, so a credit is paid at once.

@@ -64,10 +64,11 @@ pub spec fn Phasing.is_kept(self, schedule: [Ledger], totals: Ledger, residents:
 // Divides a repayment evenly over as few years as the limit allows.
 fn installments(total: Int, limit: Int, max_years: Term) -> List<Int> {
   require limit >= 0
-  claim result.sum() == total and 1 <= result.size <= max_years
+  claim result.sum() == total and result.size <= max_years
+  claim every amount in result { amount != 0 }
 
   // A credit or a small repayment is settled at once.
-  claim if -total <= limit { result.size == 1 }
+  claim if total != 0 and -total <= limit { result.size == 1 }
 
   // The limit is kept whenever the term allows it.
   claim if -total <= limit * max_years {
@@ -76,9 +77,13 @@ fn installments(total: Int, limit: Int, max_years: Term) -> List<Int> {
 
   claim every i, amount in result { may_be_due(amount, i, total, limit, max_years) }
 
+  if total == 0 { return [] }
+
+  // An installment is at least a franc, even if the limit is 0.
+  pace = max(limit, 1)
   var years = 1
-  while years < max_years and -total > limit * years {
-    invariant years == 1 or -total > limit * (years - 1)
+  while years < max_years and -total > pace * years {
+    invariant years == 1 or -total > pace * (years - 1)
 
     years += 1
   }

@@ -112,7 +112,7 @@ fn random_case(seed: u64) -> Case {
     },
     phasing: Phasing {
       yearly_limit: if rng.below(2) == 0 { :per_resident(limit) } else { :per_municipality(limit) },
-      max_years: 1 + rng.below(5),
+      max_years: 1 + rng.below(10),
     },
   }
 
