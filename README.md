@@ -124,8 +124,8 @@ are in src/equalization.stet, and src/rules.stet defines their terms.
 - **Totals.** Each party's total is its differences as passed on, and its installments add up to
   that, within the longest term. Something is due in each year of the schedule.
 - **Phasing.** No installment is over the municipality's yearly limit if the term allows that, and
-  otherwise none is over an even share, rounded up. Nothing waits that the years before could have
-  settled within the limit, so a credit is paid at once.
+  otherwise none is over an even share, rounded up. A repayment takes as few years as the limit
+  allows, and each installment is within a franc of an even share. A credit is paid at once.
 
 The proofs stop there. These are only tested, by examples and on random cantons, where the whole
 outcome and the CSV table are compared with a separately written model:
@@ -133,7 +133,7 @@ outcome and the CSV table are compared with a separately written model:
 - that a valid case is accepted, since the claims say nothing of one that's refused
 - that other mistakes in the records are refused, and named rightly
 - who gets a leftover franc, and that the order of the input doesn't matter
-- that a cut in contributions is in proportion, and that installments are as even as they can be
+- that a cut in contributions is in proportion
 - that the table prints the outcome's amounts
 
 Reading JSON, the text tables, the warnings and the exit codes are tested by examples, and the built

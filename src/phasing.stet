@@ -4,7 +4,7 @@ pub module
 
 import json { Json }
 import ./formula { max_francs, max_residents }
-import ./ledger { Amounts, Ledger, amount_of, split }
+import ./ledger { Amounts, Ledger, amount_of, is_fair_share, split }
 
 pub type FrancsPerMunicipality = Int where 0 <= it <= max_francs
 pub type FrancsPerResident = Int where 0 <= it <= 1_000_000
@@ -33,6 +33,14 @@ spec fn Phasing.limit_for(self, residents: Int) -> Int {
   }
 }
 
+// Whether `years` is the fewest that keep a total to the limit, or else the longest term. A limit
+// of 0 counts as a franc.
+spec fn is_term(years: Int, total: Int, limit: Int, max_years: Int) -> Bool {
+  1 <= years <= max_years
+    and (years == max_years or -total <= max(limit, 1) * years)
+    and (years == 1 or -total > max(limit, 1) * (years - 1))
+}
+
 // Whether a part of a municipality's total may fall due `delay` years from now.
 spec fn may_be_due(amount: Int, delay: Int, total: Int, limit: Int, max_years: Int) -> Bool {
   opaque
@@ -47,9 +55,16 @@ spec fn may_be_due(amount: Int, delay: Int, total: Int, limit: Int, max_years: I
   // Nothing waits if the years before could have settled it all. So a credit never waits.
   is_prompt = delay == 0 or -total > limit * delay
 
+  // It's within a franc of an even share, over as few years as the limit allows.
+  is_even = any years: Int {
+    is_term(years, total, limit, max_years)
+      and delay < years
+      and is_fair_share(amount, total, 1, years)
+  }
+
   // Nobody who owes is paid anything, and nobody who is owed has to pay.
   has_same_sign = (amount < 0 and total < 0) or (amount > 0 and total > 0)
-  amount == 0 or (is_bearable and is_prompt and has_same_sign)
+  amount == 0 or (is_bearable and is_prompt and is_even and has_same_sign)
 }
 
 pub spec fn Phasing.is_kept(self, schedule: [Ledger], totals: Ledger, residents: Amounts) -> Bool {
