@@ -112,7 +112,8 @@ are in src/equalization.stet, and src/rules.stet defines their terms.
 - **The rerun.** It's on the corrected figures, added up over the window and passed on through the
   mergers. Those under the lower line get the formula's payout, to the nearest franc, and nobody else
   receives. Only those over the upper line pay, and no more than the rate. The canton pays at least
-  its share, and contributions are cut only if it pays no more than that.
+  its share, and contributions are cut only if it pays no more than that. They're then all cut in the
+  same proportion, to within a franc.
 - **Reopening.** The rerun is compared with the case's transfers for that year. If the case's
   threshold is reached, everyone's difference is passed on, and if not, nobody's is. "Unexplained" is
   what's described above.
@@ -133,7 +134,6 @@ outcome and the CSV table are compared with a separately written model:
 - that a valid case is accepted, since the claims say nothing of one that's refused
 - that other mistakes in the records are refused, and named rightly
 - who gets a leftover franc, and that the order of the input doesn't matter
-- that a cut in contributions is in proportion
 - that the table prints the outcome's amounts
 
 Reading JSON, the text tables, the warnings and the exit codes are tested by examples, and the built

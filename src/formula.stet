@@ -3,7 +3,7 @@
 pub module
 
 import json { Json }
-import ./ledger { Ledger, split }
+import ./ledger { Ledger, is_fair_share, split }
 
 pub const last_year = 9999
 pub type Year = Int where 1 <= it <= last_year
@@ -133,6 +133,11 @@ fn collect(needed: Int, ceilings: [Int]) -> List<Int> {
   require needed >= 0, ceilings.all(ceiling => ceiling >= 0)
   claim result.size == ceilings.size and result.sum() == min(needed, ceilings.sum())
   claim every i in 0..ceilings.size { 0 <= result[i] <= ceilings[i] }
+  claim if needed < ceilings.sum() {
+    every i in 0..ceilings.size {
+      is_fair_share(result[i], needed, ceilings[i], ceilings.sum())
+    }
+  }
 
   if ceilings.sum() <= needed { copy ceilings } else { split(needed, ceilings) }
 }
@@ -147,9 +152,16 @@ pub fn total(bases: Map<Text, TaxBase>) -> TaxBase {
   }
 }
 
-// Whether the weak get their full payout, the strong pay their ceiling or less if it may be cut,
-// and those between the lines have nothing.
-spec fn Formula.allows(self, amount: Int, base: TaxBase, whole: TaxBase, may_be_cut: Bool) -> Bool {
+// Whether the weak get their full payout, the strong pay the part `collected / owed` of their
+// ceiling to within a franc, and those between the lines have nothing.
+spec fn Formula.allows(
+  self,
+  amount: Int,
+  base: TaxBase,
+  whole: TaxBase,
+  collected: Int,
+  owed: Int,
+) -> Bool {
   opaque
 
   if is_below(base, @payout_below, whole) {
@@ -157,14 +169,19 @@ spec fn Formula.allows(self, amount: Int, base: TaxBase, whole: TaxBase, may_be_
   } else if is_above(base, @contribution_above, whole) {
     any ceiling: Int {
       @is_share_of_excess(ceiling, @contribution_rate, base, @contribution_above, whole)
-        and (-amount == ceiling or (may_be_cut and 0 <= -amount <= ceiling))
+        and 0 <= -amount <= ceiling
+        and if collected == owed {
+          -amount == ceiling
+        } else {
+          is_fair_share(-amount, collected, ceiling, owed)
+        }
     }
   } else {
     amount == 0
   }
 }
 
-// Whether a year's transfers follow from the formula. It doesn't say how a cut is shared out.
+// Whether a year's transfers follow from the formula.
 pub spec fn Formula.gives(self, transfers: Ledger, bases: Map<Text, TaxBase>) -> Bool {
   opaque
 
@@ -177,7 +194,14 @@ pub spec fn Formula.gives(self, transfers: Ledger, bases: Map<Text, TaxBase>) ->
   pays_share and has_same_names and any whole: TaxBase {
     whole.revenue == bases.values().sum(base => base.revenue)
       and whole.population == bases.values().sum(base => base.population)
-      and every name, base in bases { @allows(transfers.amount(name), base, whole, may_be_cut) }
+      and any collected: Int {
+        any owed: Int {
+          (collected == owed or (may_be_cut and 0 <= collected < owed))
+            and every name, base in bases {
+              @allows(transfers.amount(name), base, whole, collected, owed)
+            }
+        }
+      }
   }
 }
 
@@ -237,12 +261,18 @@ pub fn Formula.equalize(self, bases: Map<Text, TaxBase>) -> Ledger {
   prove every i, entry in entries { max(transfers.amount(entry.key), 0) == payouts[i] }
   prove entries.sum(entry => max(transfers.amount(entry.key), 0)) == payouts.sum()
   spec may_be_cut = (-transfers.canton - 1) * 100_00 < payouts.sum() * @canton_share.units
-  prove may_be_cut or every i in 0..entries.size { contributions[i] == ceilings[i] }
+  spec collected = contributions.sum()
+  spec owed = ceilings.sum()
+  prove collected == owed or (may_be_cut and 0 <= collected < owed)
+  prove collected < owed or every i in 0..entries.size { contributions[i] == ceilings[i] }
   prove every i, entry in entries {
-    @allows(payouts[i] - contributions[i], entry.value, whole, may_be_cut)
+    @allows(payouts[i] - contributions[i], entry.value, whole, collected, owed)
   }
 
-  prove every name, base in bases { @allows(transfers.amount(name), base, whole, may_be_cut) }
+  prove every name, base in bases {
+    @allows(transfers.amount(name), base, whole, collected, owed)
+  }
+
   prove -transfers.canton * 100_00 >= payouts.sum() * @canton_share.units
   transfers
 }
