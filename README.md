@@ -129,13 +129,13 @@ are in src/equalization.stet, and src/rules.stet defines their terms.
   allows, and each installment is within a franc of an even share. A credit is paid at once.
 
 The proofs stop there. These are only tested, by examples and on random cantons, where the whole
-outcome and the CSV table are compared with a separately written model:
+outcome, the summary and the CSV table are compared with a separately written model:
 
 - that a valid case is accepted, since the claims say nothing of one that's refused
 - that other mistakes in the records are refused, and named rightly
 - who gets a leftover franc, and that the order of the input doesn't matter
-- that the table prints the outcome's amounts
+- that the summary and the table print the outcome's decisions and amounts
 
-Reading JSON, the text tables, the warnings and the exit codes are tested by examples, and the built
+Reading JSON, the details, the warnings and the exit codes are tested by examples, and the built
 program is run on 3,000 municipalities over 58 years. Overflow isn't proved impossible: it's checked
 at run time, and would stop the program. One test tries the largest amounts, window and term at once.

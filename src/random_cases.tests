@@ -200,6 +200,33 @@ test "the printed table has the model's amounts, and each of its columns balance
   }
 }
 
+// Returns the words of each line, without the marks between thousands.
+fn words_of(text: Str) -> List<List<Text>> {
+  text.lines().map(line => line.replace("'", "").words().map(word => Text(word)))
+}
+
+test "the summary has the model's decisions, and the table if any year is reopened" (seed: u64) {
+  case = random_case(seed)
+  outcome = correct(case)
+  reruns = model.expected(case).reruns
+  printed = words_of(report.summary(outcome))
+  for i, rerun in reruns {
+    window = "{rerun.tax_years[0]}-{rerun.tax_years[rerun.tax_years.size - 1]}"
+    decision = if rerun.is_reopened { "reopened" } else { "stays closed" }
+    expect printed[2 + i].join(" ")
+      == "{rerun.year} {window} {rerun.size} {rerun.unexplained} {decision}"
+  }
+
+  // The test above compares the spreadsheet with the model.
+  ending: List<Text> = if reruns.any(rerun => rerun.is_reopened) {
+    csv.rows(report.spreadsheet(outcome), ',').map(row => row.join(" "))
+  } else {
+    ["No year is reopened, so nothing is due."]
+  }
+
+  expect printed.last_items(ending.size).map(words => words.join(" ")) == ending
+}
+
 test "the order of the input doesn't matter" (seed: u64) {
   case = random_case(seed)
   var backward = copy case

@@ -89,6 +89,23 @@ test "transfers that strayed from the formula get a warning" {
   ]
 }
 
+test "a single franc is warned of, even in a year that stays closed" {
+  var case = example_case()
+  case.threshold.francs = 1_000_000
+  case.transfers[0].municipalities["Tobel"] += 1
+  case.transfers[0].canton -= 1
+  expect warnings(correct(case)).size == 1
+}
+
+test "a municipality without a difference still has its row" {
+  var case = example_case()
+  case.mergers[1].successors["Aarwil"] = 1_000_000
+  case.mergers[1].successors["Neu"] = 1
+  expect summary(correct(case))
+    .lines()
+    .any(line => line.words().list().join(" ") == "Neu 0 0 0 0 0 0 0")
+}
+
 test "a name can't run as a spreadsheet formula" {
   var case = example_case()
   case.mergers[1].successors["=1+1"] = 1
