@@ -21,6 +21,22 @@ SPEC.md is a brief. These are the choices that the owner should confirm.
   and the installments exceed the limit.
 - **How do several successors share?** By weights that officials supply with the merger. The same
   weights divide the dissolved municipality's figures in later averaging windows.
+- **May a division split a resident?** Not now: each successor gets whole residents, so the parts
+  aren't quite as strong as the town was. Halve a town of 451 that's exactly at an average of 3'500
+  francs, with both lines at 100% and rates of 80%, and one half pays the other 1'400 francs a year.
+  A new successor whose share rounds to no residents counts as strong, even if the town was weak.
+  The alternatives are fractions of residents, or figures that officials restate for the successors.
+- **Must a new successor be declared?** Not now: any name that doesn't exist is taken to be new,
+  even a misspelled one or one that was dissolved years ago. If the merger is later than all the
+  figures and transfers, nothing contradicts it, and that name gets a row and a share. The
+  alternative is for officials to list today's municipalities, and to refuse a history that doesn't
+  lead to them.
+- **Did equalization begin with the first formula?** That's assumed, so earlier years are passed
+  over without a warning. In the example, a correction for 2019 reruns only 2023, though the same
+  formula would have averaged 2019 in 2021 and 2022 too. The alternative is for officials to state
+  the first year that can be reopened.
+- **Does the yearly limit count installments from an earlier correction?** Not now: a case doesn't
+  have them, so two corrections together can exceed it.
 
 ## Rules that must always hold
 
@@ -37,7 +53,9 @@ SPEC.md is a brief. These are the choices that the owner should confirm.
 
 - A franc left over from a division goes to the largest remainder, and in a tie to the name that
   sorts first by its UTF-8 bytes. So the order of the input never matters.
-- Names are compared exactly as they're written.
+- A leftover resident in a division is placed in the same way.
+- Names are compared exactly as they're written. The canton's row is always the last, even if a
+  municipality is called "(canton)".
 - The threshold applies to each year by itself, before differences are passed on to successors.
   Each year's differences are passed on and rounded separately, and then netted for phasing.
 - A limit per resident goes by the latest population in the figures, passed on through later
@@ -55,3 +73,7 @@ SPEC.md is a brief. These are the choices that the owner should confirm.
   without transfers is listed as not paid yet.
 - Figures or transfers after the current year are refused, and so are transfers from before the
   first formula, and unknown or repeated names in the JSON.
+- `payout_below` can be at most 100%, `contribution_above` 1000%, and a limit per resident a million
+  francs.
+- If the reader of its output closes the pipe, the command ends by SIGPIPE, and not with code 3. A
+  warning that can't be written doesn't change the exit code.

@@ -70,9 +70,9 @@ A formula applies from its `from_year`. Its percentages may have two decimal pla
 4. The canton pays the rest, and at least `canton_share` percent of the payouts, rounded up (0 if
    left out). If the municipalities owe more than is then needed, they're all cut in proportion.
 
-**For a later correction,** first put the corrected revenues in `figures`, and each reopened year's
-rerun in `transfers`, even if installments are still due. The program keeps no records, so it would
-otherwise charge the same differences again.
+**For a later correction,** first move the earlier ones from `corrections` into `figures`, and put
+each reopened year's rerun in `transfers`, even if installments are still due. The program keeps no
+records, so it would otherwise charge the same differences again.
 
 So that the arithmetic stays exact, a year's revenues and its payouts can each total a trillion
 francs, and its population 100 million. Windows, lags and terms can be 100 years.
