@@ -47,6 +47,69 @@ test "a mistake in the case is named, and no table is printed" with scenarios {
   })
 }
 
+const tobel_divided =
+  `{"year": 2027, "dissolved": ["Tobel"], "successors": {"Aarwil": 2, "Seedorf": 1}}`
+
+fn run_listing(names: [Str], case: Str) -> CommandResult {
+  listed = `"current_municipalities": ` + json.encode(names)
+  run_command("", input: case.replace(`"mergers"`, listed + `, "mergers"`))
+}
+
+test "a new successor after the latest figures needs today's municipalities" with scenarios {
+  name = each("Aarwill", "Oberried")
+  with_tool(() => {
+    expect run_edited(`"Aarwil": 2,`, "\"{name}\": 2,") == refusal(
+      "{name} is a new successor in 2027, after the latest figures, so list today's "
+        + "municipalities in current_municipalities"
+    )
+  })
+}
+
+test "the mergers have to lead to just the municipalities that are listed" with scenarios {
+  today = ["Seedorf", "Aarwil", "Ried", "Goldküste"]
+  with_tool(() => {
+    expect run_listing(today, example()) == run_command("case.json")
+    expect run_listing(today, example().replace(`"Aarwil": 2,`, `"Oberried": 2,`)) == refusal(
+      "by the mergers, Oberried exists in 2027, but current_municipalities leaves it out"
+    )
+    expect run_listing(today, example().replace(",\n    {tobel_divided}", ""))
+      == refusal("by the mergers, Tobel exists in 2027, but current_municipalities leaves it out")
+    expect run_listing([], example())
+      == refusal("by the mergers, Aarwil exists in 2027, but current_municipalities leaves it out")
+    expect run_listing(today + ["Tobel"], example())
+      == refusal("current_municipalities has Tobel, but by the mergers it doesn't exist in 2027")
+    expect run_listing(today + ["Ried"], example())
+      == refusal("Ried is listed twice in current_municipalities")
+  })
+}
+
+test "a name from long ago may come back if it's listed" with scenarios {
+  ried_divided =
+    `{"year": 2027, "dissolved": ["Ried"], "successors": {"Oberried": 2, "Hinterried": 1}}`
+  case = example().replace(tobel_divided, "{tobel_divided}, {ried_divided}")
+  with_tool(() => {
+    result = run_listing(["Seedorf", "Oberried", "Aarwil", "Hinterried", "Goldküste"], case)
+    expect result.exit_code == 0 and result.stderr == ""
+    expect result.stdout.ends_with("""
+      Municipality  For 2023  For 2024  For 2025     Total  Due 2027  Due 2028  Due 2029
+      Aarwil          35'780    35'782    35'783   107'345   107'345         0         0
+      Goldküste        9'607     9'606     9'605    28'818    28'818         0         0
+      Hinterried     -45'483   -45'484   -45'485  -136'452   -45'484   -45'484   -45'484
+      Oberried       -90'965   -90'967   -90'969  -272'901   -90'967   -90'967   -90'967
+      Seedorf          1'193     1'193     1'193     3'579     3'579         0         0
+      (canton)        89'868    89'870    89'873   269'611    -3'291   136'451   136'451
+
+      """)
+  })
+}
+
+test "a new successor after the current year needs no list" with scenarios {
+  to_come = `{"year": 2028, "dissolved": ["Ried", "Seedorf"], "successors": {"Seeried": 1}}`
+  with_tool(() => {
+    expect run_edited(tobel_divided, "{tobel_divided}, {to_come}") == run_command("case.json")
+  })
+}
+
 test "a formula that doesn't give the past transfers is warned of" with scenarios {
   with_tool(() => {
     result = run_edited(`"payout_rate": 80`, `"payout_rate": 79`)
