@@ -6,7 +6,7 @@ import json { Json }
 import ./figures { Correction, TaxRecords, TaxYear }
 import ./formula { Formula, TaxBase, Window, Year }
 import ./history { History, Merger, Names, by_year, chain_turns, exists_in, only_successors_gain }
-import ./ledger { Amounts, Ledger }
+import ./ledger { Amounts, Ledger, Name }
 import ./phasing { Phasing }
 import ./problem { Problem }
 import ./reopening { Comparison, Measure, PastTransfers, Threshold }
@@ -21,6 +21,7 @@ pub data Case {
   current_year: Year,     // Its municipalities are today's, and settlement starts in it.
   municipalities: Names,  // As they were before the first of the mergers.
   mergers: List<Merger> = [],
+  current_municipalities: List<Name>? = none,  // Today's, which the mergers have to lead to.
   formulas: Formulas,
   figures: List<TaxYear>,  // As they were reported, with the error still in them.
   transfers: List<PastTransfers>,
@@ -254,6 +255,18 @@ pub fn correct(case: Case) -> Outcome fails Problem {
     every i in 1..result.municipalities.size {
       result.municipalities[i - 1] < result.municipalities[i]
     }
+  }
+
+  // The mergers alone never give a name a row. The rows are just those that officials list, or with
+  // no list, each of them is in the latest figures.
+  claim if succeeds and case.current_municipalities is some(listed) {
+    every name: Text {
+      result.municipalities.has(name) == any each in listed { each == name }
+    }
+  }
+
+  claim if succeeds and case.current_municipalities is none {
+    every name in result.municipalities { case.is_in_latest_figures(name) }
   }
 
   // Nothing is left under any other name, where it would drop out of the table.

@@ -96,6 +96,12 @@ spec fn Case.has_municipality(self, name: Str, year: Int) -> Bool {
   exists_in(year, name, is_original, by_year(@mergers))
 }
 
+spec fn Case.is_in_latest_figures(self, name: Str) -> Bool {
+  any latest in @figures {
+    latest.municipalities.has(name) and every other in @figures { other.year <= latest.year }
+  }
+}
+
 // Whether a ledger lists nobody but today's municipalities.
 spec fn Case.is_for_today(self, amounts: Ledger) -> Bool {
   every name, _ in amounts.municipalities { @has_municipality(name, @current_year) }
