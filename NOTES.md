@@ -26,11 +26,6 @@ SPEC.md is a brief. These are the choices that the owner should confirm.
   francs, with both lines at 100% and rates of 80%, and one half pays the other 1'400 francs a year.
   A new successor whose share rounds to no residents counts as strong, even if the town was weak.
   The alternatives are fractions of residents, or figures that officials restate for the successors.
-- **Must a new successor be declared?** Not now: any name that doesn't exist is taken to be new,
-  even a misspelled one or one that was dissolved years ago. If the merger is later than all the
-  figures and transfers, nothing contradicts it, and that name gets a row and a share. The
-  alternative is for officials to list today's municipalities, and to refuse a history that doesn't
-  lead to them.
 - **Did equalization begin with the first formula?** That's assumed, so earlier years are passed
   over without a warning. In the example, a correction for 2019 reruns only 2023, though the same
   formula would have averaged 2019 in 2021 and 2022 too. The alternative is for officials to state
@@ -48,6 +43,8 @@ SPEC.md is a brief. These are the choices that the owner should confirm.
 5. Phasing changes when a municipality pays, and never how much.
 6. Only the weak receive, only the strong pay, and nobody pays more than the formula's rate.
 7. Missing or contradictory records are refused, and never guessed at.
+8. If officials list today's municipalities, the table has a row for each of them, and nobody else
+   pays or receives.
 
 ## Other rules
 
@@ -64,6 +61,10 @@ SPEC.md is a brief. These are the choices that the owner should confirm.
   term is longer. A year of the schedule lists only those who pay or receive in it.
 - A merger after the current year is checked, but has no effect, even on installments that fall due
   after it.
+- A name from long ago may come back. After the latest figures it counts as new, and needs
+  `current_municipalities`, even if transfers name it or it's gone again by today.
+- An empty `current_municipalities` counts as given, and so is refused. If the list and the mergers
+  differ on several names, one that the list leaves out is named first.
 - The mergers of one year take effect together. A municipality can't be dissolved by one of them
   and be a successor in another.
 - Every tax year that's supplied has to cover all of its municipalities, even if no window needs it.

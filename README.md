@@ -46,6 +46,7 @@ if received and negative if paid. Each year's records use the names of that year
 | `current_year` | The year whose municipalities settle, and in which payments start. |
 | `municipalities` | The names before the first of the mergers. |
 | `mergers` | Each has the `year` on whose January 1 it takes effect, the `dissolved` names, and `successors` with weights. A successor may be new, may exist already or may keep a dissolved name. |
+| `current_municipalities` | The names in the current year, each once and in any order. It's usually optional, as below. |
 | `formulas` | One for each change in the law, as below. |
 | `figures` | For each tax year, every municipality's `population` and `revenue`, as reported. Revenue has to be comparable already, such as at a standard tax rate. |
 | `transfers` | For each year, what the `canton` and the `municipalities` paid or received. They have to add up to 0. A municipality that's left out had none. |
@@ -57,6 +58,12 @@ A merger pools all that its `dissolved` have, and divides that by the weights. S
 different ways, write a merger for each. Successors have to be the municipalities that are left
 after all of that year's mergers. If A is divided between B and D in the year that B and C become
 BC, then A's successors are BC and D. One that absorbs another needn't be listed as dissolved.
+
+Tax figures arrive late, so only `current_municipalities` can confirm the latest mergers. If it's
+given, the mergers have to lead to exactly those names. It has to be given if a merger after the
+latest figures, and no later than the current year, has a successor that didn't exist in the year
+before. It changes no amount, and it's best always to give it: **without the list, a merger that's
+left out after the latest figures can go unnoticed.**
 
 A formula applies from its `from_year`. Its percentages may have two decimal places.
 
@@ -122,6 +129,8 @@ are in src/equalization.stet, and src/rules.stet defines their terms.
   history in which two mergers of one year depend on each other is never accepted.
 - **Today's names.** The outcome lists each of today's municipalities once, and nobody else has an
   amount in a year's column, the totals or the schedule. So each of those balances over that list.
+  If the case has `current_municipalities`, the outcome lists just those. If not, each one that it
+  lists is in the latest figures.
 - **Totals.** Each party's total is its differences as passed on, and its installments add up to
   that, within the longest term. Something is due in each year of the schedule.
 - **Phasing.** No installment is over the municipality's yearly limit if the term allows that, and

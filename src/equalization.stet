@@ -77,6 +77,10 @@ fn Case.check_years(self) {
     every past in @transfers { past.year <= @current_year }
   }
 
+  claim if succeeds {
+    every tax_year in @figures { tax_year.year <= @current_year }
+  }
+
   var starts = Set<Int>()
   for formula in @formulas {
     if not starts.add(formula.from_year) { fail Problem.two_formulas(formula.from_year) }
@@ -96,6 +100,7 @@ fn Case.check_years(self) {
 
 fn Case.checked(self) -> Checked {
   claim if succeeds { @is_source_of(result) and @has_distinct_formulas() }
+  claim if succeeds { @figures_fit(result.history) }
   claim if succeeds {
     every past in @transfers {
       result.paid.get(past.year) is some(paid) and past.matches(paid)
@@ -118,6 +123,29 @@ fn Case.checked(self) -> Checked {
   corrected = reported.corrected(@corrections)
   paid = reopening.paid_by_year(@transfers, history)
   Checked { history, reported, corrected, paid }
+}
+
+// Tax figures arrive late, so only the officials' list can confirm the latest mergers.
+fn Case.check_todays_names(self, history: History) {
+  proved require @figures_fit(history)
+  claim if succeeds and @current_municipalities is some(listed) {
+    every name: Text {
+      history.has(name, @current_year) == any each in listed { each == name }
+    }
+  }
+
+  claim if succeeds and @current_municipalities is none {
+    every name: Text {
+      if history.has(name, @current_year) { @is_in_latest_figures(name) }
+    }
+  }
+
+  if @current_municipalities is some(listed) {
+    history.check_leads_to(listed, @current_year)
+  } else {
+    latest = @figures.max_by(tax_year => tax_year.year) else panic("a corrected year has figures")
+    history.check_no_new_successors(latest.year, @current_year)
+  }
 }
 
 // Returns each year whose window includes a corrected tax year, with its formula.
@@ -341,6 +369,9 @@ pub fn correct(case: Case) -> Outcome fails Problem {
       unpaid_years.push(year)
     }
   }
+
+  // This comes after the reruns, so that missing figures aren't reported as a missing list.
+  case.check_todays_names(records.history)
 
   residents = records.corrected.residents(case.current_year, records.history)
   schedule = case.phasing.schedule(totals, residents)

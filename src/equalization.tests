@@ -78,11 +78,37 @@ test "a limit per resident counts those who joined after the latest figures" {
   case = Case {
     ..three_towns(),
     mergers: [Merger { year: 2025, dissolved: ["A", "B"], successors }],
+    current_municipalities: ["AB", "C"],
     phasing: Phasing { yearly_limit: :per_resident(5), max_years: 5 },
   }
 
   // AB owes 200 francs, and can repay 100 a year for its 20 residents.
   expect payments(correct(case)) == [[-100, 200, -100], [-100, 0, 100]]
+}
+
+fn renaming(year: Year, gone: Name, heir: Name) -> Merger {
+  Merger { year, dissolved: [gone], successors: Map.of_pairs([(heir, 1)]) }
+}
+
+test "without the list, a late successor has to have existed the year before" {
+  var case = three_towns()
+  case.transfers.truncate(3)
+  case.mergers = [renaming(2024, "A", "A"), renaming(2025, "B", "A")]
+  expect correct(case).municipalities == ["A", "C"]
+
+  // A is in the latest figures, but was gone in between.
+  case.mergers = [renaming(2024, "A", "B"), renaming(2025, "C", "A")]
+  expect correct(case) fails :successor_unconfirmed("A", 2025)
+
+  // X has no row, since it's gone again, but its name still decides who inherits.
+  case.mergers = [renaming(2024, "A", "X"), renaming(2025, "X", "B")]
+  expect correct(case) fails :successor_unconfirmed("X", 2024)
+}
+
+test "missing figures aren't reported as a missing list" {
+  var case = Case { ..three_towns(), mergers: [renaming(2021, "B", "X")] }
+  case.figures.truncate(2)
+  expect correct(case) fails :year_missing(2021, :figures)
 }
 
 test "the schedule ends with the last year in which something is due" {
@@ -145,6 +171,7 @@ test "the largest amounts, weights, window and term are exact together" {
     current_year: 9999,
     municipalities: ["A", "B"],
     mergers: [Merger { year: 9999, dissolved: ["A"], successors }],
+    current_municipalities: ["B", "C", "D"],
     formulas: [
       Formula {
         ..two_year_average,

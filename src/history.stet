@@ -291,6 +291,89 @@ pub fn History.municipalities_in(self, year: Int) -> Set<Text> {
   roster
 }
 
+// Checks that the mergers lead to just the names that officials list for the current year.
+pub fn History.check_leads_to(self, listed: [Name], year: Int) fails Problem {
+  spec is_roster = every name: Text {
+    @has(name, year) == any each in listed { each == name }
+  }
+
+  claim succeeds == (is_roster and listed.all_distinct(name => name))
+
+  var names = Set<Text>()
+  for name in listed {
+    if not names.add(name) { fail Problem.current_listed_twice(name) }
+  }
+
+  roster = @municipalities_in(year)
+  if roster.difference(names).keys().min() is some(name) {
+    fail Problem.current_left_out(name, year)
+  }
+
+  if names.difference(roster).keys().min() is some(name) {
+    fail Problem.current_does_not_exist(name, year)
+  }
+}
+
+// A name that didn't exist the year before can only come from one of the year's mergers.
+proof fn new_names_are_successors(mergers: [Merger], year: Int) {
+  claim every name: Text {
+    every is_original: Bool {
+      if exists_in(year, name, is_original, mergers) {
+        exists_in(year - 1, name, is_original, mergers)
+          or any merger in mergers { merger.year == year and merger.successors.has(name) }
+      }
+    }
+  }
+
+  if mergers.size > 0 { new_names_are_successors(mergers[..mergers.size - 1], year) }
+}
+
+// Returns the successors in a year's mergers that didn't exist the year before.
+fn History.new_successors(self, year: Year) -> List<Text> {
+  claim every name: Text {
+    inherits = any merger in @mergers { merger.year == year and merger.successors.has(name) }
+    result.has(name) == (inherits and not @has(name, year - 1))
+  }
+
+  var heirs = Set<Text>()
+  for at, merger in @mergers {
+    invariant every name: Text {
+      heirs.has(name)
+        == any done in @mergers[..at] { done.year == year and done.successors.has(name) }
+    }
+
+    if merger.year != year { continue }
+    for name, _ in merger.successors { _ = heirs.add(name) }
+  }
+
+  if heirs.is_empty() { return [] }  // Most years have no mergers, and need no roster.
+  heirs.difference(@municipalities_in(year - 1)).keys()
+}
+
+// Checks that each successor after one year and up to another existed the year before its merger.
+pub fn History.check_no_new_successors(self, from_year: Year, to_year: Year) fails Problem {
+  claim succeeds == every merger in @mergers {
+    if from_year < merger.year <= to_year {
+      every name, _ in merger.successors { @has(name, merger.year - 1) }
+    }
+  }
+
+  claim if succeeds and from_year <= to_year {
+    every name: Text {
+      if @has(name, to_year) { @has(name, from_year) }
+    }
+  }
+
+  for year in from_year + 1..to_year + 1 {
+    invariant every name: Text {
+      if @has(name, year - 1) { @has(name, from_year) }
+    }
+
+    proof new_names_are_successors(@mergers, year)
+    if @new_successors(year).min() is some(name) { fail Problem.successor_unconfirmed(name, year) }
+  }
+}
+
 // Whether everyone who isn't a successor in those years keeps just its own amount, or has nothing
 // if it's dissolved. The mergers may be in any order.
 pub spec fn only_successors_gain(

@@ -41,6 +41,22 @@ pub fn zeros(case: Case, year: Int) -> Book {
   carry(case, Map.of(case.municipalities, name => (Text(name), 0)), 1999, year)
 }
 
+// The successors, with their years, that only a list of today's municipalities can confirm.
+pub fn late_newcomers(case: Case) -> List<(Int, Text)> {
+  var newcomers = List<(Int, Text)>()
+  for merger in case.mergers {
+    if merger.year > case.current_year or case.figures.any(each => each.year >= merger.year) {
+      continue
+    }
+
+    for name, _ in merger.successors {
+      if not zeros(case, merger.year - 1).has(name) { newcomers.push((merger.year, name)) }
+    }
+  }
+
+  newcomers
+}
+
 // Returns a tax year's revenues and populations, for the municipalities of `year`.
 fn figures_of(case: Case, tax_year: Int, year: Int, is_corrected: Bool) -> (Book, Book) {
   var revenues = Book(), populations = Book()

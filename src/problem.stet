@@ -16,6 +16,10 @@ pub type Problem =
   | in_the_future(year: Int, source: Source)
   | no_formula(year: Int)
   | two_formulas(year: Int)
+  | current_listed_twice(name: Text)
+  | current_left_out(name: Text, year: Int)
+  | current_does_not_exist(name: Text, year: Int)
+  | successor_unconfirmed(name: Text, year: Int)
 
 // The part of the records that a problem is in.
 pub type Source = mergers | figures | corrections | transfers
@@ -41,6 +45,14 @@ pub Problem is Shown {
       :in_the_future(year, source) => "the {source} of {year} are after the current year"
       :no_formula(year) => "there are transfers for {year}, but no formula applies to it"
       :two_formulas(year) => "two formulas apply from {year}"
+      :current_listed_twice(name) => "{name} is listed twice in current_municipalities"
+      :current_left_out(name, year) =>
+        "by the mergers, {name} exists in {year}, but current_municipalities leaves it out"
+      :current_does_not_exist(name, year) =>
+        "current_municipalities has {name}, but by the mergers it doesn't exist in {year}"
+      :successor_unconfirmed(name, year) =>
+        "{name} is a new successor in {year}, after the latest figures, so list today's "
+          + "municipalities in current_municipalities"
     }
   }
 }

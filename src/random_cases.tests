@@ -95,6 +95,14 @@ fn add_transfers(edit rng: Rng, edit case: Case) {
   }
 }
 
+// In any order.
+fn todays_names(edit rng: Rng, case: Case) -> List<Name> {
+  today = model.zeros(case, case.current_year)
+  var listed = names.filter(name => today.has(name))
+  rng.shuffle(edit listed)
+  listed
+}
+
 fn random_case(seed: u64) -> Case {
   var rng = random.new(seed)
   most_revenue = if rng.below(2) == 0 { 40 } else { 10_000_000 }
@@ -120,6 +128,10 @@ fn random_case(seed: u64) -> Case {
   case.corrections[0].municipality = model.zeros(case, 2004).keys()[0]
   add_figures(edit rng, edit case, most_revenue)
   add_transfers(edit rng, edit case)
+  if rng.below(2) == 0 or not model.late_newcomers(case).is_empty() {
+    case.current_municipalities = todays_names(edit rng, case)
+  }
+
   case
 }
 
@@ -236,6 +248,7 @@ test "the order of the input doesn't matter" (seed: u64) {
   backward.figures.reverse()
   backward.transfers.reverse()
   backward.corrections.reverse()
+  backward.current_municipalities = case.current_municipalities.map(listed => listed.reversed())
   for edit merger in backward.mergers {
     merger.dissolved.reverse()
     merger.successors = Map.of_pairs(merger.successors.into_list().reversed())
@@ -246,6 +259,13 @@ test "the order of the input doesn't matter" (seed: u64) {
   }
 
   expect correct(backward) == correct(case)
+}
+
+test "the list of today's municipalities changes nothing, where it isn't needed" (seed: u64) {
+  case = random_case(seed)
+  if model.late_newcomers(case).is_empty() {
+    expect correct(Case { ..case, current_municipalities: none }) == correct(case)
+  }
 }
 
 test "once the reopened years are on record, nobody is charged again" (seed: u64) {
@@ -277,6 +297,10 @@ type Mistake =
   | unknown_in_transfers
   | unbalanced_transfers
   | year_not_paid
+  | repeated_in_list
+  | left_out_of_list
+  | unknown_in_list
+  | list_not_given
 
 fn merger_of(year: Int, gone: Name, heir: Name) -> Merger {
   Merger { year, dissolved: [gone], successors: Map.of_pairs([(heir, 1)]) }
@@ -296,6 +320,7 @@ fn make_mistake(edit rng: Rng, edit case: Case, mistake: Mistake) -> Problem? {
   correction = case.corrections[rng.below(case.corrections.size)]
   at = rng.below(case.transfers.size)
   past = case.transfers[at]
+  today = todays_names(edit rng, case)
   match mistake {
     :repeated_name => {
       case.municipalities.push("B")
@@ -361,6 +386,24 @@ fn make_mistake(edit rng: Rng, edit case: Case, mistake: Mistake) -> Problem? {
       _ = case.transfers.remove(at)
       Problem.year_missing(past.year, :transfers)
     }
+    :repeated_in_list => {
+      case.current_municipalities = today + [today[0]]
+      Problem.current_listed_twice(today[0])
+    }
+    :left_out_of_list => {
+      case.current_municipalities = copy today[1..]
+      Problem.current_left_out(today[0], case.current_year)
+    }
+    :unknown_in_list => {
+      absent = try names.first_where(each => not today.has(each))
+      case.current_municipalities = today + [absent]
+      Problem.current_does_not_exist(absent, case.current_year)
+    }
+    :list_not_given => {
+      (merged_in, newcomer) = try model.late_newcomers(case).min()
+      case.current_municipalities = none
+      Problem.successor_unconfirmed(newcomer, merged_in)
+    }
   }
 }
 
@@ -419,4 +462,5 @@ test "the made-up cases include shared successors, and mergers after the latest 
   cases = List.filled_by(100, seed => random_case(u64(seed)))
   expect cases.count(has_shared_successor) >= 10
   expect cases.count(has_merger_after_figures) >= 10
+  expect cases.count(case => not model.late_newcomers(case).is_empty()) >= 10
 }

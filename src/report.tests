@@ -101,6 +101,7 @@ test "a municipality without a difference still has its row" {
   var case = example_case()
   case.mergers[1].successors["Aarwil"] = 1_000_000
   case.mergers[1].successors["Neu"] = 1
+  case.current_municipalities = ["Aarwil", "Goldküste", "Neu", "Ried", "Seedorf"]
   expect summary(correct(case))
     .lines()
     .any(line => line.words().list().join(" ") == "Neu 0 0 0 0 0 0 0")
@@ -109,5 +110,6 @@ test "a municipality without a difference still has its row" {
 test "a name can't run as a spreadsheet formula" {
   var case = example_case()
   case.mergers[1].successors["=1+1"] = 1
+  case.current_municipalities = ["=1+1", "Aarwil", "Goldküste", "Ried", "Seedorf"]
   expect spreadsheet(correct(case)).contains("'=1+1")
 }

@@ -96,6 +96,17 @@ spec fn Case.has_municipality(self, name: Str, year: Int) -> Bool {
   exists_in(year, name, is_original, by_year(@mergers))
 }
 
+// Whether each tax year is no later than the current one, and has just its own municipalities.
+spec fn Case.figures_fit(self, history: History) -> Bool {
+  opaque
+
+  every tax_year in @figures {
+    tax_year.year <= @current_year and every name: Text {
+      tax_year.municipalities.has(name) == history.has(name, tax_year.year)
+    }
+  }
+}
+
 spec fn Case.is_in_latest_figures(self, name: Str) -> Bool {
   any latest in @figures {
     latest.municipalities.has(name) and every other in @figures { other.year <= latest.year }

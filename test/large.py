@@ -28,7 +28,7 @@ years = range(formula["from_year"], TODAY)
 # Nothing was paid, so the differences are as large as they can be.
 case = {
     "current_year": TODAY, "municipalities": original, "mergers": mergers, "figures": figures,
-    "formulas": [formula],
+    "current_municipalities": sorted(roster), "formulas": [formula],
     "transfers": [{"year": year, "canton": 0, "municipalities": {}} for year in years],
     "corrections": [
         {"municipality": min(each["municipalities"]), "year": each["year"], "revenue": 10**11}
