@@ -118,6 +118,65 @@ test "a formula that doesn't give the past transfers is warned of" with scenario
   })
 }
 
+fn passed_over(years: Str) -> Text {
+  "equalize: warning: these years weren't rerun because no formula covers them, though the earliest "
+    + "formula's window would have included a corrected tax year: {years}\n"
+}
+
+test "with only the newest law, every format warns of the years before it" with scenarios {
+  var case = json.decode<Case>(example())
+  case.formulas[0].from_year = 2026
+  case.transfers.retain(past => past.year == 2026)
+  input = json.encode(case)
+  stderr = passed_over("2023, 2024, 2025")
+  with_tool(() => {
+    expect run_command("", input: input) == CommandResult {
+      stdout: "No year that has been paid averages the corrected figures.\n\n"
+        + "No year is reopened, so nothing is due.\n",
+      stderr,
+    }
+
+    for format in ["details", "csv", "json"] {
+      result = run_command("-f {format}", input: input)
+      expect result.exit_code == 0 and result.stderr == stderr
+    }
+  })
+}
+
+test "the years before the first formula are warned of, and the others are rerun" with scenarios {
+  with_tool(() => {
+    expect run_edited(`2021, "revenue": 1742000`, `2019, "revenue": 1671200`) == CommandResult {
+      stdout: """
+        Threshold: CHF 10'000
+        Year  Tax years  Largest difference  Unexplained  Decision
+        2023  2019-2021             138'913            0  reopened
+
+        Corrections in francs. A positive amount is received, and a negative one is paid.
+        Municipality  For 2023     Total  Due 2027
+        Aarwil          35'780    35'780    35'780
+        Goldküste        9'607     9'607     9'607
+        Ried          -136'448  -136'448  -136'448
+        Seedorf          1'193     1'193     1'193
+        (canton)        89'868    89'868    89'868
+
+        """,
+      stderr: passed_over("2021, 2022"),
+    }
+  })
+}
+
+test "the JSON has the years without a formula, even if there are none" with scenarios {
+  early = example().replace(`2021, "revenue": 1742000`, `2019, "revenue": 1671200`)
+  with_tool(() => {
+    expect run_command("-f json", input: early).stdout
+      .words()
+      .list()
+      .join("")
+      .contains(`"years_without_formula":[2021,2022]`)
+    expect run_command("case.json -f json").stdout.contains(`"years_without_formula": []`)
+  })
+}
+
 test "a file that can't be read, or a wrong option, exits with 2" with scenarios {
   with_tool(() => {
     expect run_command("x")
