@@ -47,8 +47,11 @@ pub data Review {
 pub data Outcome {
   current_year: Int,
   threshold: Threshold,
-  reviews: List<Review>,       // In order of year.
-  unpaid_years: List<Int>,     // These include the error too, but have nothing to correct yet.
+  reviews: List<Review>,    // In order of year.
+  unpaid_years: List<Int>,  // These include the error too, but have nothing to correct yet.
+  // Past years before the first formula, in which its window would have included the error. They
+  // aren't rerun.
+  years_without_formula: List<Int> = [],
   municipalities: List<Text>,  // Today's, in order of name.
   totals: Ledger,
   schedule: List<Ledger>,  // The payments of each year, starting with the current one.
@@ -238,6 +241,9 @@ pub fn correct(case: Case) -> Outcome fails Problem {
       year >= case.current_year and case.averages_error(year) and not case.was_paid(year)
     }
   }
+
+  // Nor does one escape in silence by coming before the first formula.
+  claim if succeeds { case.are_years_without_formula(result.years_without_formula) }
 
   // No year is charged twice.
   claim if succeeds {

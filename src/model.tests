@@ -129,6 +129,7 @@ pub data Rerun {
 pub data Expected {
   reruns: List<Rerun>,
   unpaid_years: List<Int>,
+  years_without_formula: List<Int>,
   totals: Book,
   payments: Map<Text, List<Int>>,
 }
@@ -195,7 +196,28 @@ pub fn expected(case: Case) -> Expected {
     for name, amount in rerun.passed_on { totals[name] += amount }
   }
 
-  Expected { reruns, unpaid_years, payments: payments_for(case, totals), totals }
+  Expected {
+    reruns,
+    unpaid_years,
+    years_without_formula: years_without_formula(case),
+    payments: payments_for(case, totals),
+    totals,
+  }
+}
+
+// Goes forward from each correction to the years that the earliest formula would have averaged it
+// in.
+fn years_without_formula(case: Case) -> List<Int> {
+  earliest = case.formulas.sorted_by(each => each.from_year)[0]
+  var years = Set<Int>()
+  for correction in case.corrections {
+    for later in 0..earliest.window_years {
+      year = correction.year + earliest.lag_years + later
+      if year < earliest.from_year and year < case.current_year { _ = years.add(year) }
+    }
+  }
+
+  years.keys().sorted()
 }
 
 fn payments_for(case: Case, totals: Book) -> Map<Text, List<Int>> {

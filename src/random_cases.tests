@@ -165,6 +165,7 @@ test "the library agrees with the model" (seed: u64) {
   expected = model.expected(case)
   expect outcome.reviews.map(review => rerun_of(case, review)) == expected.reruns
   expect outcome.unpaid_years == expected.unpaid_years
+  expect outcome.years_without_formula == expected.years_without_formula
   expect outcome.municipalities == model.zeros(case, case.current_year).keys().sorted()
   expect book_of(case, case.current_year, outcome.totals) == expected.totals
 
@@ -266,6 +267,21 @@ test "the list of today's municipalities changes nothing, where it isn't needed"
   if model.late_newcomers(case).is_empty() {
     expect correct(Case { ..case, current_municipalities: none }) == correct(case)
   }
+}
+
+test "if the oldest formula is given as starting later, no year drops out in silence" (seed: u64) {
+  whole = random_case(seed)
+  var cut = copy whole
+  from_year = each(2007, 2008)
+  cut.formulas[1].from_year = from_year
+  cut.transfers.retain(past => past.year >= from_year)
+
+  accounted_for = [whole, cut].map(case => {
+    outcome = correct(case)
+    outcome.years_without_formula + outcome.reviews.map(review => review.year)
+  })
+
+  expect accounted_for[0] == accounted_for[1]
 }
 
 test "once the reopened years are on record, nobody is charged again" (seed: u64) {
@@ -443,6 +459,7 @@ test "the made-up cases include closed and unpaid years, strays, mergers and pha
   expect outcomes.count(outcome => outcome.schedule.size > 1) >= 20
   expect outcomes.count(outcome => not outcome.unpaid_years.is_empty()) >= 20
   expect reviews.count(review => review.unexplained > 0) >= 20
+  expect outcomes.count(outcome => not outcome.years_without_formula.is_empty()) >= 20
 }
 
 fn has_shared_successor(case: Case) -> Bool {

@@ -25,6 +25,27 @@ spec fn Case.averages_error(self, year: Int) -> Bool {
   }
 }
 
+// Whether a past year is before the earliest formula, and would have averaged a corrected tax year
+// by that formula's window and lag.
+spec fn Case.is_passed_over(self, year: Int) -> Bool {
+  any rules in @formulas {
+    (every other in @formulas { rules.from_year <= other.from_year })
+      and year < rules.from_year
+      and year < @current_year
+      and any correction in @corrections {
+        0 <= year - rules.lag_years - correction.year < rules.window_years
+      }
+  }
+}
+
+// Whether these are just the years that are passed over, each once and in order.
+spec fn Case.are_years_without_formula(self, years: [Int]) -> Bool {
+  opaque
+
+  (every year: Int { years.has(year) == @is_passed_over(year) })
+    and every i in 1..years.size { years[i - 1] < years[i] }
+}
+
 spec fn Case.was_paid(self, year: Int) -> Bool {
   any past in @transfers { past.year == year }
 }
