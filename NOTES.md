@@ -26,10 +26,6 @@ SPEC.md is a brief. These are the choices that the owner should confirm.
   francs, with both lines at 100% and rates of 80%, and one half pays the other 1'400 francs a year.
   A new successor whose share rounds to no residents counts as strong, even if the town was weak.
   The alternatives are fractions of residents, or figures that officials restate for the successors.
-- **Did equalization begin with the first formula?** That's assumed, so earlier years are passed
-  over without a warning. In the example, a correction for 2019 reruns only 2023, though the same
-  formula would have averaged 2019 in 2021 and 2022 too. The alternative is for officials to state
-  the first year that can be reopened.
 - **Does the yearly limit count installments from an earlier correction?** Not now: a case doesn't
   have them, so two corrections together can exceed it.
 
@@ -37,7 +33,9 @@ SPEC.md is a brief. These are the choices that the owner should confirm.
 
 1. Each year's contributions, the canton's included, equal its payouts in whole francs. That goes
    for the years that are rerun and for the years of repayment.
-2. Every past year whose averaging window includes the error is rerun, and no other.
+2. Every past year whose averaging window includes the error is rerun, and no other. A year before
+   the first formula has no window, but is named in a warning if that formula's would include the
+   error.
 3. A year is reopened for everyone or for no one, according to the threshold.
 4. A dissolved municipality's difference passes in full to its successors, and to nobody else.
 5. Phasing changes when a municipality pays, and never how much.

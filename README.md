@@ -77,6 +77,12 @@ A formula applies from its `from_year`. Its percentages may have two decimal pla
 4. The canton pays the rest, and at least `canton_share` percent of the payouts, rounded up (0 if
    left out). If the municipalities owe more than is then needed, they're all cut in proportion.
 
+**Years before the first formula** aren't rerun. If its window and lag would have included a corrected
+tax year in any that are before the current year, every format has a warning on standard error that
+lists them, and the outcome has them as `years_without_formula`. If there was equalization then,
+supply that law and its transfers. An older law with another window may have averaged the error in
+other years too, which the warning can't name.
+
 **For a later correction,** first move the earlier ones from `corrections` into `figures`, and put
 each reopened year's rerun in `transfers`, even if installments are still due. The program keeps no
 records, so it would otherwise charge the same differences again.
@@ -115,7 +121,7 @@ are in src/equalization.stet, and src/rules.stet defines their terms.
   every year's differences and every year of repayment.
 - **Which years.** Every paid year whose window includes a corrected tax year, by the formula in
   force then, is rerun once, and no other year is. Such a year can be unpaid only from the current
-  one on.
+  one on. `years_without_formula` has just the years described above, each once and in order.
 - **The rerun.** It's on the corrected figures, added up over the window and passed on through the
   mergers. Those under the lower line get the formula's payout, to the nearest franc, and nobody else
   receives. Only those over the upper line pay, and no more than the rate. The canton pays at least

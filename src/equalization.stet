@@ -151,6 +151,10 @@ fn Case.check_todays_names(self, history: History) {
   }
 }
 
+fn Case.corrected_years(self) -> Set<Int> {
+  Set.of(@corrections.map(correction => Int(correction.year)))
+}
+
 // Returns each year whose window includes a corrected tax year, with its formula.
 fn Case.affected_years(self) -> List<(Year, Formula)> {
   proved require @has_distinct_formulas()
@@ -165,7 +169,7 @@ fn Case.affected_years(self) -> List<(Year, Formula)> {
     every i in 0..j { result[i].0 < result[j].0 }
   }
 
-  tax_years = Set.of(@corrections.map(correction => Int(correction.year)))
+  tax_years = @corrected_years()
   var affected = List<(Year, Formula)>()
   for year in 1..=formula.last_year {
     invariant every entry in affected {
@@ -186,6 +190,26 @@ fn Case.affected_years(self) -> List<(Year, Formula)> {
   }
 
   affected
+}
+
+// A case can't say when equalization began, so this goes by the earliest formula's window and lag.
+fn Case.years_without_formula(self) -> List<Int> {
+  proved require @has_distinct_formulas()
+  claim @are_years_without_formula(result)
+
+  earliest = @formulas.min_by(rules => rules.from_year) else never
+  tax_years = @corrected_years()
+  var years = List<Int>()
+  for year in 1..min(earliest.from_year, @current_year) {
+    invariant every other: Int {
+      years.has(other) == (other < year and @is_passed_over(other))
+    }
+
+    window = earliest.window(year)
+    if tax_years.any(tax_year => window.has(tax_year)) { years.push(year) }
+  }
+
+  years
 }
 
 fn Case.review(self, year: Year, in_force: Formula, paid: Ledger, records: Checked) -> Review {
@@ -399,6 +423,7 @@ pub fn correct(case: Case) -> Outcome fails Problem {
     threshold: case.threshold,
     reviews,
     unpaid_years,
+    years_without_formula: case.years_without_formula(),
     municipalities,
     totals,
     schedule,

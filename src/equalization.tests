@@ -149,6 +149,13 @@ test "a year may be unpaid only from the current one on" {
   expect years(correct(case)) == [2022] and correct(case).unpaid_years == [2023]
 }
 
+test "the years without a formula end before the current one, and each is listed once" {
+  var case = Case { ..three_towns(), transfers: [], current_year: 2023 }
+  case.formulas = [Formula { ..two_year_average, from_year: each(2024, 9999) }]
+  case.corrections.push(Correction { municipality: "B", year: 2019, revenue: 0 })
+  expect correct(case).years_without_formula == [2021, 2022]
+}
+
 test "years that don't fit the case are refused" {
   case = three_towns()
   late = Formula { ..two_year_average, from_year: 2022 }

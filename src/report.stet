@@ -39,6 +39,8 @@ fn correction_columns(outcome: Outcome) -> List<Column> {
 // Writes an amount the Swiss way, as in -1'250'000.
 fn francs(amount: Int) -> Text { amount.with_commas().replace(",", "'") }
 
+fn year_list(years: [Int]) -> Text { years.map(year => "{year}").join(", ") }
+
 fn aligned(names: [Text], columns: [Column]) -> Text {
   alignments = [Align.left] + List.filled(columns.size, Align.right)
   unicode.format_table(rows(names, columns, francs), alignments)
@@ -74,8 +76,7 @@ pub fn summary(outcome: Outcome) -> Text {
   }
 
   if not outcome.unpaid_years.is_empty() {
-    years = outcome.unpaid_years.map(year => "{year}").join(", ")
-    text.add("Not paid yet, so use the corrected figures for: {years}\n")
+    text.add("Not paid yet, so use the corrected figures for: {year_list(outcome.unpaid_years)}\n")
   }
 
   if outcome.reviews.any(review => review.comparison.is_reopened) {
@@ -117,10 +118,21 @@ pub fn spreadsheet(outcome: Outcome) -> Text {
   "\u{feff}{writer.take_text()}"
 }
 
-// Returns a line for each year whose differences don't all come from the corrections.
+// Returns a line for each year whose differences don't all come from the corrections, and one for
+// all the years that no formula covers.
 pub fn warnings(outcome: Outcome) -> List<Text> {
-  outcome.reviews.filter(review => review.unexplained > 0).map(review => {
+  var lines = outcome.reviews.filter(review => review.unexplained > 0).map(review => {
     "the transfers of {review.year} differ from the formula on the uncorrected figures by up to "
       + "CHF {francs(review.unexplained)}, which is included in that year's differences"
   })
+
+  if not outcome.years_without_formula.is_empty() {
+    lines.push(
+      "these years weren't rerun because no formula covers them, though the earliest formula's "
+        + "window would have included a corrected tax year: "
+        + year_list(outcome.years_without_formula)
+    )
+  }
+
+  lines
 }

@@ -43,7 +43,10 @@ with open("case.json", "w") as file:
 
 def run(output_format):
     command = [os.environ["PROGRAM"], "case.json", "--format", output_format]
-    return subprocess.run(command, check=True, capture_output=True).stdout.decode("utf-8-sig")
+    result = subprocess.run(command, check=True, capture_output=True)
+    passed_over = ", ".join(str(year) for year in range(FIRST + 2, formula["from_year"]))
+    assert result.stderr.decode().count(f": {passed_over}\n") == 1
+    return result.stdout.decode("utf-8-sig")
 
 
 heading, *rows = csv.reader(io.StringIO(run("csv")))
