@@ -177,6 +177,15 @@ test "the JSON has the years without a formula, even if there are none" with sce
   })
 }
 
+const dorf_divided: [u8] = embed "../test/dorf.json"
+
+test "a municipality with no residents in a year that's rerun is refused" with scenarios {
+  with_tool(() => {
+    expect run_command("", input: dorf_divided.utf8_lossy())
+      == refusal("West has no residents in the window for 2026, so check the mergers' weights")
+  })
+}
+
 test "a file that can't be read, or a wrong option, exits with 2" with scenarios {
   with_tool(() => {
     expect run_command("x")
