@@ -276,7 +276,8 @@ pub fn correct(case: Case) -> Outcome fails Problem {
     }
   }
 
-  // Each rerun is the formula of its year, on the case's figures with its corrections.
+  // Each rerun is the formula of its year, on the case's figures with its corrections. It has no
+  // transfer for a municipality without residents.
   claim if succeeds {
     any records: Checked {
       case.is_source_of(records) and case.are_reruns(result.reviews, records)

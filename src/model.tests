@@ -85,6 +85,21 @@ pub fn window_of(case: Case, year: Int) -> List<Int> {
   List.filled_by(rules.window_years, back => year - rules.lag_years - back)
 }
 
+// Each year that's rerun, with each municipality that has no residents in any year of its window.
+pub fn deserted(case: Case) -> List<(Int, Text)> {
+  var found = List<(Int, Text)>()
+  for past in case.transfers {
+    window = window_of(case, past.year)
+    if not case.corrections.any(each => window.has(each.year)) { continue }
+    populations = window.map(tax_year => figures_of(case, tax_year, past.year, true).1)
+    for name, _ in zeros(case, past.year) {
+      if populations.all(each => each[name] == 0) { found.push((past.year, name)) }
+    }
+  }
+
+  found
+}
+
 pub fn transfers_of(case: Case, year: Int, is_corrected: Bool) -> Book {
   rules = formula_of(case, year)
   window = window_of(case, year).map(tax_year => figures_of(case, tax_year, year, is_corrected))

@@ -439,6 +439,23 @@ test "a mistake anywhere in the records is refused, and named" (seed: u64) {
   }
 }
 
+// Gives one successor in each merger nearly everything.
+fn lopsided(take case: Case) -> Case {
+  var changed = case
+  for edit merger in changed.mergers { merger.successors[merger.successors.keys()[0]] = 20 }
+  changed
+}
+
+test "a case is refused just when a rerun has a municipality with no residents" (seed: u64) {
+  case = each(random_case(seed), lopsided(random_case(seed)))
+  expect (problem_of(case) is none) == model.deserted(case).is_empty()
+}
+
+test "the lopsided cases often have a municipality with no residents" {
+  cases = List.filled_by(100, seed => lopsided(random_case(u64(seed))))
+  expect cases.count(case => not model.deserted(case).is_empty()) >= 10
+}
+
 test "the made-up cases have a place for each mistake" {
   var rng = random.new(0), made = Set<Mistake>()
   for seed in 0..20 {

@@ -60,7 +60,8 @@ spec fn Case.is_source_of(self, records: Checked) -> Bool {
     }
 }
 
-// Whether the transfers are a formula's result for a year, on the figures of its window.
+// Whether the transfers are a formula's result for a year, on the figures of its window, and go
+// only to municipalities that have residents in it.
 spec fn is_result(
   transfers: Ledger,
   rules: Formula,
@@ -75,6 +76,9 @@ spec fn is_result(
     figures.add_up_to(bases, last - rules.window_years + 1, last, year, history)
       and (every name: Text { bases.has(name) == history.has(name, year) })
       and rules.gives(transfers, bases)
+      and every name, _ in transfers.municipalities {
+        bases.get(name) is some(base) and base.population > 0
+      }
   }
 }
 
