@@ -24,7 +24,6 @@ SPEC.md is a brief. These are the choices that the owner should confirm.
 - **May a division split a resident?** Not now: each successor gets whole residents, so the parts
   aren't quite as strong as the town was. Halve a town of 451 that's exactly at an average of 3'500
   francs, with both lines at 100% and rates of 80%, and one half pays the other 1'400 francs a year.
-  A new successor whose share rounds to no residents counts as strong, even if the town was weak.
   The alternatives are fractions of residents, or figures that officials restate for the successors.
 - **Does the yearly limit count installments from an earlier correction?** Not now: a case doesn't
   have them, so two corrections together can exceed it.
@@ -43,12 +42,15 @@ SPEC.md is a brief. These are the choices that the owner should confirm.
 7. Missing or contradictory records are refused, and never guessed at.
 8. If officials list today's municipalities, the table has a row for each of them, and nobody else
    pays or receives.
+9. No municipality without residents in a year's window is given a transfer for that year.
 
 ## Other rules
 
 - A franc left over from a division goes to the largest remainder, and in a tie to the name that
   sorts first by its UTF-8 bytes. So the order of the input never matters.
 - A leftover resident in a division is placed in the same way.
+- A municipality with no residents is refused even in a rerun that stays closed. One that came into
+  being after the reruns isn't refused: it takes its share, and its limit per resident is 0.
 - Names are compared exactly as they're written. The canton's row is always the last, even if a
   municipality is called "(canton)".
 - The threshold applies to each year by itself, before differences are passed on to successors.

@@ -59,6 +59,10 @@ different ways, write a merger for each. Successors have to be the municipalitie
 after all of that year's mergers. If A is divided between B and D in the year that B and C become
 BC, then A's successors are BC and D. One that absorbs another needn't be listed as dissolved.
 
+A division gives each successor whole residents, which can shift its transfer by about one resident's
+worth. A case is refused if, in a year that's rerun, a municipality has no residents over the whole
+window, since the weights must then be wrong.
+
 Tax figures arrive late, so only `current_municipalities` can confirm the latest mergers. If it's
 given, the mergers have to lead to exactly those names. It has to be given if a merger after the
 latest figures, and no later than the current year, has a successor that didn't exist in the year
@@ -126,7 +130,8 @@ are in src/equalization.stet, and src/rules.stet defines their terms.
   mergers. Those under the lower line get the formula's payout, to the nearest franc, and nobody else
   receives. Only those over the upper line pay, and no more than the rate. The canton pays at least
   its share, and contributions are cut only if it pays no more than that. They're then all cut in the
-  same proportion, to within a franc.
+  same proportion, to within a franc. Everyone who has a transfer has residents in the window, where a
+  successor's share of them may be rounded either way.
 - **Reopening.** The rerun is compared with the case's transfers for that year. If the case's
   threshold is reached, everyone's difference is passed on, and if not, nobody's is. "Unexplained" is
   what's described above.

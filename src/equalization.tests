@@ -111,6 +111,27 @@ test "missing figures aren't reported as a missing list" {
   expect correct(case) fails :year_missing(2021, :figures)
 }
 
+test "a successor needs residents in some year of each window that's rerun" {
+  successors: history.Successors = Map.of_pairs([("A", 99), ("X", 1)])
+  var case = Case {
+    ..three_towns(),
+    mergers: [Merger { year: 2024, dissolved: ["A"], successors }],
+    current_municipalities: ["A", "B", "C", "X"],
+  }
+
+  // 2024 isn't rerun.
+  expect correct(case).totals.amount("X") == -4
+
+  // 2023 is, even if it then stays closed.
+  case.mergers[0].year = 2023
+  case.threshold.francs = each(0, 1_000_000)
+  expect correct(case) fails :no_residents("X", 2023)
+
+  // X gets one of A's residents in 2021, though none in 2020.
+  case.figures[2].municipalities["A"].population = 100
+  expect years(correct(case)) == [2022, 2023]
+}
+
 test "the schedule ends with the last year in which something is due" {
   // A owes 4 francs, which can't fill five years.
   var case = three_towns()

@@ -267,6 +267,10 @@ pub fn TaxRecords.tax_bases(self, window: Window, year: Int, history: History) -
     every name: Text { result.has(name) == history.has(name, year) }
   }
 
+  claim if succeeds {
+    every _, base in result { base.population > 0 }
+  }
+
   names = history.municipalities_in(year).keys().sorted()
   var bases = Map.of(names, name => (name, TaxBase { revenue: 0, population: 0 }))
   for tax_year in window.first..window.last + 1 {
@@ -274,6 +278,11 @@ pub fn TaxRecords.tax_bases(self, window: Window, year: Int, history: History) -
 
     totals = @years.get(tax_year) else fail Problem.year_missing(tax_year, :figures)
     totals.add_to(edit bases, tax_year, year, history)
+  }
+
+  // A successor's share can round to nobody, and then it has no revenue per resident to go by.
+  for name, base in bases {
+    if base.population == 0 { fail Problem.no_residents(name, year) }
   }
 
   bases

@@ -20,6 +20,7 @@ pub type Problem =
   | current_left_out(name: Text, year: Int)
   | current_does_not_exist(name: Text, year: Int)
   | successor_unconfirmed(name: Text, year: Int)
+  | no_residents(name: Text, year: Int)
 
 // The part of the records that a problem is in.
 pub type Source = mergers | figures | corrections | transfers
@@ -53,6 +54,8 @@ pub Problem is Shown {
       :successor_unconfirmed(name, year) =>
         "{name} is a new successor in {year}, after the latest figures, so list today's "
           + "municipalities in current_municipalities"
+      :no_residents(name, year) =>
+        "{name} has no residents in the window for {year}, so check the mergers' weights"
     }
   }
 }

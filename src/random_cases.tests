@@ -103,8 +103,8 @@ fn todays_names(edit rng: Rng, case: Case) -> List<Name> {
   listed
 }
 
-fn random_case(seed: u64) -> Case {
-  var rng = random.new(seed)
+// Now and then, a division leaves a successor with no residents.
+fn draw_case(edit rng: Rng) -> Case {
   most_revenue = if rng.below(2) == 0 { 40 } else { 10_000_000 }
   limit = rng.below(most_revenue / 40 + 1)
   var case = Case {
@@ -133,6 +133,15 @@ fn random_case(seed: u64) -> Case {
   }
 
   case
+}
+
+// Returns a case that the model accepts.
+fn random_case(seed: u64) -> Case {
+  var rng = random.new(seed)
+  loop {
+    case = draw_case(edit rng)
+    if model.deserted(case).is_empty() { return case }
+  }
 }
 
 // Returns all of a ledger's entries, even under a name that shouldn't be there, and 0 for each
@@ -440,15 +449,18 @@ test "a mistake anywhere in the records is refused, and named" (seed: u64) {
 }
 
 // Gives one successor in each merger nearly everything.
-fn lopsided(take case: Case) -> Case {
-  var changed = case
+fn lopsided(case: Case) -> Case {
+  var changed = copy case
   for edit merger in changed.mergers { merger.successors[merger.successors.keys()[0]] = 20 }
   changed
 }
 
 test "a case is refused just when a rerun has a municipality with no residents" (seed: u64) {
-  case = each(random_case(seed), lopsided(random_case(seed)))
-  expect (problem_of(case) is none) == model.deserted(case).is_empty()
+  var rng = random.new(seed)
+  drawn = draw_case(edit rng)
+  case = each(drawn, lopsided(drawn))
+  expect problem_of(case)
+    == model.deserted(case).min().map(((year, name)) => Problem.no_residents(name, year))
 }
 
 test "the lopsided cases often have a municipality with no residents" {
