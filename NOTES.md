@@ -2,31 +2,7 @@
 
 ## Open questions about the spec
 
-SPEC.md is a brief. These are the choices that the owner should confirm.
-
-- **Which formula?** Officials supply the numbers of one family of formulas: a share of the
-  shortfall below one line is paid out, and a share of the excess above another is collected. The
-  canton pays the rest, and never keeps a surplus. Progressive rates and compensation for special
-  burdens can't be expressed.
-- **What does the threshold measure?** Officials choose: the largest difference of any one party
-  (the canton included), or all the francs that would change hands. Reaching it exactly reopens
-  the year.
-- **What if the past transfers don't follow from the formula and the reported figures?** The rerun
-  is compared with what was really paid, so the mismatch counts toward the threshold and is
-  corrected too. It comes with a warning and isn't refused, since an earlier correction that
-  stayed below the threshold leaves just such a mismatch.
-- **Who waits while a repayment is phased?** The canton. It pays those who are owed money in the
-  first year, and collects the installments later. There is no interest.
-- **What if a repayment can't keep to both the yearly limit and the longest term?** The term wins,
-  and the installments exceed the limit.
-- **How do several successors share?** By weights that officials supply with the merger. The same
-  weights divide the dissolved municipality's figures in later averaging windows.
-- **May a division split a resident?** Not now: each successor gets whole residents, so the parts
-  aren't quite as strong as the town was. Halve a town of 451 that's exactly at an average of 3'500
-  francs, with both lines at 100% and rates of 80%, and one half pays the other 1'400 francs a year.
-  The alternatives are fractions of residents, or figures that officials restate for the successors.
-- **Does the yearly limit count installments from an earlier correction?** Not now: a case doesn't
-  have them, so two corrections together can exceed it.
+None.
 
 ## Rules that must always hold
 
@@ -46,11 +22,26 @@ SPEC.md is a brief. These are the choices that the owner should confirm.
 
 ## Other rules
 
+- Officials supply the numbers of one family of formulas. The canton pays what contributions leave
+  open, and never keeps a surplus. There are no progressive rates, and no compensation for special
+  burdens.
+- Officials choose what the threshold measures: the largest difference of any one party, the canton
+  included, or all the francs that would change hands. Reaching it exactly reopens the year.
+- A rerun is compared with what was really paid. If that doesn't follow from the formula and the
+  reported figures, the mismatch counts toward the threshold and is corrected too, with a warning.
+- The canton waits while a repayment is phased, and gets no interest.
+- If a repayment can't keep to both the yearly limit and the longest term, the term wins.
+- The yearly limit doesn't count installments from an earlier correction, so two corrections together
+  can exceed it.
+- Successors share by the merger's weights, which also divide the dissolved municipalities' figures
+  in later windows.
+- A division gives each successor whole residents, so the parts needn't be quite as strong as the
+  town was.
 - A franc left over from a division goes to the largest remainder, and in a tie to the name that
   sorts first by its UTF-8 bytes. So the order of the input never matters.
 - A leftover resident in a division is placed in the same way.
-- A municipality with no residents is refused even in a rerun that stays closed. One that came into
-  being after the reruns isn't refused: it takes its share, and its limit per resident is 0.
+- A municipality with no residents is refused even in a rerun that stays closed. One that exists in
+  no year that's rerun isn't refused: it takes its share, and its limit per resident is 0.
 - Names are compared exactly as they're written. The canton's row is always the last, even if a
   municipality is called "(canton)".
 - The threshold applies to each year by itself, before differences are passed on to successors.

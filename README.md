@@ -152,7 +152,7 @@ The proofs stop there. These are only tested, by examples and on random cantons,
 outcome, the summary and the CSV table are compared with a separately written model:
 
 - that a valid case is accepted, since the claims say nothing of one that's refused
-- that other mistakes in the records are refused, and named rightly
+- that other mistakes in the records are refused, and that each refusal names the right record
 - who gets a leftover franc, and that the order of the input doesn't matter
 - that the summary and the table print the outcome's decisions and amounts
 
