@@ -31,8 +31,8 @@ None.
   reported figures, the mismatch counts toward the threshold and is corrected too, with a warning.
 - The canton waits while a repayment is phased, and gets no interest.
 - If a repayment can't keep to both the yearly limit and the longest term, the term wins.
-- The yearly limit doesn't count installments from an earlier correction, so two corrections together
-  can exceed it.
+- The yearly limit doesn't count installments from an earlier correction, so two corrections
+  together can exceed it.
 - Successors share by the merger's weights, which also divide the dissolved municipalities' figures
   in later windows.
 - A division gives each successor whole residents, so the parts needn't be quite as strong as the

@@ -59,9 +59,9 @@ different ways, write a merger for each. Successors have to be the municipalitie
 after all of that year's mergers. If A is divided between B and D in the year that B and C become
 BC, then A's successors are BC and D. One that absorbs another needn't be listed as dissolved.
 
-A division gives each successor whole residents, which can shift its transfer by about one resident's
-worth. A case is refused if, in a year that's rerun, a municipality has no residents over the whole
-window, since the weights must then be wrong.
+A division gives each successor whole residents, which can shift its transfer by about one
+resident's worth. A case is refused if, in a year that's rerun, a municipality has no residents over
+the whole window, since the weights must then be wrong.
 
 Tax figures arrive late, so only `current_municipalities` can confirm the latest mergers. If it's
 given, the mergers have to lead to exactly those names. It has to be given if a merger after the
@@ -81,11 +81,11 @@ A formula applies from its `from_year`. Its percentages may have two decimal pla
 4. The canton pays the rest, and at least `canton_share` percent of the payouts, rounded up (0 if
    left out). If the municipalities owe more than is then needed, they're all cut in proportion.
 
-**Years before the first formula** aren't rerun. If its window and lag would have included a corrected
-tax year in any that are before the current year, every format has a warning on standard error that
-lists them, and the outcome has them as `years_without_formula`. If there was equalization then,
-supply that law and its transfers. An older law with another window may have averaged the error in
-other years too, which the warning can't name.
+**Years before the first formula** aren't rerun. If its window and lag would have included a
+corrected tax year in any that are before the current year, every format has a warning on standard
+error that lists them, and the outcome has them as `years_without_formula`. If there was
+equalization then, supply that law and its transfers. An older law with another window may have
+averaged the error in other years too, which the warning can't name.
 
 **For a later correction,** first move the earlier ones from `corrections` into `figures`, and put
 each reopened year's rerun in `transfers`, even if installments are still due. The program keeps no
@@ -127,11 +127,11 @@ are in src/equalization.stet, and src/rules.stet defines their terms.
   force then, is rerun once, and no other year is. Such a year can be unpaid only from the current
   one on. `years_without_formula` has just the years described above, each once and in order.
 - **The rerun.** It's on the corrected figures, added up over the window and passed on through the
-  mergers. Those under the lower line get the formula's payout, to the nearest franc, and nobody else
-  receives. Only those over the upper line pay, and no more than the rate. The canton pays at least
-  its share, and contributions are cut only if it pays no more than that. They're then all cut in the
-  same proportion, to within a franc. Everyone who has a transfer has residents in the window, where a
-  successor's share of them may be rounded either way.
+  mergers. Those under the lower line get the formula's payout, to the nearest franc, and nobody
+  else receives. Only those over the upper line pay, and no more than the rate. The canton pays at
+  least its share, and contributions are cut only if it pays no more than that. They're then all cut
+  in the same proportion, to within a franc. Everyone who has a transfer has residents in the
+  window, where a successor's share of them may be rounded either way.
 - **Reopening.** The rerun is compared with the case's transfers for that year. If the case's
   threshold is reached, everyone's difference is passed on, and if not, nobody's is. "Unexplained" is
   what's described above.

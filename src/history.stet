@@ -365,6 +365,7 @@ pub fn History.check_no_new_successors(self, from_year: Year, to_year: Year) fai
   }
 
   for year in from_year + 1..to_year + 1 {
+    // No year so far has added a name.
     invariant every name: Text {
       if @has(name, year - 1) { @has(name, from_year) }
     }

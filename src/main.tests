@@ -119,8 +119,8 @@ test "a formula that doesn't give the past transfers is warned of" with scenario
 }
 
 fn passed_over(years: Str) -> Text {
-  "equalize: warning: these years weren't rerun because no formula covers them, though the earliest "
-    + "formula's window would have included a corrected tax year: {years}\n"
+  "equalize: warning: these years weren't rerun because no formula covers them, though the "
+    + "earliest formula's window would have included a corrected tax year: {years}\n"
 }
 
 test "with only the newest law, every format warns of the years before it" with scenarios {
