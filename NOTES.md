@@ -2,7 +2,10 @@
 
 ## Open questions about the spec
 
-None.
+- A settlement is refused as a repeat only if it repeats the one just before it, as the ticket on
+  earlier corrections says. One that's pasted again after another is accepted, and its installments
+  count twice. Should that be refused too? It can be real, if a correction is undone and then made
+  again within a year.
 
 ## Rules that must always hold
 
@@ -10,7 +13,7 @@ None.
    for the years that are rerun and for the years of repayment.
 2. Every past year whose averaging window includes the error is rerun, and no other. A year before
    the first formula has no window, but is named in a warning if that formula's would include the
-   error.
+   error. Only the new corrections count as the error, and not those in settlements.
 3. A year is reopened for everyone or for no one, according to the threshold.
 4. A dissolved municipality's difference passes in full to its successors, and to nobody else.
 5. Phasing changes when a municipality pays, and never how much.
@@ -19,6 +22,13 @@ None.
 8. If officials list today's municipalities, the table has a row for each of them, and nobody else
    pays or receives.
 9. No municipality without residents in a year's window is given a transfer for that year.
+10. Nothing is charged twice or lost. A reopened year's transfers, settled differences and new
+    differences add up to its rerun, and each party's "Due" columns add up to "Total" plus
+    "Earlier".
+11. A new installment never takes a municipality over its yearly limit, if the term allows that.
+12. Every record that's printed is accepted when it's added to its case.
+13. A case without settlements has no "Earlier" column, and the rules on settlements change nothing
+    that it prints, apart from adding fields to the JSON.
 
 ## Other rules
 
@@ -31,8 +41,8 @@ None.
   reported figures, the mismatch counts toward the threshold and is corrected too, with a warning.
 - The canton waits while a repayment is phased, and gets no interest.
 - If a repayment can't keep to both the yearly limit and the longest term, the term wins.
-- The yearly limit doesn't count installments from an earlier correction, so two corrections
-  together can exceed it.
+- Earlier installments keep their years, even if a merger or a lower limit leaves them over the
+  limit, or they run past the longest term. A credit cancels those too.
 - Successors share by the merger's weights, which also divide the dissolved municipalities' figures
   in later windows.
 - A division gives each successor whole residents, so the parts needn't be quite as strong as the
@@ -49,7 +59,8 @@ None.
 - A limit per resident goes by the latest population in the figures, passed on through later
   mergers. Earlier installments take the leftover francs.
 - An installment is at least a franc, so a limit of 0 spreads 3 francs over 3 years, even if the
-  term is longer. A year of the schedule lists only those who pay or receive in it.
+  term is longer. A year of the schedule lists only those who pay or receive in it, once earlier and
+  new installments are netted. One with nothing due keeps its column if a later one has something.
 - A merger after the current year is checked, but has no effect, even on installments that fall due
   after it.
 - A name from long ago may come back. After the latest figures it counts as new, and needs
@@ -60,6 +71,19 @@ None.
   and be a successor in another.
 - Every tax year that's supplied has to cover all of its municipalities, even if no window needs it.
   A revenue can't be negative, and a population can't be 0.
+- An empty `settlements` counts as none. Several may have the same year. Each needs all five fields.
+- A settlement repeats another if they differ only in the order of their lists, in amounts of 0 or
+  in years with no installment.
+- A reopened year whose differences are all 0 is still in the record.
+- A run's record isn't printed if it would then be refused. That takes a record that repeats the
+  last settlement, which must then have been edited or made on other inputs, or amounts at the
+  limit of the arithmetic. The other formats still print.
+- A settlement's corrections need their tax years' figures, which have to be within the limits after
+  each settlement. A case with no corrections still needs some figures.
+- A settlement's differences aren't checked against its corrections. A mismatch shows as
+  "Unexplained" when the year is next rerun.
+- What the JSON reader refuses in a settlement, such as a key that's written twice, is named by its
+  position, as in `settlements[0]`, and not by its year.
 - Only revenues can be corrected. Corrections that are supplied together are judged together.
 - An affected year before the current one has to have transfers. From the current year on, one
   without transfers is listed as not paid yet.
