@@ -10,6 +10,7 @@ import ./ledger { Amounts, Ledger, Name }
 import ./phasing { Phasing }
 import ./problem { Problem }
 import ./reopening { Comparison, Measure, PastTransfers, Threshold }
+import ./settlement { Entry, Settlement }
 
 part rules
 
@@ -429,4 +430,19 @@ pub fn correct(case: Case) -> Outcome fails Problem {
     totals,
     schedule,
   }
+}
+
+// Returns the record of what `correct` decided on this case.
+pub fn Case.record(self, outcome: Outcome) -> Settlement {
+  reopened = outcome.reviews.filter(review => review.comparison.is_reopened)
+  Settlement {
+    year: @current_year,
+    corrections: @corrections,
+    reopened: reopened.map(review => Entry(review.year, review.comparison.difference)),
+    unpaid_years: outcome.unpaid_years,
+    installments: List.filled_by(
+      outcome.schedule.size,
+      delay => Entry(@current_year + delay, outcome.schedule[delay]),
+    ),
+  }.tidied()
 }

@@ -222,3 +222,27 @@ test "the largest amounts, weights, window and term are exact together" {
   expect payments(outcome)[0] == [owed, -owed / 200, -owed / 200, owed / 100 - owed]
   expect payments(outcome)[1..] == List.filled(99, [0, -owed / 200, -owed / 200, owed / 100])
 }
+
+fn record_of(case: Case) -> Settlement { case.record(correct(case)) }
+
+test "the record lists the corrections by year and then name" {
+  in_order = [(2019, "C"), (2020, "A"), (2020, "B")].map(((year, municipality)) => Correction {
+    municipality,
+    year,
+    revenue: 1,
+  })
+
+  var case = Case { ..three_towns(), corrections: in_order.reversed() }
+  case.formulas[0].window_years = 1
+  expect record_of(case).corrections == in_order
+}
+
+test "the record has a reopened year with no differences, but not one that stays closed" {
+  var case = three_towns()
+  case.corrections[0].revenue = 1000
+  expect record_of(case).reopened.is_empty()
+
+  case.threshold.francs = 0
+  expect record_of(case).reopened == [2022, 2023].map(year => Entry(year, Ledger.empty()))
+  expect record_of(case).installments.is_empty()
+}

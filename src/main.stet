@@ -6,7 +6,7 @@ import system
 import ./equalization { Case, Outcome }
 import ./report
 
-type Format = summary | details | csv | json
+type Format = summary | details | csv | json | settlement
 
 // Reruns past equalization transfers after a correction of tax figures, and prints who owes what.
 // It reads the case as JSON from FILE, or from standard input.
@@ -17,12 +17,13 @@ data Options {
 
 Options is cli.Cli { file as "FILE", format as "-f --format" }
 
-fn render(outcome: Outcome, format: Format) -> Text {
+fn render(case: Case, outcome: Outcome, format: Format) -> Text {
   match format {
     :summary => report.summary(outcome)
     :details => report.summary(outcome) + report.details(outcome)
     :csv => report.spreadsheet(outcome)
     :json => json.pretty(json.encode(outcome)) + "\n"
+    :settlement => json.pretty(json.encode(case.record(outcome))) + "\n"
   }
 }
 
@@ -40,7 +41,7 @@ fn main() -> u8 {
   outcome = equalization.correct(case) catch problem { return tell(1, problem.text()) }
 
   for warning in report.warnings(outcome) { _ = tell(0, "warning: {warning}") }
-  io.with_stdout(add => add(render(outcome, options.format))) catch e {
+  io.with_stdout(add => add(render(case, outcome, options.format))) catch e {
     return tell(3, "the output is incomplete: {e.text()}")
   }
 

@@ -204,3 +204,12 @@ test "a mistyped number gives a table or a refusal, and never a crash" (position
     expect result.exit_code == if result.stdout.is_empty() { 1 } else { 0 }
   })
 }
+
+const first_record: [u8] = embed "../examples/settlement.json"
+
+test "the record has what the run decided" with scenarios {
+  with_tool(() => {
+    expect run_command("case.json --format settlement")
+      == CommandResult { stdout: first_record.utf8_lossy() }
+  })
+}

@@ -6,9 +6,11 @@ import json { Json }
 import ./formula { max_francs, max_residents }
 import ./ledger { Amounts, Ledger, amount_of, is_fair_share, split }
 
+pub const longest_term = 100
+
 pub type FrancsPerMunicipality = Int where 0 <= it <= max_francs
 pub type FrancsPerResident = Int where 0 <= it <= 1_000_000
-pub type Term = Int where 1 <= it <= 100
+pub type Term = Int where 1 <= it <= longest_term
 
 // The most that a municipality should have to repay in one year.
 pub type YearlyLimit = per_municipality(FrancsPerMunicipality) | per_resident(FrancsPerResident)

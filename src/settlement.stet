@@ -1,0 +1,54 @@
+// The record of what a run decided, which later cases carry so that it isn't charged again.
+
+pub module
+
+import json { Json }
+import ./figures { Correction }
+import ./formula { Year, last_year }
+import ./ledger { Amounts, Ledger }
+import ./phasing { longest_term }
+
+// A repayment that starts in the last year runs on beyond it.
+pub type EntryYear = Int where 1 <= it < last_year + longest_term
+
+// One year's differences or installments. Either can be larger than any transfer.
+pub data Entry { year: EntryYear, canton: Int, municipalities: Amounts }
+
+pub data Settlement {
+  year: Year,
+  corrections: List<Correction>,
+  reopened: List<Entry>,  // Each under the names of its own year.
+  unpaid_years: List<Int>,
+  installments: List<Entry>,  // All under the names of the settlement's year.
+}
+
+pub Settlement is Json
+
+pub fn Entry.new(year: EntryYear, amounts: Ledger) -> Entry {
+  Entry { year, canton: amounts.canton, municipalities: amounts.municipalities }
+}
+
+fn Entry.tidied(self) -> Entry {
+  names = @municipalities.keys().filter(name => @municipalities[name] != 0).sorted()
+  Entry {
+    year: @year,
+    canton: @canton,
+    municipalities: Map.of(names, name => (name, @municipalities[name])),
+  }
+}
+
+fn tidied(entries: [Entry]) -> List<Entry> {
+  entries.map(entry => entry.tidied()).sorted_by(entry => entry.year)
+}
+
+// Puts the lists in order of year and then name, and leaves out municipalities with 0 and years
+// with no installment.
+pub fn Settlement.tidied(self) -> Settlement {
+  Settlement {
+    year: @year,
+    corrections: @corrections.sorted_by(each => (each.year, each.municipality[..])),
+    reopened: tidied(@reopened),
+    unpaid_years: @unpaid_years.sorted(),
+    installments: tidied(@installments).filter(entry => not entry.municipalities.is_empty()),
+  }
+}
