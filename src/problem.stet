@@ -21,6 +21,24 @@ pub type Problem =
   | current_does_not_exist(name: Text, year: Int)
   | successor_unconfirmed(name: Text, year: Int)
   | no_residents(name: Text, year: Int)
+  | in_settlement(year: Int, fault: Fault)
+
+// What's wrong with a settlement.
+pub type Fault =
+  | out_of_order(follows: Int)
+  | in_the_future
+  | repeated
+  | wrong_corrections(Problem)
+  | reopens_unpaid(year: Int)
+  | reopens_later(year: Int)
+  | due_earlier(year: Int)
+  | does_not_exist(name: Text, year: Int, entries: Entries)
+  | year_given_twice(year: Int, entries: Entries)
+  | unbalanced(year: Int, surplus: Int, entries: Entries)
+  | does_not_add_up(name: Text, installments: Int, differences: Int)
+  | too_large
+
+pub type Entries = differences | installments
 
 // The part of the records that a problem is in.
 pub type Source = mergers | figures | corrections | transfers
@@ -56,6 +74,26 @@ pub Problem is Shown {
           + "municipalities in current_municipalities"
       :no_residents(name, year) =>
         "{name} has no residents in the window for {year}, so check the mergers' weights"
+      :in_settlement(year, fault) => "the settlement of {year} {fault.text()}"
     }
+  }
+}
+
+fn Fault.text(self) -> Text {
+  match self {
+    :out_of_order(follows) => "comes after that of {follows}, but the oldest has to be first"
+    :in_the_future => "is after the current year"
+    :repeated => "repeats the one before it"
+    :wrong_corrections(problem) => "doesn't fit the figures: {problem.text()}"
+    :reopens_unpaid(year) => "reopens {year}, which has no transfers"
+    :reopens_later(year) => "reopens {year}, which is after its own year"
+    :due_earlier(year) => "has installments for {year}, which is before its own year"
+    :does_not_exist(name, year, entries) => "has {entries} for {name}, which didn't exist in {year}"
+    :year_given_twice(year, entries) => "gives the {entries} of {year} twice"
+    :unbalanced(year, surplus, entries) =>
+      "has {entries} for {year} that add up to {surplus} and not 0"
+    :does_not_add_up(name, installments, differences) =>
+      "gives {name} installments that add up to {installments}, but differences of {differences}"
+    :too_large => "takes the settlements' amounts to over 10^18 francs in all"
   }
 }

@@ -5,8 +5,13 @@ pub module
 import json { Json }
 import ./figures { Correction }
 import ./formula { Year, last_year }
+import ./history { History }
 import ./ledger { Amounts, Ledger }
 import ./phasing { longest_term }
+import ./problem { Entries, Fault, Problem }
+
+// This keeps every sum within an Int. A first record has at most about a tenth of it.
+const max_volume = 1_000_000_000_000_000_000
 
 // A repayment that starts in the last year runs on beyond it.
 pub type EntryYear = Int where 1 <= it < last_year + longest_term
@@ -50,5 +55,100 @@ pub fn Settlement.tidied(self) -> Settlement {
     reopened: tidied(@reopened),
     unpaid_years: @unpaid_years.sorted(),
     installments: tidied(@installments).filter(entry => not entry.municipalities.is_empty()),
+  }
+}
+
+fn Entry.volume(self) -> i128 {
+  i128(@canton).abs() + @municipalities.values().sum(amount => i128(amount).abs())
+}
+
+fn Settlement.volume(self) -> i128 {
+  @reopened.sum(entry => entry.volume()) + @installments.sum(entry => entry.volume())
+}
+
+fn Entry.check_names(self, year: Int, history: History, kind: Entries) {
+  claim succeeds == history.covers(@municipalities, year)
+
+  roster = history.municipalities_in(year)
+  for name, _ in @municipalities {
+    if not roster.has(name) { fail Fault.does_not_exist(name, year, kind) }
+  }
+}
+
+// Checks that each entry balances, and has a year of its own.
+fn check_entries(entries: [Entry], kind: Entries) {
+  var years = Set<Int>()
+  for entry in entries {
+    if not years.add(entry.year) { fail Fault.year_given_twice(entry.year, kind) }
+    surplus = entry.municipalities.values().sum() + entry.canton
+    if surplus != 0 { fail Fault.unbalanced(entry.year, surplus, kind) }
+  }
+}
+
+fn Entry.ledger(self) -> Ledger {
+  claim identical(result.municipalities, @municipalities) and result.canton == @canton
+
+  Ledger.of(@municipalities, @canton) else panic("`check` has found that it balances")
+}
+
+// Checks that the installments settle just the differences.
+fn Settlement.check_totals(self, history: History) {
+  var differences = Ledger.empty(), installments = Ledger.empty()
+  for entry in @reopened {
+    differences = differences.plus(history.pass_on_ledger(entry.ledger(), entry.year, @year))
+  }
+
+  for entry in @installments { installments = installments.plus(entry.ledger()) }
+
+  gaps = installments.minus(differences).municipalities
+  if gaps.keys().filter(name => gaps[name] != 0).min() is some(name) {
+    fail Fault.does_not_add_up(name, installments.amount(name), differences.amount(name))
+  }
+}
+
+fn Settlement.check(self, current_year: Year, paid: Map<Int, Ledger>, history: History) {
+  if @year > current_year { fail Fault.in_the_future }
+
+  for entry in @reopened {
+    if entry.year > @year { fail Fault.reopens_later(entry.year) }
+    if not paid.has(entry.year) { fail Fault.reopens_unpaid(entry.year) }
+    entry.check_names(entry.year, history, :differences)
+  }
+
+  for entry in @installments {
+    if entry.year < @year { fail Fault.due_earlier(entry.year) }
+    entry.check_names(@year, history, :installments)
+  }
+
+  check_entries(@reopened, :differences)
+  check_entries(@installments, :installments)
+  @check_totals(history)
+}
+
+fn Settlement.check_follows(self, before: Settlement) {
+  if @year < before.year { fail Fault.out_of_order(before.year) }
+
+  // Two runs that charge nothing may well print the same record.
+  tidy = @tidied()
+  if not tidy.installments.is_empty() and tidy == before.tidied() { fail Fault.repeated }
+}
+
+// Checks everything in the settlements but their corrections. `paid` has the transfers by year.
+pub fn check(
+  settlements: [Settlement],
+  current_year: Year,
+  paid: Map<Int, Ledger>,
+  history: History,
+) fails Problem {
+  var volume = i128(0)
+  for at, settlement in settlements {
+    volume += settlement.volume()
+    {
+      if volume > max_volume { fail Fault.too_large }
+      settlement.check(current_year, paid, history)
+      if at > 0 { settlement.check_follows(settlements[at - 1]) }
+    } catch fault {
+      fail Problem.in_settlement(settlement.year, fault)
+    }
   }
 }

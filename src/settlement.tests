@@ -1,0 +1,110 @@
+import ./history { Merger }
+
+// B is divided between A and the new C in 2022, and A becomes D in 2024.
+fn mergers() -> History {
+  History.new(
+    ["A", "B"],
+    [
+      Merger { year: 2022, dissolved: ["B"], successors: Map.of_pairs([("A", 1), ("C", 2)]) },
+      Merger { year: 2024, dissolved: ["A"], successors: Map.of_pairs([("D", 1)]) },
+    ],
+  )
+}
+
+fn entry(year: EntryYear, amounts: List<(Text, Int)>) -> Entry {
+  Entry { year, canton: -amounts.sum(each => each.1), municipalities: Map.of_pairs(amounts) }
+}
+
+// Each year's 10 francs are divided by themselves, which gives A 6 in all and not 7.
+fn valid() -> Settlement {
+  Settlement {
+    year: 2023,
+    corrections: [],
+    reopened: [entry(2020, [("B", -10)]), entry(2021, [("B", -10)])],
+    unpaid_years: [],
+    installments: [entry(2023, [("A", -3), ("C", -14)]), entry(2024, [("A", -3)])],
+  }
+}
+
+// It's 2025, and there are transfers from 2020 to 2024.
+fn refusal(settlements: [Settlement]) -> Text? {
+  paid = Map.of([2020, 2021, 2022, 2023, 2024], year => (year, Ledger.empty()))
+  check(settlements, 2025, paid, mergers()) catch problem { return problem.text() }
+  none
+}
+
+fn with_reopened(extra: Entry) -> Text? {
+  refusal([Settlement { ..valid(), reopened: valid().reopened + [extra] }])
+}
+
+fn with_installment(extra: Entry) -> Text? {
+  refusal([Settlement { ..valid(), installments: valid().installments + [extra] }])
+}
+
+fn idle(year: Year) -> Settlement {
+  Settlement { year, corrections: [], reopened: [], unpaid_years: [], installments: [] }
+}
+
+test "settlements go oldest first, up to the current year" {
+  expect refusal([idle(2023), valid(), idle(2025)]) is none
+  expect refusal([valid(), idle(2022)])
+    == "the settlement of 2022 comes after that of 2023, but the oldest has to be first"
+  expect refusal([idle(2026)]) == "the settlement of 2026 is after the current year"
+}
+
+test "a repeat is refused however it's laid out, unless it has no installments" {
+  var shuffled = valid()
+  shuffled.reopened.reverse()
+  shuffled.installments.push(entry(2030, [("A", 0)]))
+  expect refusal([valid(), each(valid(), shuffled)])
+    == "the settlement of 2023 repeats the one before it"
+  expect refusal([idle(2023), idle(2023)]) is none
+}
+
+test "a reopened year has transfers, is given once, balances and has the names of its time" {
+  expect with_reopened(entry(2023, [("C", 0)])) is none
+  expect with_reopened(entry(2019, []))
+    == "the settlement of 2023 reopens 2019, which has no transfers"
+  expect with_reopened(entry(2024, []))
+    == "the settlement of 2023 reopens 2024, which is after its own year"
+  expect with_reopened(entry(2021, []))
+    == "the settlement of 2023 gives the differences of 2021 twice"
+  expect with_reopened(entry(2022, [("B", 0)]))
+    == "the settlement of 2023 has differences for B, which didn't exist in 2022"
+  expect with_reopened(Entry { ..entry(2022, []), canton: 1 })
+    == "the settlement of 2023 has differences for 2022 that add up to 1 and not 0"
+}
+
+test "an installment isn't early, is given once, balances and has the settlement's names" {
+  expect with_installment(entry(2022, []))
+    == "the settlement of 2023 has installments for 2022, which is before its own year"
+  expect with_installment(entry(2024, []))
+    == "the settlement of 2023 gives the installments of 2024 twice"
+  expect with_installment(entry(2025, [("D", 0)]))
+    == "the settlement of 2023 has installments for D, which didn't exist in 2023"
+  expect with_installment(Entry { ..entry(2025, []), canton: -1 })
+    == "the settlement of 2023 has installments for 2025 that add up to -1 and not 0"
+}
+
+test "each municipality's installments add up to its differences" {
+  expect with_installment(entry(2025, [("C", 1), ("A", -1)]))
+    == "the settlement of 2023 gives A installments that add up to -7, but differences of -6"
+  expect refusal([Settlement { ..valid(), installments: [entry(2023, [("A", -6)])] }])
+    == "the settlement of 2023 gives C installments that add up to 0, but differences of -14"
+}
+
+test "amounts that couldn't be added up are refused" {
+  huge = each(Int.min_value(), Int.max_value())
+  expect with_installment(Entry { ..entry(2025, [("A", 1)]), canton: huge })
+    == "the settlement of 2023 takes the settlements' amounts to over 10^18 francs in all"
+
+  quarter = max_volume / 4
+  at_limit = Settlement {
+    ..idle(2022),
+    reopened: [entry(2022, [("A", quarter)])],
+    installments: [entry(2022, [("A", quarter)])],
+  }
+
+  expect refusal([at_limit]) is none
+  expect refusal([at_limit, valid()]) is not none
+}
