@@ -406,7 +406,7 @@ pub fn correct(case: Case) -> Outcome fails Problem {
   case.check_todays_names(records.history)
 
   residents = records.corrected.residents(case.current_year, records.history)
-  schedule = case.phasing.schedule(totals, residents)
+  schedule = case.phasing.schedule(totals, [], residents)
   prove case.is_phased(schedule, totals, records)
 
   municipalities = records.history.municipalities_in(case.current_year).keys().sorted()

@@ -1,10 +1,10 @@
-// Spreads large repayments over several years.
+// Spreads large repayments over several years, around what's still owed from earlier ones.
 
 pub module
 
 import json { Json }
 import ./formula { max_francs, max_residents }
-import ./ledger { Amounts, Ledger, amount_of, is_fair_share, split }
+import ./ledger { Amounts, Ledger, amount_of, is_fair_share }
 
 pub const longest_term = 100
 
@@ -35,15 +35,16 @@ spec fn Phasing.limit_for(self, residents: Int) -> Int {
   }
 }
 
-// Whether `years` is the fewest that keep a total to the limit, or else the longest term. A limit
-// of 0 counts as a franc.
+// Whether `years` is the fewest that keep a total to the limit, or else the longest term, if
+// nothing else is owed. A limit of 0 counts as a franc.
 spec fn is_term(years: Int, total: Int, limit: Int, max_years: Int) -> Bool {
   1 <= years <= max_years
     and (years == max_years or -total <= max(limit, 1) * years)
     and (years == 1 or -total > max(limit, 1) * (years - 1))
 }
 
-// Whether a part of a municipality's total may fall due `delay` years from now.
+// Whether a part of a municipality's total may fall due `delay` years from now, if it owes nothing
+// else.
 spec fn may_be_due(amount: Int, delay: Int, total: Int, limit: Int, max_years: Int) -> Bool {
   opaque
 
@@ -69,52 +70,188 @@ spec fn may_be_due(amount: Int, delay: Int, total: Int, limit: Int, max_years: I
   amount == 0 or (is_bearable and is_prompt and is_even and has_same_sign)
 }
 
-pub spec fn Phasing.is_kept(self, schedule: [Ledger], totals: Ledger, residents: Amounts) -> Bool {
-  every delay, year in schedule {
-    every name: Text {
-      limit = @limit_for(amount_of(residents, name))
-      may_be_due(year.amount(name), delay, totals.amount(name), limit, @max_years)
+// What it takes to bring each year's payment up to a level.
+spec fn room(owed: [Int], level: Int) -> Int { owed.sum(each => max(level - each, 0)) }
+
+// Whether each franc went to the year that paid least so far, and in a tie to the earliest.
+spec fn is_level(amounts: [Int], owed: [Int]) -> Bool {
+  amounts.size == owed.size and every i, amount in amounts {
+    amount <= 0 and every j, other in amounts {
+      amount == 0 or owed[i] - amount <= owed[j] - other + if i < j { 1 } else { 0 }
     }
   }
 }
 
-// Divides a repayment evenly over as few years as the limit allows.
-fn installments(total: Int, limit: Int, max_years: Term) -> List<Int> {
-  require limit >= 0
-  claim result.sum() == total and result.size <= max_years
-  claim every amount in result { amount != 0 }
+// Whether a debt is leveled over the fewest years whose room covers it, or else the longest term.
+spec fn repays(amounts: [Int], debt: Int, owed: [Int], limit: Int, max_years: Int) -> Bool {
+  years = amounts.size
+  1 <= years <= max_years <= owed.size
+    and (years == max_years or debt <= room(owed[..years], max(limit, 1)))
+    and (years == 1 or debt > room(owed[..years - 1], max(limit, 1)))
+    and is_level(amounts, owed[..years])
+}
 
-  // A credit or a small repayment is settled at once.
-  claim if total != 0 and -total <= limit { result.size == 1 }
+// Whether a credit cancels what's owed, last year first, and the rest is paid at once.
+spec fn cancels(amounts: [Int], credit: Int, owed: [Int]) -> Bool {
+  amounts.size == owed.size
+    and (every amount in amounts { amount >= 0 })
+    and every i in 1..owed.size {
+      amounts[i] == min(owed[i], max(credit - owed[i + 1..].sum(), 0))
+    }
+}
 
-  // The limit is kept whenever the term allows it.
-  claim if -total <= limit * max_years {
-    every amount in result { -amount <= limit }
+// Whether no new payment takes a year over the limit, if the term has room for them all.
+spec fn is_bearable(amounts: [Int], total: Int, owed: [Int], limit: Int, max_years: Int) -> Bool {
+  max_years <= owed.size and amounts.size <= owed.size and every i, amount in amounts {
+    amount >= 0 or owed[i] - amount <= limit or -total > room(owed[..max_years], limit)
+  }
+}
+
+// Whether these are a municipality's new installments, starting with this year's.
+spec fn is_plan(amounts: [Int], total: Int, owed: [Int], limit: Int, max_years: Int) -> Bool {
+  opaque
+
+  follows_rule = if total < 0 {
+    repays(amounts, -total, owed, limit, max_years)
+  } else {
+    cancels(amounts, total, owed)
   }
 
-  claim every i, amount in result { may_be_due(amount, i, total, limit, max_years) }
+  is_even = every i, amount in amounts { may_be_due(amount, i, total, limit, max_years) }
+  amounts.sum() == total
+    and follows_rule
+    and is_bearable(amounts, total, owed, limit, max_years)
+    and (is_even or any each in owed { each > 0 })
+}
 
-  if total == 0 { return [] }
+// What a municipality receives or pays `delay` years from now.
+pub spec fn due(schedule: [Ledger], delay: Int, name: Str) -> Int {
+  if schedule.get(delay) is some(year) { year.amount(name) } else { 0 }
+}
+
+// Whether `owed` is a municipality's net payment in each year, or 0 where it has a credit. It runs
+// for at least `years`.
+spec fn is_owed(owed: [Int], earlier: [Ledger], name: Str, years: Int) -> Bool {
+  owed.size == max(earlier.size, years)
+    and every delay, amount in owed { amount == max(-due(earlier, delay, name), 0) }
+}
+
+// Whether each municipality's new installments follow from its total, what it still owes and its
+// own limit.
+pub spec fn Phasing.is_kept(
+  self,
+  new: [Ledger],
+  totals: Ledger,
+  earlier: [Ledger],
+  residents: Amounts,
+) -> Bool {
+  every name: Text { @is_kept_for(name, new, totals, earlier, residents) }
+}
+
+spec fn Phasing.is_kept_for(
+  self,
+  name: Str,
+  new: [Ledger],
+  totals: Ledger,
+  earlier: [Ledger],
+  residents: Amounts,
+) -> Bool {
+  total = totals.amount(name)
+  limit = @limit_for(amount_of(residents, name))
+  if total == 0 {
+    return every delay: Int { due(new, delay, name) == 0 }
+  }
+
+  any owed: List<Int> {
+    is_owed(owed, earlier, name, @max_years) and any amounts: List<Int> {
+      is_plan(amounts, total, owed, limit, @max_years)
+        and every delay: Int { due(new, delay, name) == (amounts.get(delay) else 0) }
+    }
+  }
+}
+
+fn still_owed(earlier: [Ledger], name: Str, years: Term) -> List<Int> {
+  claim is_owed(result, earlier, name, years)
+
+  var owed = earlier.map(year => max(-year.amount(name), 0))
+  owed.grow_to(years, 0)
+  owed
+}
+
+fn room_under(level: Int, owed: [Int]) -> i128 {
+  claim result == room(owed, level)
+
+  owed.sum(each => i128(max(level - each, 0)))
+}
+
+// Gives each franc of a debt to the year that pays least so far, and in a tie to the earliest.
+fn leveled(debt: Int, owed: [Int]) -> List<Int> {
+  require debt > 0, owed.size > 0, owed.all(each => each >= 0)
+  claim result.sum() == -debt and is_level(result, owed)
+
+  // This finds the highest level that the debt can bring every year up to.
+  var level = 0, too_high = owed[0] + debt + 1
+  while too_high - level > 1 {
+    invariant 0 <= level < too_high and room(owed, level) <= debt < room(owed, too_high)
+
+    middle = level + (too_high - level) / 2
+    if room_under(middle, owed) <= debt { level = middle } else { too_high = middle }
+  }
+
+  var amounts = List<Int>(), leftover = debt - Int(room_under(level, owed))
+  for each in owed {
+    extra = if leftover > 0 and each <= level { 1 } else { 0 }
+    leftover -= extra
+    amounts.push(-(max(level - each, 0) + extra))
+  }
+
+  amounts
+}
+
+// Spreads a debt over as few years as have room for it.
+fn repayment(debt: Int, owed: [Int], limit: Int, max_years: Term) -> List<Int> {
+  require debt > 0, owed.size >= max_years, owed.all(each => each >= 0)
+  claim result.sum() == -debt and repays(result, debt, owed, limit, max_years)
 
   // An installment is at least a franc, even if the limit is 0.
   pace = max(limit, 1)
   var years = 1
-  while years < max_years and -total > pace * years {
-    invariant years == 1 or -total > pace * (years - 1)
+  while years < max_years and debt > room_under(pace, owed[..years]) {
+    invariant years == 1 or debt > room(owed[..years - 1], pace)
 
     years += 1
   }
 
-  split(total, List.filled(years, 1))
+  leveled(debt, owed[..years])
 }
 
-spec fn due(schedule: [Ledger], delay: Int, name: Str) -> Int {
-  if schedule.get(delay) is some(year) { year.amount(name) } else { 0 }
+// Cancels what's owed, last year first, and pays the rest of a credit at once.
+fn refund(credit: Int, owed: [Int]) -> List<Int> {
+  require credit >= 0, owed.size > 0, owed.all(each => each >= 0)
+  claim result.sum() == credit and cancels(result, credit, owed)
+
+  var amounts = List.filled(owed.size, 0), left = credit
+  for i in reverse 1..owed.size {
+    amounts[i] = min(owed[i], left)
+    left -= amounts[i]
+  }
+
+  amounts[0] = left
+  amounts
+}
+
+// Returns a municipality's new installments, given what it still owes in each year.
+fn installments(total: Int, owed: [Int], limit: Int, max_years: Term) -> List<Int> {
+  require limit >= 0, owed.size >= max_years, owed.all(each => each >= 0)
+  claim result.sum() == total and result.size <= owed.size
+  claim is_plan(result, total, owed, limit, max_years)
+
+  if total < 0 { repayment(-total, owed, limit, max_years) } else { refund(total, owed) }
 }
 
 // Books a municipality's installments, one to a year.
 fn book_yearly(edit schedule: List<Ledger>, name: Str, amounts: [Int]) {
-  claim schedule.size == max((old schedule).size, amounts.size)
+  claim schedule.size <= max((old schedule).size, amounts.size)
   claim schedule.sum(year => year.canton) == (old schedule).sum(year => year.canton) - amounts.sum()
   claim every other: Text {
     schedule.sum(year => year.amount(other))
@@ -122,10 +259,11 @@ fn book_yearly(edit schedule: List<Ledger>, name: Str, amounts: [Int]) {
         + if other == name { amounts.sum() } else { 0 }
   }
 
-  claim every i, year in schedule {
+  claim every delay: Int {
     every other: Text {
-      year.amount(other)
-        == due(old schedule, i, other) + if other == name { amounts.get(i) else 0 } else { 0 }
+      due(schedule, delay, other)
+        == due(old schedule, delay, other)
+          + if other == name { amounts.get(delay) else 0 } else { 0 }
     }
   }
 
@@ -136,23 +274,31 @@ fn book_yearly(edit schedule: List<Ledger>, name: Str, amounts: [Int]) {
   }
 
   for i, amount in amounts {
-    if i == schedule.size { schedule.push(Ledger.empty()) }
+    if amount == 0 { continue }
+    while schedule.size <= i { schedule.push(Ledger.empty()) }
     schedule[i].book(name, amount)
   }
 }
 
-// Returns the payments of each year, starting with this one. The canton pays credits at once, and
-// so advances the installments that come later.
-pub fn Phasing.schedule(self, totals: Ledger, residents: Amounts) -> List<Ledger> {
-  claim result.size <= @max_years
-  claim every year in result { year.has_payment() }
+// Returns the new installments of each year, starting with this one. `earlier` has those that are
+// still due from before. The canton pays credits at once, and so advances what's repaid later.
+pub fn Phasing.schedule(
+  self,
+  totals: Ledger,
+  earlier: [Ledger],
+  residents: Amounts,
+) -> List<Ledger> {
+  claim result.size <= max(earlier.size, @max_years)
+  claim if earlier.is_empty() {
+    every year in result { year.has_payment() }
+  }
 
   // Phasing changes when a party pays, and never how much.
   claim every name: Text { result.sum(year => year.amount(name)) == totals.amount(name) }
   claim result.sum(year => year.canton) == totals.canton
 
   // Each municipality keeps to its own yearly limit, in as few years as that allows.
-  claim @is_kept(result, totals, residents)
+  claim @is_kept(result, totals, earlier, residents)
 
   // Only those who have a total are listed.
   claim every year in result {
@@ -169,10 +315,13 @@ pub fn Phasing.schedule(self, totals: Ledger, residents: Amounts) -> List<Ledger
       }
     }
 
-    invariant @is_kept(schedule, totals, residents)
+    invariant every other: Text {
+      _rest.has(other) or @is_kept_for(other, schedule, totals, earlier, residents)
+    }
 
     limit = @yearly_limit.francs(amount_of(residents, name))
-    book_yearly(edit schedule, name, installments(total, limit, @max_years))
+    owed = still_owed(earlier, name, @max_years)
+    book_yearly(edit schedule, name, installments(total, owed, limit, @max_years))
   }
 
   schedule

@@ -170,6 +170,6 @@ spec fn Case.is_phased(self, schedule: [Ledger], totals: Ledger, records: Checke
 
   any residents: Amounts {
     records.corrected.have_residents(residents, @current_year, records.history)
-      and @phasing.is_kept(schedule, totals, residents)
+      and @phasing.is_kept(schedule, totals, [], residents)
   }
 }
