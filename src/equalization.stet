@@ -10,23 +10,23 @@ import ./ledger { Amounts, Ledger, Name }
 import ./phasing { Phasing }
 import ./problem { Problem }
 import ./reopening { Comparison, Measure, PastTransfers, Threshold }
-import ./settlement { Entry, Settlement }
+import ./settlement { Entry, Settlement, is_behind, is_paid }
 
 part rules
 
 pub type Formulas = List<Formula> where it.size > 0, "can't be empty"
-pub type Corrections = List<Correction> where it.size > 0, "can't be empty"
 
-// All that officials supply. No list has to be in any order.
+// All that officials supply. No list but `settlements` has to be in any order.
 pub data Case {
   current_year: Year,     // Its municipalities are today's, and settlement starts in it.
   municipalities: Names,  // As they were before the first of the mergers.
   mergers: List<Merger> = [],
   current_municipalities: List<Name>? = none,  // Today's, which the mergers have to lead to.
   formulas: Formulas,
-  figures: List<TaxYear>,  // As they were reported, with the error still in them.
-  transfers: List<PastTransfers>,
-  corrections: Corrections,
+  figures: List<TaxYear>,  // As they were first reported, with every error still in them.
+  transfers: List<PastTransfers>,  // As they were first paid.
+  settlements: List<Settlement> = [],  // The records of earlier runs, oldest first.
+  corrections: List<Correction>,  // The new ones. It can be empty only if there's a settlement.
   threshold: Threshold,
   phasing: Phasing,
 }
@@ -40,8 +40,8 @@ pub data Review {
   comparison: Comparison,
   // The differences to settle, under today's names. It's empty if the year stays closed.
   passed_on: Ledger,
-  // The most by which a past transfer differs from the formula on the uncorrected figures. If it
-  // isn't 0, then the correction isn't the only cause of the differences.
+  // The most by which what was paid differs from the formula on the figures that it went by. If it
+  // isn't 0, then corrections aren't the only cause of the differences.
   unexplained: Int,
 }
 
@@ -63,9 +63,9 @@ pub Outcome is Json
 // A case's records, once they're known to agree with each other.
 type Checked {
   history: History,
-  reported: TaxRecords,
-  corrected: TaxRecords,
-  paid: Map<Int, Ledger>,
+  stages: List<TaxRecords>,  // The figures as first reported, and then after each settlement.
+  corrected: TaxRecords,     // With the new corrections too.
+  paid: Map<Int, Ledger>,    // Just the transfers.
 }
 
 fn Case.formula_for(self, year: Int) -> Formula? {
@@ -102,6 +102,22 @@ fn Case.check_years(self) {
   }
 }
 
+// Returns the figures as first reported, and then as corrected up to each settlement.
+fn Case.stages(self, take reported: TaxRecords) -> List<TaxRecords> {
+  claim if succeeds { @are_stages(result) and identical(result[0], old reported) }
+
+  var stages: List<TaxRecords> = [reported]
+  for at, settled in @settlements {
+    next = stages[at].corrected(settled.corrections) catch problem {
+      fail Problem.in_settlement(settled.year, :wrong_corrections(problem))
+    }
+
+    stages.push(next)
+  }
+
+  stages
+}
+
 fn Case.checked(self) -> Checked {
   claim if succeeds { @is_source_of(result) and @has_distinct_formulas() }
   claim if succeeds { @figures_fit(result.history) }
@@ -121,12 +137,16 @@ fn Case.checked(self) -> Checked {
     }
   }
 
+  claim if succeeds { @settlements_fit(result.history) }
+
+  if @corrections.is_empty() and @settlements.is_empty() { fail Problem.no_corrections }
   @check_years()
   history = History.new(@municipalities, @mergers)
-  reported = TaxRecords.new(@figures, history)
-  corrected = reported.corrected(@corrections)
+  stages = @stages(TaxRecords.new(@figures, history))
+  corrected = stages[@settlements.size].corrected(@corrections)
   paid = reopening.paid_by_year(@transfers, history)
-  Checked { history, reported, corrected, paid }
+  settlement.check(@settlements, @current_year, paid, history)
+  Checked { history, stages, corrected, paid }
 }
 
 // Tax figures arrive late, so only the officials' list can confirm the latest mergers.
@@ -147,7 +167,8 @@ fn Case.check_todays_names(self, history: History) {
   if @current_municipalities is some(listed) {
     history.check_leads_to(listed, @current_year)
   } else {
-    latest = @figures.max_by(tax_year => tax_year.year) else panic("a corrected year has figures")
+    latest = @figures.max_by(tax_year => tax_year.year)
+      else fail Problem.year_missing(@current_year, :figures)
     history.check_no_new_successors(latest.year, @current_year)
   }
 }
@@ -213,24 +234,28 @@ fn Case.years_without_formula(self) -> List<Int> {
   years
 }
 
-fn Case.review(self, year: Year, in_force: Formula, paid: Ledger, records: Checked) -> Review {
+fn Case.review(self, year: Year, in_force: Formula, transfers: Ledger, records: Checked) -> Review {
   proved require @is_source_of(records)
-  proved require year <= @current_year and records.history.covers(paid.municipalities, year)
+  proved require year <= @current_year and records.history.covers(transfers.municipalities, year)
+  proved require @settlements_fit(records.history)
   claim if succeeds {
-    identical(result.comparison.paid, paid) and result.comparison.goes_by(@threshold)
+    is_paid(result.comparison.paid, transfers, @settlements, year)
+      and result.comparison.goes_by(@threshold)
   }
 
-  claim if succeeds { is_rerun(result, in_force, records) }
+  claim if succeeds { @is_rerun(result, in_force, records) }
   claim if succeeds { @is_for_today(result.passed_on) }
   claim if succeeds { result.year == year and is_passed_on(result) }
   claim if succeeds { @reaches_successors(result) }
 
   history = records.history
   window = in_force.window(year)
-  as_reported = in_force.equalize(records.reported.tax_bases(window, year, history))
+  paid = settlement.paid_for(year, transfers, @settlements)
+  basis = records.stages[settlement.count_behind(year, @settlements)]
+  explained = in_force.equalize(basis.tax_bases(window, year, history))
   rerun = in_force.equalize(records.corrected.tax_bases(window, year, history))
   comparison = reopening.compare(paid, rerun, @threshold)
-  prove is_result(as_reported, in_force, year, records.reported, history)
+  prove is_result(explained, in_force, year, basis, history)
   prove is_result(rerun, in_force, year, records.corrected, history)
   prove history.covers(rerun.municipalities, year)
   prove history.covers(comparison.difference.municipalities, year)
@@ -238,7 +263,7 @@ fn Case.review(self, year: Year, in_force: Formula, paid: Ledger, records: Check
     year,
     window,
     passed_on: history.pass_on_ledger(comparison.to_settle(), year, @current_year),
-    unexplained: Measure.largest_difference.of(as_reported.minus(paid)),
+    unexplained: Measure.largest_difference.of(explained.minus(paid)),
     comparison,
   }
 }
@@ -277,7 +302,7 @@ pub fn correct(case: Case) -> Outcome fails Problem {
     }
   }
 
-  // Each rerun is the formula of its year, on the case's figures with its corrections. It has no
+  // Each rerun is the formula of its year, on the case's figures with all corrections. It has no
   // transfer for a municipality without residents.
   claim if succeeds {
     any records: Checked {
@@ -290,6 +315,12 @@ pub fn correct(case: Case) -> Outcome fails Problem {
     every review in result.reviews {
       case.has_paid(review) and review.comparison.goes_by(case.threshold)
     }
+  }
+
+  // Nothing is charged twice or lost: a reopened year's transfers, settled differences and new
+  // differences add up to its rerun.
+  claim if succeeds {
+    every review in result.reviews { case.adds_up_to_rerun(review) }
   }
 
   claim if succeeds {
@@ -391,8 +422,8 @@ pub fn correct(case: Case) -> Outcome fails Problem {
     invariant case.are_reruns(reviews, records)
     invariant every done in reviews { at > 0 and done.year <= affected[at - 1].0 }
 
-    if records.paid.get(year) is some(paid) {
-      review = case.review(year, in_force, paid, records)
+    if records.paid.get(year) is some(transfers) {
+      review = case.review(year, in_force, transfers, records)
       totals = totals.plus(review.passed_on)
       reviews.push(review)
     } else if year < case.current_year {

@@ -246,3 +246,69 @@ test "the record has a reopened year with no differences, but not one that stays
   expect record_of(case).reopened == [2022, 2023].map(year => Entry(year, Ledger.empty()))
   expect record_of(case).installments.is_empty()
 }
+
+// Adds the case's record to it, and gives it a new correction of A's revenue in 2020.
+fn corrected_again(case: Case, revenue: figures.Revenue) -> Case {
+  Case {
+    ..case,
+    settlements: case.settlements + [record_of(case)],
+    corrections: [Correction { municipality: "A", year: 2020, revenue }],
+  }
+}
+
+fn unexplained(case: Case) -> List<Int> { correct(case).reviews.map(review => review.unexplained) }
+
+test "a settled correction isn't charged again, and a later one of the same revenue wins" {
+  same = corrected_again(three_towns(), 2200)
+  expect correct(same).reviews.map(review => review.comparison.size) == [0, 0]
+
+  undone = corrected_again(three_towns(), 1000)
+  expect correct(undone).totals == Ledger.empty().minus(correct(three_towns()).totals)
+  expect unexplained(undone) == [0, 0]
+}
+
+test "what was left closed counts toward the threshold again, and isn't unexplained" {
+  var half = three_towns()
+  half.corrections[0].revenue = 1600
+  expect record_of(half).reopened.is_empty()
+
+  whole = corrected_again(half, 2200)
+  expect correct(whole).totals == correct(three_towns()).totals
+  expect unexplained(whole) == [0, 0]
+}
+
+test "a year that was paid after a settlement goes by that settlement's figures" {
+  var first = Case { ..three_towns(), current_year: each(2022, 2023) }
+  first.transfers.truncate(2)
+  var later = Case { ..corrected_again(first, 1000), current_year: 2025 }
+  paid: Map<ledger.Name, reopening.Transfer> = Map.of_pairs([("A", 300), ("B", 100), ("C", -400)])
+  later.transfers.push(PastTransfers { year: 2023, canton: 0, municipalities: paid })
+  expect unexplained(later) == [0, 0]
+
+  // Without the list, only a settlement from an earlier year shows that.
+  later.settlements[0].unpaid_years = []
+  expect unexplained(later) == [0, if first.current_year == 2022 { 0 } else { 200 }]
+}
+
+test "only the new corrections decide which years are rerun" {
+  var case = corrected_again(three_towns(), 0)
+  case.corrections = []
+  expect years(correct(case)) == []
+
+  case.settlements = []
+  expect correct(case) fails :no_corrections
+}
+
+test "a settlement's corrections are checked as new ones are" {
+  var case = corrected_again(three_towns(), 0)
+  case.settlements[0].corrections.push(case.corrections[0])
+  expect correct(case) fails :in_settlement(2025, :wrong_corrections(:corrected_twice("A", 2020)))
+}
+
+test "a case with no corrections at all still needs figures" {
+  var case = corrected_again(three_towns(), 0)
+  case.corrections = []
+  case.settlements[0].corrections = []
+  case.figures = []
+  expect correct(case) fails :year_missing(2025, :figures)
+}

@@ -42,6 +42,8 @@ test "a mistake in the case is named, and no table is printed" with scenarios {
       == refusal("the corrections of 2021 name Ried, which didn't exist then")
     expect run_edited("-1593839", "-1593838")
       == refusal("the transfers of 2023 add up to 1 and not 0; what's paid in is negative")
+    expect run_edited(`{"municipality": "Oberried", "year": 2021, "revenue": 1742000}`, "")
+      == refusal(`"corrections": can't be empty`)
     expect run_edited(`"window_years": 3`, `"window_years": 4`)
       == refusal("the figures of 2018 are needed, but missing")
   })

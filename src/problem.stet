@@ -21,6 +21,7 @@ pub type Problem =
   | current_does_not_exist(name: Text, year: Int)
   | successor_unconfirmed(name: Text, year: Int)
   | no_residents(name: Text, year: Int)
+  | no_corrections
   | in_settlement(year: Int, fault: Fault)
 
 // What's wrong with a settlement.
@@ -74,6 +75,7 @@ pub Problem is Shown {
           + "municipalities in current_municipalities"
       :no_residents(name, year) =>
         "{name} has no residents in the window for {year}, so check the mergers' weights"
+      :no_corrections => `"corrections": can't be empty`
       :in_settlement(year, fault) => "the settlement of {year} {fault.text()}"
     }
   }

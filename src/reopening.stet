@@ -10,7 +10,7 @@ import ./problem { Problem }
 
 pub type Transfer = Int where -max_francs <= it <= max_francs
 
-// What was paid for a year, including any earlier corrections to it.
+// What was first paid for a year, without the differences that settlements have added.
 pub data PastTransfers { year: Year, canton: Transfer, municipalities: Map<Name, Transfer> }
 
 pub PastTransfers is Json

@@ -50,10 +50,17 @@ spec fn Case.was_paid(self, year: Int) -> Bool {
   any past in @transfers { past.year == year }
 }
 
-// Whether the records are the case's figures, with and without its corrections, and its history.
+// Whether each settlement's corrections turn one stage of the figures into the next.
+spec fn Case.are_stages(self, stages: [TaxRecords]) -> Bool {
+  stages.size == @settlements.size + 1
+    and every i, settled in @settlements { stages[i + 1].corrects(stages[i], settled.corrections) }
+}
+
+// Whether the records are the case's history, and its figures with each round of corrections.
 spec fn Case.is_source_of(self, records: Checked) -> Bool {
-  records.reported.matches(@figures)
-    and records.corrected.corrects(records.reported, @corrections)
+  @are_stages(records.stages)
+    and records.stages[0].matches(@figures)
+    and records.corrected.corrects(records.stages[@settlements.size], @corrections)
     and identical(records.history.mergers, by_year(@mergers))
     and every name: Text {
       records.history.original.has(name) == any listed in @municipalities { listed == name }
@@ -83,18 +90,20 @@ spec fn is_result(
 }
 
 // Whether a review's rerun is on the corrected figures, and what's unexplained is the most by which
-// a result on the reported ones differs from what was paid.
-spec fn is_rerun(review: Review, rules: Formula, records: Checked) -> Bool {
+// what was paid differs from a result on the figures that it went by.
+spec fn Case.is_rerun(self, review: Review, rules: Formula, records: Checked) -> Bool {
   opaque
 
   (year, window, comparison) = (review.year, review.window, review.comparison)
   window.last == year - rules.lag_years
     and window.first == window.last - rules.window_years + 1
     and is_result(comparison.rerun, rules, year, records.corrected, records.history)
-    and any as_reported: Ledger {
-      is_result(as_reported, rules, year, records.reported, records.history) and any stray: Ledger {
-        stray.is_difference_of(as_reported, comparison.paid)
-          and Measure.largest_difference.gives(review.unexplained, stray)
+    and any count, basis in records.stages {
+      is_behind(count, year, @settlements) and any explained: Ledger {
+        is_result(explained, rules, year, basis, records.history) and any stray: Ledger {
+          stray.is_difference_of(explained, comparison.paid)
+            and Measure.largest_difference.gives(review.unexplained, stray)
+        }
       }
     }
 }
@@ -104,16 +113,41 @@ spec fn Case.are_reruns(self, reviews: [Review], records: Checked) -> Bool {
 
   every review in reviews {
     any rules in @formulas {
-      @is_in_force(rules, review.year) and is_rerun(review, rules, records)
+      @is_in_force(rules, review.year) and @is_rerun(review, rules, records)
     }
   }
 }
 
-// Whether a review starts from the case's own transfers for its year.
+// Whether a review starts from the case's own transfers and settled differences for its year.
 spec fn Case.has_paid(self, review: Review) -> Bool {
   every past in @transfers {
-    if past.year == review.year { past.matches(review.comparison.paid) }
+    if past.year == review.year {
+      any transfers: Ledger {
+        past.matches(transfers)
+          and is_paid(review.comparison.paid, transfers, @settlements, past.year)
+      }
+    }
   }
+}
+
+spec fn Case.adds_up_to_rerun(self, review: Review) -> Bool {
+  (rerun, new) = (review.comparison.rerun, review.comparison.difference)
+  every past in @transfers {
+    if past.year == review.year {
+      past.canton + @settlements.sum(settled => settled.canton_difference(past.year)) + new.canton
+          == rerun.canton
+        and every name: Text {
+          (past.municipalities.get(name) else 0)
+              + @settlements.sum(settled => settled.difference(past.year, name))
+              + new.amount(name)
+            == rerun.amount(name)
+        }
+    }
+  }
+}
+
+spec fn Case.settlements_fit(self, history: History) -> Bool {
+  every settled in @settlements { settled.fits(@current_year, history) }
 }
 
 spec fn Case.has_municipality(self, name: Str, year: Int) -> Bool {

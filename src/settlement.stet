@@ -6,7 +6,7 @@ import json { Json }
 import ./figures { Correction }
 import ./formula { Year, last_year }
 import ./history { History }
-import ./ledger { Amounts, Ledger }
+import ./ledger { Amounts, Ledger, amount_of }
 import ./phasing { longest_term }
 import ./problem { Entries, Fault, Problem }
 
@@ -77,6 +77,8 @@ fn Entry.check_names(self, year: Int, history: History, kind: Entries) {
 
 // Checks that each entry balances, and has a year of its own.
 fn check_entries(entries: [Entry], kind: Entries) {
+  claim if succeeds { entries.all_distinct(entry => entry.year) }
+
   var years = Set<Int>()
   for entry in entries {
     if not years.add(entry.year) { fail Fault.year_given_twice(entry.year, kind) }
@@ -106,7 +108,19 @@ fn Settlement.check_totals(self, history: History) {
   }
 }
 
+// Whether a settlement is no later than the current year, and has only the names of the right
+// years.
+pub spec fn Settlement.fits(self, current_year: Int, history: History) -> Bool {
+  @year <= current_year
+    and @reopened.all_distinct(entry => entry.year)
+    and @installments.all_distinct(entry => entry.year)
+    and (every entry in @reopened { history.covers(entry.municipalities, entry.year) })
+    and every entry in @installments { history.covers(entry.municipalities, @year) }
+}
+
 fn Settlement.check(self, current_year: Year, paid: Map<Int, Ledger>, history: History) {
+  claim if succeeds { @fits(current_year, history) }
+
   if @year > current_year { fail Fault.in_the_future }
 
   for entry in @reopened {
@@ -140,6 +154,10 @@ pub fn check(
   paid: Map<Int, Ledger>,
   history: History,
 ) fails Problem {
+  claim if succeeds {
+    every settlement in settlements { settlement.fits(current_year, history) }
+  }
+
   var volume = i128(0)
   for at, settlement in settlements {
     volume += settlement.volume()
@@ -151,4 +169,61 @@ pub fn check(
       fail Problem.in_settlement(settlement.year, fault)
     }
   }
+}
+
+// What a settlement added to a municipality's transfer for a year.
+pub spec fn Settlement.difference(self, year: Int, name: Str) -> Int {
+  @reopened.sum(entry => if entry.year == year { amount_of(entry.municipalities, name) } else { 0 })
+}
+
+pub spec fn Settlement.canton_difference(self, year: Int) -> Int {
+  @reopened.sum(entry => if entry.year == year { entry.canton } else { 0 })
+}
+
+// Whether `paid` is a year's transfers plus its settled differences.
+pub spec fn is_paid(paid: Ledger, transfers: Ledger, settlements: [Settlement], year: Int) -> Bool {
+  paid.canton
+      == transfers.canton + settlements.sum(settlement => settlement.canton_difference(year))
+    and every name: Text {
+      paid.amount(name)
+        == transfers.amount(name) + settlements.sum(settlement => settlement.difference(year, name))
+    }
+}
+
+// Adds a year's settled differences to its transfers. The settlements have to have been checked.
+pub fn paid_for(year: Int, transfers: Ledger, settlements: [Settlement]) -> Ledger {
+  claim is_paid(result, transfers, settlements, year)
+
+  var paid = copy transfers
+  for settlement in settlements {
+    for entry in settlement.reopened {
+      if entry.year == year { paid = paid.plus(entry.ledger()) }
+    }
+  }
+
+  paid
+}
+
+// Whether what was paid for a year goes by the figures as corrected up to this settlement.
+fn Settlement.is_reflected_in(self, year: Int) -> Bool {
+  @reopened.any(entry => entry.year == year) or @unpaid_years.has(year) or @year < year
+}
+
+// Whether the first `count` settlements end with the last that reopened the year, lists it as
+// unpaid or is from an earlier year. It's 0 if there's none.
+pub spec fn is_behind(count: Int, year: Int, settlements: [Settlement]) -> Bool {
+  0 <= count <= settlements.size and every i, settlement in settlements {
+    counts = (any entry in settlement.reopened { entry.year == year })
+      or settlement.unpaid_years.has(year)
+      or settlement.year < year
+    i < count - 1 or counts == (i == count - 1)
+  }
+}
+
+// Returns how many of the settlements' corrections are behind what was paid for a year.
+pub fn count_behind(year: Int, settlements: [Settlement]) -> Int {
+  claim is_behind(result, year, settlements)
+
+  last = settlements.find_last_where(settlement => settlement.is_reflected_in(year)) else return 0
+  last + 1
 }
