@@ -7,10 +7,10 @@ import ./figures { Correction, TaxRecords, TaxYear }
 import ./formula { Formula, TaxBase, Window, Year }
 import ./history { History, Merger, Names, by_year, chain_turns, exists_in, only_successors_gain }
 import ./ledger { Amounts, Ledger, Name }
-import ./phasing { Phasing }
+import ./phasing { Phasing, due }
 import ./problem { Problem }
 import ./reopening { Comparison, Measure, PastTransfers, Threshold }
-import ./settlement { Entry, Settlement, is_behind, is_paid }
+import ./settlement { Entry, Settlement, is_behind, is_paid, is_still_due }
 
 part rules
 
@@ -55,7 +55,12 @@ pub data Outcome {
   years_without_formula: List<Int> = [],
   municipalities: List<Text>,  // Today's, in order of name.
   totals: Ledger,
-  schedule: List<Ledger>,  // The payments of each year, starting with the current one.
+  earlier: Ledger = Ledger.empty(),  // The sum of the earlier installments that are still due.
+  // The payments of each year, starting with the current one. They're earlier and new together.
+  schedule: List<Ledger>,
+  new_installments: List<Ledger> = [],  // The part of those that settles `totals`.
+  has_settlements: Bool = false,
+  has_corrections: Bool = true,
 }
 
 pub Outcome is Json
@@ -363,6 +368,7 @@ pub fn correct(case: Case) -> Outcome fails Problem {
   // Nothing is left under any other name, where it would drop out of the table.
   claim if succeeds {
     case.is_for_today(result.totals)
+      and case.is_for_today(result.earlier)
       and (every review in result.reviews { case.is_for_today(review.passed_on) })
       and every year in result.schedule { case.is_for_today(year) }
   }
@@ -370,6 +376,7 @@ pub fn correct(case: Case) -> Outcome fails Problem {
   // So each column balances over the table's rows.
   claim if succeeds {
     result.totals.balances_over(result.municipalities)
+      and result.earlier.balances_over(result.municipalities)
       and (every review in result.reviews { review.passed_on.balances_over(result.municipalities) })
       and every year in result.schedule { year.balances_over(result.municipalities) }
   }
@@ -385,29 +392,32 @@ pub fn correct(case: Case) -> Outcome fails Problem {
     result.totals.canton == result.reviews.sum(review => review.passed_on.canton)
   }
 
-  // In the end, each party has paid or received just its differences from the years reviewed.
+  // In the end, each party has paid or received just its total and what was still due from before.
   claim if succeeds {
     every name: Text {
       result.schedule.sum(year => year.amount(name))
-        == result.reviews.sum(review => review.passed_on.amount(name))
+        == result.totals.amount(name) + result.earlier.amount(name)
     }
   }
 
   claim if succeeds {
-    result.schedule.sum(year => year.canton)
-      == result.reviews.sum(review => review.passed_on.canton)
+    result.schedule.sum(year => year.canton) == result.totals.canton + result.earlier.canton
   }
 
-  // Somebody pays or receives in each year of the schedule.
-  claim if succeeds {
-    every year in result.schedule { year.has_payment() }
+  // The schedule ends with the last year in which anything is due.
+  claim if succeeds and result.schedule.last() is some(year) { year.has_payment() }
+
+  // With no settlements, it has no gaps and keeps to the longest term.
+  claim if succeeds and case.settlements.is_empty() {
+    result.schedule.size <= case.phasing.max_years
+      and every year in result.schedule { year.has_payment() }
   }
 
-  // Repayments keep to the case's longest term, and to its yearly limit for today's residents.
-  claim if succeeds { result.schedule.size <= case.phasing.max_years }
+  // Earlier installments keep their years, and new ones are phased around them, by the case's
+  // longest term and its yearly limit for today's residents.
   claim if succeeds {
     any records: Checked {
-      case.is_source_of(records) and case.is_phased(result.schedule, result.totals, records)
+      case.is_source_of(records) and case.is_phased(result, records)
     }
   }
 
@@ -437,8 +447,8 @@ pub fn correct(case: Case) -> Outcome fails Problem {
   case.check_todays_names(records.history)
 
   residents = records.corrected.residents(case.current_year, records.history)
-  schedule = case.phasing.schedule(totals, [], residents)
-  prove case.is_phased(schedule, totals, records)
+  still_due = settlement.still_due(case.settlements, case.current_year, records.history)
+  new_installments = case.phasing.schedule(totals, still_due, residents)
 
   municipalities = records.history.municipalities_in(case.current_year).keys().sorted()
   prove every name: Text {
@@ -459,7 +469,11 @@ pub fn correct(case: Case) -> Outcome fails Problem {
     years_without_formula: case.years_without_formula(),
     municipalities,
     totals,
-    schedule,
+    earlier: ledger.sum_of(still_due),
+    schedule: phasing.together(still_due, new_installments),
+    new_installments,
+    has_settlements: not case.settlements.is_empty(),
+    has_corrections: not case.corrections.is_empty(),
   }
 }
 
@@ -472,8 +486,8 @@ pub fn Case.record(self, outcome: Outcome) -> Settlement {
     reopened: reopened.map(review => Entry(review.year, review.comparison.difference)),
     unpaid_years: outcome.unpaid_years,
     installments: List.filled_by(
-      outcome.schedule.size,
-      delay => Entry(@current_year + delay, outcome.schedule[delay]),
+      outcome.new_installments.size,
+      delay => Entry(@current_year + delay, outcome.new_installments[delay]),
     ),
   }.tidied()
 }

@@ -69,6 +69,35 @@ pub fn Ledger.plus(self, other: Ledger) -> Ledger {
   sum
 }
 
+pub fn sum_of(ledgers: [Ledger]) -> Ledger {
+  claim result.canton == ledgers.sum(each => each.canton)
+  claim every name: Text {
+    result.amount(name) == ledgers.sum(each => each.amount(name))
+  }
+
+  claim every name, _ in result.municipalities {
+    any each in ledgers { each.municipalities.has(name) }
+  }
+
+  var sum = Ledger.empty()
+  for each in ledgers { sum = sum.plus(each) }
+  sum
+}
+
+pub fn Ledger.without_zeros(self) -> Ledger {
+  claim result.canton == @canton and every name: Text { result.amount(name) == @amount(name) }
+  claim every name: Text { result.municipalities.has(name) == (@amount(name) != 0) }
+
+  var kept = Ledger.empty()
+  for name, amount in @municipalities {
+    invariant kept.canton - _rest.entry_list().sum(entry => entry.value) == @canton
+
+    if amount != 0 { kept.book(name, amount) }
+  }
+
+  kept
+}
+
 pub spec fn Ledger.is_difference_of(self, first: Ledger, second: Ledger) -> Bool {
   @canton == first.canton - second.canton
     and every name: Text { @amount(name) == first.amount(name) - second.amount(name) }

@@ -326,3 +326,36 @@ pub fn Phasing.schedule(
 
   schedule
 }
+
+// Nets the earlier and the new installments of each year, up to the last in which anything is due.
+pub fn together(earlier: [Ledger], new: [Ledger]) -> List<Ledger> {
+  claim every delay: Int {
+    every name: Text {
+      due(result, delay, name) == due(earlier, delay, name) + due(new, delay, name)
+    }
+  }
+
+  claim every name: Text {
+    result.sum(year => year.amount(name))
+      == earlier.sum(year => year.amount(name)) + new.sum(year => year.amount(name))
+  }
+
+  claim result.sum(year => year.canton)
+    == earlier.sum(year => year.canton) + new.sum(year => year.canton)
+  claim result.size <= max(earlier.size, new.size)
+  claim if result.last() is some(year) { year.has_payment() }
+
+  // A year lists only those who pay or receive in it.
+  claim every year in result {
+    every name, _ in year.municipalities { year.amount(name) != 0 }
+  }
+
+  var schedule = List<Ledger>()
+  for delay in 0..max(earlier.size, new.size) {
+    both = (earlier.get(delay) else Ledger.empty()).plus(new.get(delay) else Ledger.empty())
+    schedule.push(both.without_zeros())
+  }
+
+  while schedule.last() is some(year) and year.municipalities.is_empty() { _ = schedule.pop() }
+  schedule
+}

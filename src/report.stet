@@ -29,6 +29,10 @@ fn correction_columns(outcome: Outcome) -> List<Column> {
     .filter(review => review.comparison.is_reopened)
     .map(review => Column { title: "For {review.year}", amounts: review.passed_on })
   columns.push(Column { title: "Total", amounts: outcome.totals })
+  if outcome.has_settlements {
+    columns.push(Column { title: "Earlier", amounts: outcome.earlier })
+  }
+
   for i, amounts in outcome.schedule {
     columns.push(Column { title: "Due {outcome.current_year + i}", amounts })
   }
@@ -69,7 +73,9 @@ fn decisions(reviews: [Review], threshold: Threshold) -> Text {
 
 // Returns the decision on each year, and then the correction table.
 pub fn summary(outcome: Outcome) -> Text {
-  var text = if outcome.reviews.is_empty() {
+  var text = if not outcome.has_corrections {
+    "There are no new corrections.\n"
+  } else if outcome.reviews.is_empty() {
     "No year that has been paid averages the corrected figures.\n"
   } else {
     decisions(outcome.reviews, outcome.threshold)
@@ -79,7 +85,8 @@ pub fn summary(outcome: Outcome) -> Text {
     text.add("Not paid yet, so use the corrected figures for: {year_list(outcome.unpaid_years)}\n")
   }
 
-  if outcome.reviews.any(review => review.comparison.is_reopened) {
+  is_any_reopened = outcome.reviews.any(review => review.comparison.is_reopened)
+  if is_any_reopened or not outcome.schedule.is_empty() {
     text.add(
       "\nCorrections in francs. A positive amount is received, and a negative one is paid.\n"
     )

@@ -198,12 +198,23 @@ spec fn Case.reaches_successors(self, review: Review) -> Bool {
   }
 }
 
-// Whether a schedule keeps to the yearly limits that follow from the latest populations.
-spec fn Case.is_phased(self, schedule: [Ledger], totals: Ledger, records: Checked) -> Bool {
+// Whether the schedule is the installments that are still due and the new ones, and those keep to
+// the yearly limits that follow from the latest populations.
+spec fn Case.is_phased(self, outcome: Outcome, records: Checked) -> Bool {
   opaque
 
-  any residents: Amounts {
-    records.corrected.have_residents(residents, @current_year, records.history)
-      and @phasing.is_kept(schedule, totals, [], residents)
+  new = outcome.new_installments
+  any earlier: List<Ledger> {
+    is_still_due(earlier, @settlements, @current_year, records.history)
+      and (every name: Text {
+        outcome.earlier.amount(name) == earlier.sum(year => year.amount(name))
+          and every delay: Int {
+            due(outcome.schedule, delay, name) == due(earlier, delay, name) + due(new, delay, name)
+          }
+      })
+      and any residents: Amounts {
+        records.corrected.have_residents(residents, @current_year, records.history)
+          and @phasing.is_kept(new, outcome.totals, earlier, residents)
+      }
   }
 }

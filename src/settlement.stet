@@ -7,7 +7,7 @@ import ./figures { Correction }
 import ./formula { Year, last_year }
 import ./history { History }
 import ./ledger { Amounts, Ledger, amount_of }
-import ./phasing { longest_term }
+import ./phasing { due, longest_term }
 import ./problem { Entries, Fault, Problem }
 
 // This keeps every sum within an Int. A first record has at most about a tenth of it.
@@ -226,4 +226,52 @@ pub fn count_behind(year: Int, settlements: [Settlement]) -> Int {
 
   last = settlements.find_last_where(settlement => settlement.is_reflected_in(year)) else return 0
   last + 1
+}
+
+// What a settlement has a municipality of today receive or pay in a year.
+spec fn Settlement.due(self, year: Int, name: Str, today: Int, history: History) -> Int {
+  @installments.sum(entry => if entry.year == year {
+    amount_of(history.pass_on(entry.municipalities, @year, today), name)
+  } else {
+    0
+  })
+}
+
+// Whether a schedule has just the settlements' installments from today on, each in its own year and
+// passed on by itself.
+pub spec fn is_still_due(
+  schedule: [Ledger],
+  settlements: [Settlement],
+  today: Int,
+  history: History,
+) -> Bool {
+  every delay: Int {
+    every name: Text {
+      delay < 0
+        or due(schedule, delay, name)
+          == settlements.sum(settlement => settlement.due(today + delay, name, today, history))
+    }
+  }
+}
+
+// Returns the installments that are still due in each year, starting with the current one, under
+// today's names. The settlements have to have been checked.
+pub fn still_due(settlements: [Settlement], current_year: Year, history: History) -> List<Ledger> {
+  proved require every settlement in settlements { settlement.fits(current_year, history) }
+  claim is_still_due(result, settlements, current_year, history)
+  claim if settlements.is_empty() { result.is_empty() }
+  claim every year in result { history.covers(year.municipalities, current_year) }
+
+  var schedule = List<Ledger>()
+  for settlement in settlements {
+    for entry in settlement.installments {
+      delay = entry.year - current_year
+      if delay < 0 { continue }
+      passed_on = history.pass_on_ledger(entry.ledger(), settlement.year, current_year)
+      schedule.grow_to(delay + 1, Ledger.empty())
+      schedule[delay] = schedule[delay].plus(passed_on)
+    }
+  }
+
+  schedule
 }
