@@ -1,7 +1,9 @@
 // A slow, plain version of the whole library, which uses only its input types.
 import ./equalization { Case }
+import ./figures { Correction }
 import ./formula { Formula }
 import ./reopening { PastTransfers }
+import ./settlement { Entry }
 
 // Amounts by name, where the canton's name is "".
 pub type Book = Map<Text, Int>
@@ -57,18 +59,21 @@ pub fn late_newcomers(case: Case) -> List<(Int, Text)> {
   newcomers
 }
 
+// Oldest first, so that a later one overwrites an earlier one.
+pub fn all_corrections(case: Case) -> List<Correction> {
+  case.settlements.flat_map(settled => settled.corrections) + case.corrections
+}
+
 // Returns a tax year's revenues and populations, for the municipalities of `year`.
-fn figures_of(case: Case, tax_year: Int, year: Int, is_corrected: Bool) -> (Book, Book) {
+fn figures_of(case: Case, tax_year: Int, year: Int, corrections: [Correction]) -> (Book, Book) {
   var revenues = Book(), populations = Book()
   for name, reported in case.figures.filter(each => each.year == tax_year)[0].municipalities {
     revenues[name] = reported.revenue
     populations[name] = reported.population
   }
 
-  for correction in case.corrections {
-    if is_corrected and correction.year == tax_year {
-      revenues[correction.municipality] = correction.revenue
-    }
+  for correction in corrections {
+    if correction.year == tax_year { revenues[correction.municipality] = correction.revenue }
   }
 
   (carry(case, revenues, tax_year, year), carry(case, populations, tax_year, year))
@@ -91,7 +96,7 @@ pub fn deserted(case: Case) -> List<(Int, Text)> {
   for past in case.transfers {
     window = window_of(case, past.year)
     if not case.corrections.any(each => window.has(each.year)) { continue }
-    populations = window.map(tax_year => figures_of(case, tax_year, past.year, true).1)
+    populations = window.map(tax_year => figures_of(case, tax_year, past.year, []).1)
     for name, _ in zeros(case, past.year) {
       if populations.all(each => each[name] == 0) { found.push((past.year, name)) }
     }
@@ -100,9 +105,9 @@ pub fn deserted(case: Case) -> List<(Int, Text)> {
   found
 }
 
-pub fn transfers_of(case: Case, year: Int, is_corrected: Bool) -> Book {
+pub fn transfers_of(case: Case, year: Int, corrections: [Correction]) -> Book {
   rules = formula_of(case, year)
-  window = window_of(case, year).map(tax_year => figures_of(case, tax_year, year, is_corrected))
+  window = window_of(case, year).map(tax_year => figures_of(case, tax_year, year, corrections))
   all_revenue = window.sum(each => each.0.values().sum())
   all_residents = window.sum(each => each.1.values().sum())
 
@@ -140,13 +145,20 @@ pub data Rerun {
   passed_on: Book,
 }
 
-// Each party's payments run for the longest term, with 0 for a year in which there's none.
+// No made-up case has a longer term.
+pub const horizon = 10
+
+// Each party's amount in each year up to the horizon, with 0 for a year in which there's none.
+pub type Payments = Map<Text, List<Int>>
+
 pub data Expected {
   reruns: List<Rerun>,
   unpaid_years: List<Int>,
   years_without_formula: List<Int>,
   totals: Book,
-  payments: Map<Text, List<Int>>,
+  earlier: Book,
+  new_payments: Payments,
+  payments: Payments,
 }
 
 // Every municipality of a year and the canton, with 0.
@@ -164,13 +176,30 @@ fn largest(book: Book) -> Int {
   book.values().map(amount => amount.abs()).max() else panic("the canton is there")
 }
 
+fn book_of(case: Case, year: Int, entry: Entry) -> Book {
+  var book = zeros(case, year)
+  book[""] = entry.canton
+  for name, amount in entry.municipalities { book[name] = amount }
+  book
+}
+
 fn rerun_of(case: Case, past: PastTransfers) -> Rerun {
   year = past.year
   var paid = zeros(case, year)
   paid[""] = past.canton
   for name, amount in past.municipalities { paid[name] = amount }
 
-  transfers = transfers_of(case, year, true)
+  var so_far = List<Correction>(), known = List<Correction>()
+  for settled in case.settlements {
+    so_far.extend(settled.corrections)
+    if settled.year < year or settled.unpaid_years.has(year) { known = so_far }
+    for entry in settled.reopened.filter(each => each.year == year) {
+      for name, amount in book_of(case, year, entry) { paid[name] += amount }
+      known = so_far
+    }
+  }
+
+  transfers = transfers_of(case, year, all_corrections(case))
   differences = minus(transfers, paid)
   size = match case.threshold.measure {
     :largest_difference => largest(differences)
@@ -186,7 +215,7 @@ fn rerun_of(case: Case, past: PastTransfers) -> Rerun {
     differences,
     size,
     is_reopened,
-    unexplained: largest(minus(transfers_of(case, year, false), paid)),
+    unexplained: largest(minus(transfers_of(case, year, known), paid)),
     passed_on: if is_reopened {
       carry(case, differences, year, case.current_year)
     } else {
@@ -211,11 +240,18 @@ pub fn expected(case: Case) -> Expected {
     for name, amount in rerun.passed_on { totals[name] += amount }
   }
 
+  earlier = earlier_payments(case)
+  new_payments = payments_for(case, totals, earlier)
   Expected {
     reruns,
     unpaid_years,
     years_without_formula: years_without_formula(case),
-    payments: payments_for(case, totals),
+    earlier: Map.of(earlier.keys(), name => (name, earlier[name].sum())),
+    payments: Map.of(
+      earlier.keys(),
+      name => (name, List.filled_by(horizon, i => earlier[name][i] + new_payments[name][i])),
+    ),
+    new_payments,
     totals,
   }
 }
@@ -235,31 +271,77 @@ fn years_without_formula(case: Case) -> List<Int> {
   years.keys().sorted()
 }
 
-fn payments_for(case: Case, totals: Book) -> Map<Text, List<Int>> {
-  latest = case.figures.map(each => Int(each.year)).max() else panic("there are figures")
-  (_, residents) = figures_of(case, latest, case.current_year, true)
-  term = Int(case.phasing.max_years)
-  var payments = Map<Text, List<Int>>(), canton = List.filled(term, 0)
-  for name, count in residents {
-    limit: Int = match case.phasing.yearly_limit {
-      :per_municipality(francs) => francs
-      :per_resident(francs) => francs * count
-    }
+pub fn no_payments(case: Case) -> Payments {
+  Map.of(parties(case, case.current_year).keys(), name => (name, List.filled(horizon, 0)))
+}
 
-    total = totals[name]
-    years = if total >= 0 {
-      1
-    } else if limit == 0 {
-      term
-    } else {
-      min((-total).ceil_div(limit), term)
+pub fn earlier_payments(case: Case) -> Payments {
+  var payments = no_payments(case)
+  for settled in case.settlements {
+    for entry in settled.installments.filter(each => each.year >= case.current_year) {
+      book = book_of(case, settled.year, entry)
+      for name, amount in carry(case, book, settled.year, case.current_year) {
+        payments[name][entry.year - case.current_year] += amount
+      }
     }
-
-    shares = divide(total, Map.of(List.filled_by(years, i => i), i => (i.zero_pad(3), 1)))
-    payments[name] = List.filled_by(term, i => shares.get(i.zero_pad(3)) else 0)
-    for i in 0..term { canton[i] -= payments[name][i] }
   }
 
-  payments[""] = canton
+  payments
+}
+
+// Raises the years that pay least, together while there's enough for all, and then one by one.
+fn pour(debt: Int, owed: [Int]) -> List<Int> {
+  var pays = copy owed, left = debt
+  while left > 0 {
+    least = pays.min() else panic("there's a year")
+    lowest = List.filled_by(pays.size, i => i).filter(i => pays[i] == least)
+    gap = pays.filter(each => each > least).map(each => each - least).min() else left
+    step = max(min(gap, left / lowest.size), 1)
+    for i in lowest.first_items(left) {
+      pays[i] += step
+      left -= step
+    }
+  }
+
+  List.filled_by(horizon, i => if i < owed.size { owed[i] - pays[i] } else { 0 })
+}
+
+fn new_payments(total: Int, owed: [Int], limit: Int, term: Int) -> List<Int> {
+  if total < 0 {
+    rooms = owed.map(each => max(max(limit, 1) - each, 0))
+    terms = List.filled_by(term, i => i + 1)
+    years = terms.first_where(each => rooms[..each].sum() >= -total) else term
+    return pour(-total, owed[..years])
+  }
+
+  var row = List.filled(horizon, 0)
+  for i in reverse 0..horizon { row[i] = min(owed[i], total - row.sum()) }
+  row[0] += total - row.sum()
+  row
+}
+
+pub fn limits(case: Case) -> Book {
+  latest = case.figures.map(each => Int(each.year)).max() else panic("there are figures")
+  (_, residents) = figures_of(case, latest, case.current_year, [])
+  Map.of(
+    residents.keys(),
+    name => (
+      name,
+      match case.phasing.yearly_limit {
+        :per_municipality(francs) => Int(francs)
+        :per_resident(francs) => francs * residents[name]
+      },
+    ),
+  )
+}
+
+fn payments_for(case: Case, totals: Book, earlier: Payments) -> Payments {
+  var payments = no_payments(case)
+  for name, limit in limits(case) {
+    owed = earlier[name].map(amount => max(-amount, 0))
+    payments[name] = new_payments(totals[name], owed, limit, case.phasing.max_years)
+    for i in 0..horizon { payments[""][i] -= payments[name][i] }
+  }
+
   payments
 }

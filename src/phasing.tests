@@ -73,3 +73,15 @@ test "an earlier credit adds no room, and a year lists only those with a new ins
   expect phasing.schedule(totals, earlier, Map()).map(year => year.municipalities.values())
     == [[], [-75], [-75]]
 }
+
+test "a debt is leveled as if a franc at a time" (debt: u8, first: u8, others: List<u8>) {
+  owed = ([first] + others).map(each => Int(each) % 16)
+  var amounts = List.filled(owed.size, 0)
+  for _ in 0..=debt {
+    least =
+      List.filled_by(owed.size, i => (owed[i] - amounts[i], i)).min() else panic("there's one")
+    amounts[least.1] -= 1
+  }
+
+  expect leveled(Int(debt) + 1, owed) == amounts
+}

@@ -1,5 +1,6 @@
 // Compares the library with the model, on made-up cantons with a busy history of mergers.
 import csv
+import json
 import random { Rng }
 import ./equalization { Case, Review, correct }
 import ./figures { Correction, Figures, TaxYear }
@@ -11,6 +12,7 @@ import ./phasing { Phasing }
 import ./problem { Problem }
 import ./reopening { PastTransfers, Threshold }
 import ./report
+import ./settlement { Settlement }
 
 const names: List<Name> = ["A", "B", "C", "D", "E", "F", "G"]
 
@@ -84,7 +86,7 @@ fn add_figures(edit rng: Rng, edit case: Case, most_revenue: Int) {
 fn add_transfers(edit rng: Rng, edit case: Case) {
   for year in 2006..=2011 + rng.below(2) {
     var municipalities = Map<Name, reopening.Transfer>()
-    for name, amount in model.transfers_of(case, year, false) {
+    for name, amount in model.transfers_of(case, year, []) {
       if name != "" {
         municipalities[name] = amount + if rng.below(20) == 0 { 3 } else { 0 }
       }
@@ -144,6 +146,69 @@ fn random_case(seed: u64) -> Case {
   }
 }
 
+// Corrects up to two revenues, from few enough years that they're often corrected again.
+fn random_corrections(edit rng: Rng, case: Case) -> List<Correction> {
+  var corrections = List<Correction>()
+  for tax_year in case.figures.filter(each => each.year >= 2005) {
+    if corrections.size == 2 or rng.below(3) > 0 { continue }
+    (municipality, reported) = tax_year.municipalities.into_list()[0]
+    revenue = rng.below(2 * reported.revenue + 1)
+    corrections.push(Correction { municipality, year: tax_year.year, revenue })
+  }
+
+  corrections
+}
+
+// Pays the current year by the formula, on the figures as corrected so far.
+fn pay(edit case: Case) {
+  var municipalities = Map<Name, reopening.Transfer>()
+  book = model.transfers_of(case, case.current_year, model.all_corrections(case))
+  for name, amount in book {
+    if name != "" { municipalities[name] = amount }
+  }
+
+  case.transfers.push(PastTransfers { year: case.current_year, canton: book[""], municipalities })
+}
+
+// Adds a run's record to its case, as printed.
+fn with_record(case: Case) -> Case {
+  record = json.decode_strict<Settlement>(json.encode(case.record(correct(case))))
+  Case { ..case, settlements: case.settlements + [record], corrections: [] }
+}
+
+// Returns a case that has lived through the years from 2009, with runs before and after each year's
+// transfers. The term changes between them.
+fn settled_case(seed: u64) -> Case {
+  var rng = random.new(seed)
+  whole = random_case(seed)
+  var case = Case { ..whole, transfers: whole.transfers[..3], corrections: [] }
+  case.threshold.francs /= 4
+  for year in 2009..=2012 {
+    case.current_year = year
+    case.current_municipalities = todays_names(edit rng, case)
+    case.figures = whole.figures.filter(each => each.year <= year)
+    for is_paid in [false, true] {
+      if is_paid { pay(edit case) }
+      run = Case {
+        ..case,
+        corrections: random_corrections(edit rng, case),
+        phasing: Phasing { ..case.phasing, max_years: 1 + rng.below(model.horizon) },
+      }
+
+      if rng.below(3) > 0 and not run.corrections.is_empty() and model.deserted(run).is_empty() {
+        case = with_record(run)
+      }
+    }
+  }
+
+  if rng.below(8) > 0 { case.corrections = random_corrections(edit rng, case) }
+  if case.settlements.is_empty() or not model.deserted(case).is_empty() { whole } else { case }
+}
+
+fn either_case(seed: u64) -> Case {
+  if each(false, true) { settled_case(seed) } else { random_case(seed) }
+}
+
 // Returns all of a ledger's entries, even under a name that shouldn't be there, and 0 for each
 // municipality of the year that it leaves out.
 fn book_of(case: Case, year: Int, amounts: Ledger) -> model.Book {
@@ -168,8 +233,17 @@ fn rerun_of(case: Case, review: Review) -> model.Rerun {
   }
 }
 
+fn payments_of(case: Case, schedule: [Ledger]) -> model.Payments {
+  var payments = model.no_payments(case)
+  for i, due in schedule {
+    for name, amount in book_of(case, case.current_year, due) { payments[name][i] = amount }
+  }
+
+  payments
+}
+
 test "the library agrees with the model" (seed: u64) {
-  case = random_case(seed)
+  case = either_case(seed)
   outcome = correct(case)
   expected = model.expected(case)
   expect outcome.reviews.map(review => rerun_of(case, review)) == expected.reruns
@@ -177,39 +251,33 @@ test "the library agrees with the model" (seed: u64) {
   expect outcome.years_without_formula == expected.years_without_formula
   expect outcome.municipalities == model.zeros(case, case.current_year).keys().sorted()
   expect book_of(case, case.current_year, outcome.totals) == expected.totals
-
-  var payments = Map<Text, List<Int>>()
-  for name in outcome.municipalities + [""] {
-    payments[name] = List.filled(case.phasing.max_years, 0)
-  }
-
-  for i, due in outcome.schedule {
-    for name, amount in book_of(case, case.current_year, due) { payments[name][i] = amount }
-  }
-
-  expect payments == expected.payments
+  expect book_of(case, case.current_year, outcome.earlier) == expected.earlier
+  expect payments_of(case, outcome.new_installments) == expected.new_payments
+  expect payments_of(case, outcome.schedule) == expected.payments
 }
 
 test "the printed table has the model's amounts, and each of its columns balances" (seed: u64) {
-  case = random_case(seed)
+  case = either_case(seed)
   outcome = correct(case)
   expected = model.expected(case)
 
-  // The table leaves out the last years of the term if nothing is due in them.
+  // The table leaves out the last years if nothing is due in them.
   years_due = List
-    .filled_by(case.phasing.max_years, i => i)
-    .count(i => expected.payments.any((_, row) => row[i] != 0))
-  expect expected.payments.all((_, row) => row[years_due..].all(due => due == 0))
+    .filled_by(model.horizon, i => i)
+    .count(i => expected.payments.any((_, row) => row[i..].any(due => due != 0)))
 
   reopened = expected.reruns.filter(rerun => rerun.is_reopened)
+  earlier_columns = min(case.settlements.size, 1)
   heading = ["Municipality"]
     + reopened.map(rerun => "For {rerun.year}")
     + ["Total"]
+    + List.filled(earlier_columns, "Earlier")
     + List.filled_by(years_due, i => "Due {case.current_year + i}")
   var rows: List<List<Text>> = [heading]
   for name in model.zeros(case, case.current_year).keys().sorted() + [""] {
     amounts = reopened.map(rerun => rerun.passed_on[name])
       + [expected.totals[name]]
+      + List.filled(earlier_columns, expected.earlier[name])
       + expected.payments[name][..years_due]
     label: Text = if name == "" { "(canton)" } else { name }
     rows.push([label] + amounts.map(amount => "{amount}"))
@@ -227,10 +295,11 @@ fn words_of(text: Str) -> List<List<Text>> {
   text.lines().map(line => line.replace("'", "").words().map(word => Text(word)))
 }
 
-test "the summary has the model's decisions, and the table if any year is reopened" (seed: u64) {
-  case = random_case(seed)
+test "the summary has the model's decisions, and the table if it has a use" (seed: u64) {
+  case = either_case(seed)
   outcome = correct(case)
-  reruns = model.expected(case).reruns
+  expected = model.expected(case)
+  reruns = expected.reruns
   printed = words_of(report.summary(outcome))
   for i, rerun in reruns {
     window = "{rerun.tax_years[0]}-{rerun.tax_years[rerun.tax_years.size - 1]}"
@@ -240,7 +309,8 @@ test "the summary has the model's decisions, and the table if any year is reopen
   }
 
   // The test above compares the spreadsheet with the model.
-  ending: List<Text> = if reruns.any(rerun => rerun.is_reopened) {
+  is_anything_due = expected.payments.any((_, row) => row.any(due => due != 0))
+  ending: List<Text> = if is_anything_due or reruns.any(rerun => rerun.is_reopened) {
     csv.rows(report.spreadsheet(outcome), ',').map(row => row.join(" "))
   } else {
     ["No year is reopened, so nothing is due."]
@@ -250,7 +320,7 @@ test "the summary has the model's decisions, and the table if any year is reopen
 }
 
 test "the order of the input doesn't matter" (seed: u64) {
-  case = random_case(seed)
+  case = either_case(seed)
   var backward = copy case
   backward.municipalities.reverse()
   backward.mergers.reverse()
@@ -266,6 +336,12 @@ test "the order of the input doesn't matter" (seed: u64) {
 
   for edit year in backward.figures {
     year.municipalities = Map.of_pairs(year.municipalities.into_list().reversed())
+  }
+
+  for edit settled in backward.settlements {
+    settled.corrections.reverse()
+    settled.reopened.reverse()
+    settled.installments.reverse()
   }
 
   expect correct(backward) == correct(case)
@@ -305,6 +381,38 @@ test "once the reopened years are on record, nobody is charged again" (seed: u64
   }
 
   expect correct(case).totals.municipalities.all((_, amount) => amount == 0)
+}
+
+test "a run's record is accepted, leaves the same due, and isn't charged again" (seed: u64) {
+  case = either_case(seed)
+  schedule = correct(case).schedule
+  recorded = with_record(case)
+  expect correct(recorded).schedule == schedule
+
+  again = Case { ..recorded, corrections: case.corrections }
+  expect correct(again).totals.without_zeros() == Ledger.empty()
+  expect correct(with_record(with_record(again))).schedule == schedule
+}
+
+test "a year that was paid by the formula never has anything unexplained" (seed: u64) {
+  case = settled_case(seed)
+  if not case.settlements.is_empty() {
+    expect correct(case).reviews.all(review => review.year < 2009 or review.unexplained == 0)
+  }
+}
+
+test "nobody is taken over the limit, if the term has room" (seed: u64) {
+  case = settled_case(seed)
+  outcome = correct(case)
+  earlier = model.earlier_payments(case)
+  for name, limit in model.limits(case) {
+    room = earlier[name][..case.phasing.max_years].sum(due => max(limit + min(due, 0), 0))
+    for i, year in outcome.new_installments {
+      if year.amount(name) < 0 and -outcome.totals.amount(name) <= room {
+        expect -(earlier[name][i] + year.amount(name)) <= limit
+      }
+    }
+  }
 }
 
 type Mistake =
@@ -509,4 +617,24 @@ test "the made-up cases include shared successors, and mergers after the latest 
   expect cases.count(has_shared_successor) >= 10
   expect cases.count(has_merger_after_figures) >= 10
   expect cases.count(case => not model.late_newcomers(case).is_empty()) >= 10
+}
+
+test "the made-up settlements are often still due, divided, canceled and phased around" {
+  cases = List.filled_by(100, seed => settled_case(u64(seed)))
+  outcomes = cases.map(case => correct(case))
+  expect outcomes.count(outcome => not outcome.has_corrections) >= 5
+  expect outcomes.count(outcome => outcome.earlier.canton != 0) >= 20
+  for sign in [1, -1] {
+    expect outcomes.count(outcome => outcome.municipalities.any(name => {
+      outcome.earlier.amount(name) < 0 and outcome.totals.amount(name).sign() == sign
+    })) >= 10
+  }
+
+  expect cases.count(case => case.settlements.any(settled => {
+    settled.year < 2012 and settled.installments.any(entry => {
+      entry.year >= 2012 and case.mergers.any(merger => {
+        merger.year == 2012 and merger.dissolved.any(name => entry.municipalities.has(name))
+      })
+    })
+  })) >= 5
 }
