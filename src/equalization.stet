@@ -477,10 +477,10 @@ pub fn correct(case: Case) -> Outcome fails Problem {
   }
 }
 
-// Returns the record of what `correct` decided on this case.
-pub fn Case.record(self, outcome: Outcome) -> Settlement {
+// Returns the record of what `correct` decided on this case, to be added to its `settlements`.
+pub fn Case.record(self, outcome: Outcome) -> Settlement fails Problem {
   reopened = outcome.reviews.filter(review => review.comparison.is_reopened)
-  Settlement {
+  record = Settlement {
     year: @current_year,
     corrections: @corrections,
     reopened: reopened.map(review => Entry(review.year, review.comparison.difference)),
@@ -490,4 +490,11 @@ pub fn Case.record(self, outcome: Outcome) -> Settlement {
       delay => Entry(@current_year + delay, outcome.new_installments[delay]),
     ),
   }.tidied()
+
+  // It can repeat the last settlement if that doesn't fit the case's other records.
+  _ = Case { ..self, settlements: @settlements + [record] }.checked() catch problem {
+    fail Problem.unrecordable(problem)
+  }
+
+  record
 }

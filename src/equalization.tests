@@ -186,7 +186,7 @@ test "years that don't fit the case are refused" {
   expect correct(Case { ..case, formulas: [late, late] }) fails :two_formulas(2022)
 }
 
-test "the largest amounts, weights, window and term are exact together" {
+fn largest_case() -> Case {
   most = formula.max_francs
   reported: Map<ledger.Name, Figures> = Map.of_pairs([
     ("A", Figures { population: 1, revenue: 0 }),
@@ -195,7 +195,7 @@ test "the largest amounts, weights, window and term are exact together" {
   paid: Map<ledger.Name, reopening.Transfer> = Map.of_pairs([("A", most), ("B", -most)])
   successors: history.Successors = Map.of_pairs([("C", most), ("D", most)])
   tax_years = List.filled_by(100, i => 9800 + i)
-  outcome = correct(Case {
+  Case {
     current_year: 9999,
     municipalities: ["A", "B"],
     mergers: [Merger { year: 9999, dissolved: ["A"], successors }],
@@ -215,7 +215,12 @@ test "the largest amounts, weights, window and term are exact together" {
     corrections: tax_years.map(year => Correction { municipality: "A", year, revenue: most }),
     threshold: Threshold { measure: :total_moved, francs: most },
     phasing: Phasing { yearly_limit: :per_resident(1_000_000), max_years: 100 },
-  })
+  }
+}
+
+test "the largest amounts, weights, window and term are exact together" {
+  most = formula.max_francs
+  outcome = correct(largest_case())
 
   // A had all the revenue. It owes all but its own 10,000 francs of it, and what it was paid.
   owed = 2 * most - 10_000
@@ -311,4 +316,12 @@ test "a case with no corrections at all still needs figures" {
   case.settlements[0].corrections = []
   case.figures = []
   expect correct(case) fails :year_missing(2025, :figures)
+}
+
+test "a record is accepted with more than any transfer, and installments after the year 9999" {
+  case = largest_case()
+  record = json.decode_strict<Settlement>(json.encode(record_of(case)))
+  expect record.reopened[0].municipalities["B"] > formula.max_francs
+  expect record.installments[99].year == 10_098
+  expect correct(Case { ..case, settlements: [record] }).schedule == correct(case).schedule
 }

@@ -39,9 +39,10 @@ fn main() -> u8 {
   // It's strict so that a misspelled or repeated name can't change the amounts unnoticed.
   case = json.decode_strict<Case>(input) catch e { return tell(1, "{e}") }
   outcome = equalization.correct(case) catch problem { return tell(1, problem.text()) }
+  output = render(case, outcome, options.format) catch problem { return tell(1, problem.text()) }
 
   for warning in report.warnings(outcome) { _ = tell(0, "warning: {warning}") }
-  io.with_stdout(add => add(render(case, outcome, options.format))) catch e {
+  io.with_stdout(add => add(output)) catch e {
     return tell(3, "the output is incomplete: {e.text()}")
   }
 

@@ -409,3 +409,23 @@ test "a settlement that's cut short or pasted twice is refused" with scenarios {
     expect run_case(doubled) == refusal("the settlement of 2027 repeats the one before it")
   })
 }
+
+test "a record that would be refused as a repeat isn't printed" with scenarios {
+  var case = json.decode<Case>(example())
+  case.phasing.max_years = 1
+  case.settlements = [case.record(equalization.correct(case))]
+
+  // With these transfers, the same differences come out again.
+  for i, entry in case.settlements[0].reopened {
+    case.transfers[i].canton -= entry.canton
+    for name, amount in entry.municipalities { case.transfers[i].municipalities[name] -= amount }
+  }
+
+  with_tool(() => {
+    expect run_case(case).exit_code == 0
+    expect run_case(case, "-f settlement") == refusal(
+      "this run's record couldn't be added to the case: the settlement of 2027 repeats the one "
+        + "before it"
+    )
+  })
+}

@@ -23,6 +23,7 @@ pub type Problem =
   | no_residents(name: Text, year: Int)
   | no_corrections
   | in_settlement(year: Int, fault: Fault)
+  | unrecordable(Problem)
 
 // What's wrong with a settlement.
 pub type Fault =
@@ -77,6 +78,7 @@ pub Problem is Shown {
         "{name} has no residents in the window for {year}, so check the mergers' weights"
       :no_corrections => `"corrections": can't be empty`
       :in_settlement(year, fault) => "the settlement of {year} {fault.text()}"
+      :unrecordable(problem) => "this run's record couldn't be added to the case: {problem.text()}"
     }
   }
 }
