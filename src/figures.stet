@@ -23,7 +23,10 @@ pub TaxYear is Json
 pub Correction is Json
 
 // Every year that's here has figures for just the municipalities that existed in it.
-pub type TaxRecords { years: Map<Int, Totals> }
+pub type TaxRecords { years: Years }
+
+// Each settlement has its own version of the figures, which shares the years that it leaves alone.
+type Years = Map<Int, Frozen<Totals>>
 
 type Totals { revenues: Amounts, populations: Amounts }
 
@@ -69,7 +72,7 @@ pub fn TaxRecords.new(tax_years: [TaxYear], history: History) -> TaxRecords fail
     }
   }
 
-  var years = Map<Int, Totals>()
+  var years = Years()
   for at, tax_year in tax_years {
     invariant every done in tax_years[..at] {
       every name: Text {
@@ -103,23 +106,19 @@ pub fn TaxRecords.new(tax_years: [TaxYear], history: History) -> TaxRecords fail
     }
 
     totals.check_size(year, :figures)
-    years[year] = totals
+    years[year] = Frozen.of(totals)
   }
 
   TaxRecords { years }
 }
 
-spec fn revenue_in(years: Map<Int, Totals>, year: Int, name: Str) -> Int? {
+spec fn revenue_in(years: Years, year: Int, name: Str) -> Int? {
   totals = try years.get(year)
   totals.revenues.get(name)
 }
 
 // Whether each correction has replaced a revenue that was there, and nothing else has changed.
-spec fn are_applied(
-  corrections: [Correction],
-  before: Map<Int, Totals>,
-  after: Map<Int, Totals>,
-) -> Bool {
+spec fn are_applied(corrections: [Correction], before: Years, after: Years) -> Bool {
   are_replaced = every correction in corrections {
     revenue_in(before, correction.year, correction.municipality) is not none
       and revenue_in(after, correction.year, correction.municipality) == Int(correction.revenue)
@@ -161,7 +160,7 @@ pub fn TaxRecords.corrected(self, corrections: [Correction]) -> TaxRecords fails
     edit totals = years.get(year) else fail Problem.year_missing(year, :figures)
     if not totals.revenues.has(name) { fail Problem.does_not_exist(name, year, :corrections) }
     if not done.add((name, year)) { fail Problem.corrected_twice(name, year) }
-    totals.revenues[name] = correction.revenue
+    totals.edit_value(changed => changed.revenues[name] = correction.revenue)
   }
 
   for year, totals in years { totals.check_size(year, :corrections) }

@@ -59,3 +59,22 @@ assert all(sum(row[: len(years)]) == row[len(years)] == sum(row[-TERM:]) for row
 
 assert json.loads(run("json"))["totals"]["canton"] == table[-1][len(years)]
 assert run("details").count("\nRerun of ") == len(years)
+
+# The record is added, with many that decided nothing, and then every correction is halved.
+record = json.loads(run("settlement"))
+idle = {**record, "corrections": record["corrections"][:1], "reopened": [], "installments": []}
+case["settlements"] = [record] + [idle] * 200
+for correction in case["corrections"]:
+    correction["revenue"] //= 2
+with open("case.json", "w") as file:
+    json.dump(case, file)
+
+heading, *rows = csv.reader(io.StringIO(run("csv")))
+assert heading == ["Municipality", *(f"For {year}" for year in years), "Total", "Earlier", *due]
+later = [[int(cell) for cell in row[1:]] for row in rows]
+assert all(sum(column) == 0 and any(column) for column in zip(*later))
+for first, row in zip(table, later, strict=True):
+    total, earlier = row[len(years) : -TERM]
+    assert earlier == first[len(years)] and total + earlier == sum(row[-TERM:])
+
+assert len(json.loads(run("settlement"))["reopened"]) == len(years)
