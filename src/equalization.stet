@@ -262,6 +262,7 @@ fn Case.review(self, year: Year, in_force: Formula, transfers: Ledger, records: 
   comparison = reopening.compare(paid, rerun, @threshold)
   prove is_result(explained, in_force, year, basis, history)
   prove is_result(rerun, in_force, year, records.corrected, history)
+  prove history.covers(paid.municipalities, year)
   prove history.covers(rerun.municipalities, year)
   prove history.covers(comparison.difference.municipalities, year)
   Review {

@@ -184,6 +184,10 @@ fn room_under(level: Int, owed: [Int]) -> i128 {
   owed.sum(each => i128(max(level - each, 0)))
 }
 
+proof fn one_franc_higher(owed: [Int], level: Int) {
+  claim room(owed, level + 1) == room(owed, level) + owed.count(each => each <= level)
+}
+
 // Gives each franc of a debt to the year that pays least so far, and in a tie to the earliest.
 fn leveled(debt: Int, owed: [Int]) -> List<Int> {
   require debt > 0, owed.size > 0, owed.all(each => each >= 0)
@@ -198,8 +202,20 @@ fn leveled(debt: Int, owed: [Int]) -> List<Int> {
     if room_under(middle, owed) <= debt { level = middle } else { too_high = middle }
   }
 
+  proof one_franc_higher(owed, level)
   var amounts = List<Int>(), leftover = debt - Int(room_under(level, owed))
-  for each in owed {
+  for at, each in owed {
+    invariant amounts.size == at and 0 <= leftover <= owed[at..].count(other => other <= level)
+    invariant amounts.sum() - leftover == room(owed, level) - room(owed[..at], level) - debt
+    invariant every i, amount in amounts {
+      amount <= 0
+        and owed[i] - amount >= level
+        and (amount == 0 or owed[i] - amount <= level + 1)
+        and (leftover == 0 or owed[i] - amount > level)
+    }
+
+    invariant is_level(amounts, owed[..at])
+
     extra = if leftover > 0 and each <= level { 1 } else { 0 }
     leftover -= extra
     amounts.push(-(max(level - each, 0) + extra))
@@ -232,6 +248,12 @@ fn refund(credit: Int, owed: [Int]) -> List<Int> {
 
   var amounts = List.filled(owed.size, 0), left = credit
   for i in reverse 1..owed.size {
+    invariant left == max(credit - owed[i..].sum(), 0) and amounts.sum() + left == credit
+    invariant every j in 0..i { amounts[j] == 0 }
+    invariant every j in i..owed.size {
+      amounts[j] == min(owed[j], max(credit - owed[j + 1..].sum(), 0))
+    }
+
     amounts[i] = min(owed[i], left)
     left -= amounts[i]
   }
@@ -240,18 +262,112 @@ fn refund(credit: Int, owed: [Int]) -> List<Int> {
   amounts
 }
 
+// Payments that bring each year up to a level, and one beyond it, come to more than its room.
+proof fn exceeds_room(amounts: [Int], owed: [Int], level: Int) {
+  require amounts.size == owed.size
+  require every i, amount in amounts { amount <= 0 and owed[i] - amount >= level }
+  claim -amounts.sum() >= room(owed, level)
+  claim every i, amount in amounts {
+    if amount < 0 and owed[i] - amount > level { -amounts.sum() > room(owed, level) }
+  }
+
+  if owed.size > 0 {
+    exceeds_room(amounts[..owed.size - 1], owed[..owed.size - 1], level)
+  }
+}
+
+proof fn repayment_is_bearable(amounts: [Int], debt: Int, owed: [Int], limit: Int, max_years: Int) {
+  require debt > 0, limit >= 0, every each in owed { each >= 0 }
+  require amounts.sum() == -debt, repays(amounts, debt, owed, limit, max_years)
+  claim is_bearable(amounts, -debt, owed, limit, max_years)
+
+  prove room(owed[..max_years], 0) == 0
+
+  if any i, amount in amounts { amount < 0 and owed[i] - amount > limit } {
+    exceeds_room(amounts, owed[..amounts.size], limit)
+  }
+}
+
+proof fn room_if_nothing_is_owed(owed: [Int], level: Int) {
+  require level >= 0, every each in owed { each == 0 }
+  claim room(owed, level) == level * owed.size
+}
+
+// Amounts that are all within a franc of one of them add up to nearly its multiple.
+proof fn sum_is_near(amounts: [Int], share: Int) {
+  require every amount in amounts { share - 1 <= amount <= share + 1 }
+  claim (amounts.sum() - share * amounts.size).abs()
+    <= amounts.size - if amounts.has(share) { 1 } else { 0 }
+
+  if amounts.size > 0 { sum_is_near(amounts[..amounts.size - 1], share) }
+}
+
+proof fn even_share_may_be_due(
+  amount: Int,
+  delay: Int,
+  total: Int,
+  limit: Int,
+  years: Int,
+  max_years: Term,
+) {
+  require total < 0, limit >= 0, 0 <= delay < years, is_term(years, total, limit, max_years)
+  require -years < amount * years - total < years
+  claim amount < 0 and may_be_due(amount, delay, total, limit, max_years)
+
+  prove is_fair_share(amount, total, 1, years)
+}
+
+proof fn repayment_is_even(amounts: [Int], debt: Int, owed: [Int], limit: Int, max_years: Term) {
+  require debt > 0, limit >= 0, every each in owed { each == 0 }
+  require amounts.sum() == -debt, repays(amounts, debt, owed, limit, max_years)
+  claim every i, amount in amounts {
+    amount < 0 and may_be_due(amount, i, -debt, limit, max_years)
+  } by {
+    room_if_nothing_is_owed(owed[..amounts.size], max(limit, 1))
+    room_if_nothing_is_owed(owed[..amounts.size - 1], max(limit, 1))
+    sum_is_near(amounts, amount)
+    even_share_may_be_due(amount, i, -debt, limit, amounts.size, max_years)
+  }
+}
+
 // Returns a municipality's new installments, given what it still owes in each year.
 fn installments(total: Int, owed: [Int], limit: Int, max_years: Term) -> List<Int> {
   require limit >= 0, owed.size >= max_years, owed.all(each => each >= 0)
   claim result.sum() == total and result.size <= owed.size
   claim is_plan(result, total, owed, limit, max_years)
 
-  if total < 0 { repayment(-total, owed, limit, max_years) } else { refund(total, owed) }
+  // If nothing else is owed, no year is skipped.
+  claim if owed.all(each => each == 0) {
+    every j, amount in result {
+      every i in 0..j { amount == 0 or result[i] != 0 }
+    }
+  }
+
+  spec is_debt_free = every each in owed { each == 0 }
+  if total >= 0 {
+    amounts = refund(total, owed)
+    prove if is_debt_free {
+      every i in 1..amounts.size { amounts[i] == 0 }
+    }
+
+    prove if is_debt_free { amounts[0] == total }
+    prove if is_debt_free and total > 0 { may_be_due(total, 0, total, limit, max_years) } by {
+      prove is_term(1, total, limit, max_years) and is_fair_share(total, total, 1, 1)
+    }
+
+    return amounts
+  }
+
+  amounts = repayment(-total, owed, limit, max_years)
+  proof repayment_is_bearable(amounts, -total, owed, limit, max_years)
+  proof if is_debt_free { repayment_is_even(amounts, -total, owed, limit, max_years) }
+  amounts
 }
 
 // Books a municipality's installments, one to a year.
 fn book_yearly(edit schedule: List<Ledger>, name: Str, amounts: [Int]) {
-  claim schedule.size <= max((old schedule).size, amounts.size)
+  claim schedule.size == (old schedule).size
+    or ((old schedule).size < schedule.size <= amounts.size and amounts[schedule.size - 1] != 0)
   claim schedule.sum(year => year.canton) == (old schedule).sum(year => year.canton) - amounts.sum()
   claim every other: Text {
     schedule.sum(year => year.amount(other))
@@ -319,11 +435,48 @@ pub fn Phasing.schedule(
       _rest.has(other) or @is_kept_for(other, schedule, totals, earlier, residents)
     }
 
+    invariant if earlier.is_empty() {
+      every year in schedule { year.has_payment() }
+    }
+
     limit = @yearly_limit.francs(amount_of(residents, name))
     owed = still_owed(earlier, name, @max_years)
-    book_yearly(edit schedule, name, installments(total, owed, limit, @max_years))
+    spec before = schedule
+    amounts = installments(total, owed, limit, @max_years)
+    book_yearly(edit schedule, name, amounts)
+    prove every delay: Int { due(before, delay, name) == 0 }
+    prove every delay, year in before {
+      every other: Text {
+        year.amount(other) == 0 or schedule[delay].amount(other) == year.amount(other)
+      }
+    } by {
+      prove due(schedule, delay, other) == due(before, delay, other) or other == name
+    }
+
+    prove if earlier.is_empty() {
+      every delay in before.size..schedule.size {
+        due(schedule, delay, name) != 0 and schedule[delay].amount(name) != 0
+      }
+    }
   }
 
+  schedule
+}
+
+fn without_empty_end(take schedule: List<Ledger>) -> List<Ledger> {
+  claim result.size <= (old schedule).size and identical(result, (old schedule)[..result.size])
+  claim every delay: Int {
+    every name: Text { due(result, delay, name) == due(old schedule, delay, name) }
+  }
+
+  claim every name: Text {
+    result.sum(year => year.amount(name)) == (old schedule).sum(year => year.amount(name))
+  }
+
+  claim result.sum(year => year.canton) == (old schedule).sum(year => year.canton)
+  claim if result.last() is some(year) { not year.municipalities.is_empty() }
+
+  while schedule.last() is some(year) and year.municipalities.is_empty() { _ = schedule.pop() }
   schedule
 }
 
@@ -352,10 +505,38 @@ pub fn together(earlier: [Ledger], new: [Ledger]) -> List<Ledger> {
 
   var schedule = List<Ledger>()
   for delay in 0..max(earlier.size, new.size) {
+    invariant schedule.size == delay
+    invariant every done, year in schedule {
+      every name: Text {
+        year.amount(name) == due(earlier, done, name) + due(new, done, name)
+      }
+    }
+
+    invariant every year in schedule {
+      every name, _ in year.municipalities { year.amount(name) != 0 }
+    }
+
+    invariant every name: Text {
+      schedule.sum(year => year.amount(name))
+        == earlier[..min(delay, earlier.size)].sum(year => year.amount(name))
+          + new[..min(delay, new.size)].sum(year => year.amount(name))
+    }
+
+    invariant schedule.sum(year => year.canton)
+      == earlier[..min(delay, earlier.size)].sum(year => year.canton)
+        + new[..min(delay, new.size)].sum(year => year.canton)
+
     both = (earlier.get(delay) else Ledger.empty()).plus(new.get(delay) else Ledger.empty())
     schedule.push(both.without_zeros())
   }
 
-  while schedule.last() is some(year) and year.municipalities.is_empty() { _ = schedule.pop() }
-  schedule
+  prove every delay: Int {
+    every name: Text {
+      due(schedule, delay, name) == due(earlier, delay, name) + due(new, delay, name)
+    }
+  }
+
+  trimmed = without_empty_end(schedule)
+  prove if trimmed.last() is some(year) { year.amount(year.municipalities.keys()[0]) != 0 }
+  trimmed
 }

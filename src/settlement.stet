@@ -193,6 +193,11 @@ pub spec fn is_paid(paid: Ledger, transfers: Ledger, settlements: [Settlement], 
 // Adds a year's settled differences to its transfers. The settlements have to have been checked.
 pub fn paid_for(year: Int, transfers: Ledger, settlements: [Settlement]) -> Ledger {
   claim is_paid(result, transfers, settlements, year)
+  claim every name, _ in result.municipalities {
+    transfers.municipalities.has(name) or any settlement in settlements {
+      any entry in settlement.reopened { entry.year == year and entry.municipalities.has(name) }
+    }
+  }
 
   var paid = copy transfers
   for settlement in settlements {
@@ -228,13 +233,26 @@ pub fn count_behind(year: Int, settlements: [Settlement]) -> Int {
   last + 1
 }
 
-// What a settlement has a municipality of today receive or pay in a year.
-spec fn Settlement.due(self, year: Int, name: Str, today: Int, history: History) -> Int {
-  @installments.sum(entry => if entry.year == year {
-    amount_of(history.pass_on(entry.municipalities, @year, today), name)
+// A municipality's part of an entry for a year, once it's passed on from one year's names to
+// today's.
+spec fn Entry.passed_on(
+  self,
+  year: Int,
+  name: Str,
+  from: Int,
+  today: Int,
+  history: History,
+) -> Int {
+  if @year == year {
+    amount_of(history.pass_on(@municipalities, from, today), name)
   } else {
     0
-  })
+  }
+}
+
+// What a settlement has a municipality of today receive or pay in a year.
+spec fn Settlement.due(self, year: Int, name: Str, today: Int, history: History) -> Int {
+  @installments.sum(entry => entry.passed_on(year, name, @year, today, history))
 }
 
 // Whether a schedule has just the settlements' installments from today on, each in its own year and
@@ -254,6 +272,55 @@ pub spec fn is_still_due(
   }
 }
 
+fn add_in(edit schedule: List<Ledger>, delay: Size, amounts: Ledger) {
+  claim every other: Int {
+    every name: Text {
+      due(schedule, other, name)
+        == due(old schedule, other, name) + if other == delay { amounts.amount(name) } else { 0 }
+    }
+  }
+
+  claim every i, year in schedule {
+    every name, _ in year.municipalities {
+      amounts.municipalities.has(name)
+        or ((old schedule).get(i) is some(was) and was.municipalities.has(name))
+    }
+  }
+
+  schedule.grow_to(delay + 1, Ledger.empty())
+  schedule[delay] = schedule[delay].plus(amounts)
+}
+
+fn Settlement.add_still_due(self, edit schedule: List<Ledger>, today: Year, history: History) {
+  proved require @fits(today, history)
+  proved require every year in schedule { history.covers(year.municipalities, today) }
+  claim every year in schedule { history.covers(year.municipalities, today) }
+  claim every delay: Int {
+    every name: Text {
+      delay < 0
+        or due(schedule, delay, name)
+          == due(old schedule, delay, name) + @due(today + delay, name, today, history)
+    }
+  }
+
+  for at, entry in @installments {
+    invariant every year in schedule { history.covers(year.municipalities, today) }
+    invariant every later: Int {
+      every name: Text {
+        later < 0
+          or due(schedule, later, name)
+            == due(old schedule, later, name) + @installments[..at].sum(
+              each => each.passed_on(today + later, name, @year, today, history)
+            )
+      }
+    }
+
+    delay = entry.year - today
+    if delay < 0 { continue }
+    add_in(edit schedule, delay, history.pass_on_ledger(entry.ledger(), @year, today))
+  }
+}
+
 // Returns the installments that are still due in each year, starting with the current one, under
 // today's names. The settlements have to have been checked.
 pub fn still_due(settlements: [Settlement], current_year: Year, history: History) -> List<Ledger> {
@@ -263,14 +330,11 @@ pub fn still_due(settlements: [Settlement], current_year: Year, history: History
   claim every year in result { history.covers(year.municipalities, current_year) }
 
   var schedule = List<Ledger>()
-  for settlement in settlements {
-    for entry in settlement.installments {
-      delay = entry.year - current_year
-      if delay < 0 { continue }
-      passed_on = history.pass_on_ledger(entry.ledger(), settlement.year, current_year)
-      schedule.grow_to(delay + 1, Ledger.empty())
-      schedule[delay] = schedule[delay].plus(passed_on)
-    }
+  for at, settlement in settlements {
+    invariant is_still_due(schedule, settlements[..at], current_year, history)
+    invariant every year in schedule { history.covers(year.municipalities, current_year) }
+
+    settlement.add_still_due(edit schedule, current_year, history)
   }
 
   schedule
