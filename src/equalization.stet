@@ -323,6 +323,13 @@ pub fn correct(case: Case) -> Outcome fails Problem {
     }
   }
 
+  // No settled difference is left without installments, or has more than it should.
+  claim if succeeds {
+    any records: Checked {
+      case.is_source_of(records) and case.settlements_fit(records.history)
+    }
+  }
+
   // Nothing is charged twice or lost: a reopened year's transfers, settled differences and new
   // differences add up to its rerun.
   claim if succeeds {

@@ -93,29 +93,66 @@ fn Entry.ledger(self) -> Ledger {
   Ledger.of(@municipalities, @canton) else panic("`check` has found that it balances")
 }
 
-// Checks that the installments settle just the differences.
+// A municipality's part of an entry, once that's passed on from one year's names to another's.
+spec fn Entry.passed_on(self, name: Str, from_year: Int, to_year: Int, history: History) -> Int {
+  amount_of(history.pass_on(@municipalities, from_year, to_year), name)
+}
+
+// Whether each municipality's installments add up to its differences, each passed on by itself.
+pub spec fn Settlement.adds_up(self, history: History) -> Bool {
+  opaque
+
+  every name: Text {
+    @installments.sum(entry => amount_of(entry.municipalities, name))
+      == @reopened.sum(entry => entry.passed_on(name, entry.year, @year, history))
+  }
+}
+
 fn Settlement.check_totals(self, history: History) {
+  claim succeeds == @adds_up(history)
+
   var differences = Ledger.empty(), installments = Ledger.empty()
-  for entry in @reopened {
+  for at, entry in @reopened {
+    invariant every name: Text {
+      differences.amount(name)
+        == @reopened[..at].sum(each => each.passed_on(name, each.year, @year, history))
+    }
+
     differences = differences.plus(history.pass_on_ledger(entry.ledger(), entry.year, @year))
   }
 
-  for entry in @installments { installments = installments.plus(entry.ledger()) }
+  for at, entry in @installments {
+    invariant every name: Text {
+      installments.amount(name)
+        == @installments[..at].sum(each => amount_of(each.municipalities, name))
+    }
 
-  gaps = installments.minus(differences).municipalities
-  if gaps.keys().filter(name => gaps[name] != 0).min() is some(name) {
+    installments = installments.plus(entry.ledger())
+  }
+
+  gaps = installments.minus(differences).without_zeros()
+  prove every name: Text {
+    gaps.municipalities.has(name) == (installments.amount(name) != differences.amount(name))
+  }
+
+  if gaps.municipalities.keys().min() is some(name) {
     fail Fault.does_not_add_up(name, installments.amount(name), differences.amount(name))
   }
 }
 
-// Whether a settlement is no later than the current year, and has only the names of the right
-// years.
+// Whether a settlement has only the years and names that it can have, and settles just its
+// differences.
 pub spec fn Settlement.fits(self, current_year: Int, history: History) -> Bool {
   @year <= current_year
     and @reopened.all_distinct(entry => entry.year)
     and @installments.all_distinct(entry => entry.year)
-    and (every entry in @reopened { history.covers(entry.municipalities, entry.year) })
-    and every entry in @installments { history.covers(entry.municipalities, @year) }
+    and (every entry in @reopened {
+      entry.year <= @year and history.covers(entry.municipalities, entry.year)
+    })
+    and (every entry in @installments {
+      entry.year >= @year and history.covers(entry.municipalities, @year)
+    })
+    and @adds_up(history)
 }
 
 fn Settlement.check(self, current_year: Year, paid: Map<Int, Ledger>, history: History) {
@@ -233,26 +270,13 @@ pub fn count_behind(year: Int, settlements: [Settlement]) -> Int {
   last + 1
 }
 
-// A municipality's part of an entry for a year, once it's passed on from one year's names to
-// today's.
-spec fn Entry.passed_on(
-  self,
-  year: Int,
-  name: Str,
-  from: Int,
-  today: Int,
-  history: History,
-) -> Int {
-  if @year == year {
-    amount_of(history.pass_on(@municipalities, from, today), name)
-  } else {
-    0
-  }
-}
-
 // What a settlement has a municipality of today receive or pay in a year.
 spec fn Settlement.due(self, year: Int, name: Str, today: Int, history: History) -> Int {
-  @installments.sum(entry => entry.passed_on(year, name, @year, today, history))
+  @installments.sum(entry => if entry.year == year {
+    entry.passed_on(name, @year, today, history)
+  } else {
+    0
+  })
 }
 
 // Whether a schedule has just the settlements' installments from today on, each in its own year and
@@ -309,9 +333,12 @@ fn Settlement.add_still_due(self, edit schedule: List<Ledger>, today: Year, hist
       every name: Text {
         later < 0
           or due(schedule, later, name)
-            == due(old schedule, later, name) + @installments[..at].sum(
-              each => each.passed_on(today + later, name, @year, today, history)
-            )
+            == due(old schedule, later, name)
+              + @installments[..at].sum(each => if each.year == today + later {
+                each.passed_on(name, @year, today, history)
+              } else {
+                0
+              })
       }
     }
 
