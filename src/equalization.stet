@@ -433,6 +433,7 @@ pub fn correct(case: Case) -> Outcome fails Problem {
   var reviews = List<Review>(), unpaid_years = List<Int>(), totals = Ledger.empty()
   affected = case.affected_years()
   for at, (year, in_force) in affected {
+    // No affected year so far has been passed over.
     invariant every entry in affected[..at] {
       unpaid_years.has(entry.0) or any done in reviews { done.year == entry.0 }
     }

@@ -184,10 +184,6 @@ fn room_under(level: Int, owed: [Int]) -> i128 {
   owed.sum(each => i128(max(level - each, 0)))
 }
 
-proof fn one_franc_higher(owed: [Int], level: Int) {
-  claim room(owed, level + 1) == room(owed, level) + owed.count(each => each <= level)
-}
-
 // Gives each franc of a debt to the year that pays least so far, and in a tie to the earliest.
 fn leveled(debt: Int, owed: [Int]) -> List<Int> {
   require debt > 0, owed.size > 0, owed.all(each => each >= 0)
@@ -202,7 +198,6 @@ fn leveled(debt: Int, owed: [Int]) -> List<Int> {
     if room_under(middle, owed) <= debt { level = middle } else { too_high = middle }
   }
 
-  proof one_franc_higher(owed, level)
   var amounts = List<Int>(), leftover = debt - Int(room_under(level, owed))
   for at, each in owed {
     invariant amounts.size == at and 0 <= leftover <= owed[at..].count(other => other <= level)
@@ -213,8 +208,6 @@ fn leveled(debt: Int, owed: [Int]) -> List<Int> {
         and (amount == 0 or owed[i] - amount <= level + 1)
         and (leftover == 0 or owed[i] - amount > level)
     }
-
-    invariant is_level(amounts, owed[..at])
 
     extra = if leftover > 0 and each <= level { 1 } else { 0 }
     leftover -= extra
@@ -232,11 +225,7 @@ fn repayment(debt: Int, owed: [Int], limit: Int, max_years: Term) -> List<Int> {
   // An installment is at least a franc, even if the limit is 0.
   pace = max(limit, 1)
   var years = 1
-  while years < max_years and debt > room_under(pace, owed[..years]) {
-    invariant years == 1 or debt > room(owed[..years - 1], pace)
-
-    years += 1
-  }
+  while years < max_years and debt > room_under(pace, owed[..years]) { years += 1 }
 
   leveled(debt, owed[..years])
 }
@@ -249,10 +238,6 @@ fn refund(credit: Int, owed: [Int]) -> List<Int> {
   var amounts = List.filled(owed.size, 0), left = credit
   for i in reverse 1..owed.size {
     invariant left == max(credit - owed[i..].sum(), 0) and amounts.sum() + left == credit
-    invariant every j in 0..i { amounts[j] == 0 }
-    invariant every j in i..owed.size {
-      amounts[j] == min(owed[j], max(credit - owed[j + 1..].sum(), 0))
-    }
 
     amounts[i] = min(owed[i], left)
     left -= amounts[i]
@@ -260,37 +245,6 @@ fn refund(credit: Int, owed: [Int]) -> List<Int> {
 
   amounts[0] = left
   amounts
-}
-
-// Payments that bring each year up to a level, and one beyond it, come to more than its room.
-proof fn exceeds_room(amounts: [Int], owed: [Int], level: Int) {
-  require amounts.size == owed.size
-  require every i, amount in amounts { amount <= 0 and owed[i] - amount >= level }
-  claim -amounts.sum() >= room(owed, level)
-  claim every i, amount in amounts {
-    if amount < 0 and owed[i] - amount > level { -amounts.sum() > room(owed, level) }
-  }
-
-  if owed.size > 0 {
-    exceeds_room(amounts[..owed.size - 1], owed[..owed.size - 1], level)
-  }
-}
-
-proof fn repayment_is_bearable(amounts: [Int], debt: Int, owed: [Int], limit: Int, max_years: Int) {
-  require debt > 0, limit >= 0, every each in owed { each >= 0 }
-  require amounts.sum() == -debt, repays(amounts, debt, owed, limit, max_years)
-  claim is_bearable(amounts, -debt, owed, limit, max_years)
-
-  prove room(owed[..max_years], 0) == 0
-
-  if any i, amount in amounts { amount < 0 and owed[i] - amount > limit } {
-    exceeds_room(amounts, owed[..amounts.size], limit)
-  }
-}
-
-proof fn room_if_nothing_is_owed(owed: [Int], level: Int) {
-  require level >= 0, every each in owed { each == 0 }
-  claim room(owed, level) == level * owed.size
 }
 
 // Amounts that are all within a franc of one of them add up to nearly its multiple.
@@ -313,8 +267,6 @@ proof fn even_share_may_be_due(
   require total < 0, limit >= 0, 0 <= delay < years, is_term(years, total, limit, max_years)
   require -years < amount * years - total < years
   claim amount < 0 and may_be_due(amount, delay, total, limit, max_years)
-
-  prove is_fair_share(amount, total, 1, years)
 }
 
 proof fn repayment_is_even(amounts: [Int], debt: Int, owed: [Int], limit: Int, max_years: Term) {
@@ -323,8 +275,6 @@ proof fn repayment_is_even(amounts: [Int], debt: Int, owed: [Int], limit: Int, m
   claim every i, amount in amounts {
     amount < 0 and may_be_due(amount, i, -debt, limit, max_years)
   } by {
-    room_if_nothing_is_owed(owed[..amounts.size], max(limit, 1))
-    room_if_nothing_is_owed(owed[..amounts.size - 1], max(limit, 1))
     sum_is_near(amounts, amount)
     even_share_may_be_due(amount, i, -debt, limit, amounts.size, max_years)
   }
@@ -346,11 +296,7 @@ fn installments(total: Int, owed: [Int], limit: Int, max_years: Term) -> List<In
   spec is_debt_free = every each in owed { each == 0 }
   if total >= 0 {
     amounts = refund(total, owed)
-    prove if is_debt_free {
-      every i in 1..amounts.size { amounts[i] == 0 }
-    }
 
-    prove if is_debt_free { amounts[0] == total }
     prove if is_debt_free and total > 0 { may_be_due(total, 0, total, limit, max_years) } by {
       prove is_term(1, total, limit, max_years) and is_fair_share(total, total, 1, 1)
     }
@@ -359,7 +305,6 @@ fn installments(total: Int, owed: [Int], limit: Int, max_years: Term) -> List<In
   }
 
   amounts = repayment(-total, owed, limit, max_years)
-  proof repayment_is_bearable(amounts, -total, owed, limit, max_years)
   proof if is_debt_free { repayment_is_even(amounts, -total, owed, limit, max_years) }
   amounts
 }

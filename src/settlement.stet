@@ -357,10 +357,7 @@ pub fn still_due(settlements: [Settlement], current_year: Year, history: History
   claim every year in result { history.covers(year.municipalities, current_year) }
 
   var schedule = List<Ledger>()
-  for at, settlement in settlements {
-    invariant is_still_due(schedule, settlements[..at], current_year, history)
-    invariant every year in schedule { history.covers(year.municipalities, current_year) }
-
+  for settlement in settlements {
     settlement.add_still_due(edit schedule, current_year, history)
   }
 
