@@ -10,7 +10,7 @@ import ./ledger { Amounts, Ledger, Name }
 import ./phasing { Phasing, due }
 import ./problem { Problem }
 import ./reopening { Comparison, Measure, PastTransfers, Threshold }
-import ./settlement { Entry, Settlement, is_behind, is_paid, is_still_due }
+import ./settlement { Entry, Settlement, are_reflected, is_paid, is_still_due }
 
 part rules
 
@@ -256,7 +256,7 @@ fn Case.review(self, year: Year, in_force: Formula, transfers: Ledger, records: 
   history = records.history
   window = in_force.window(year)
   paid = settlement.paid_for(year, transfers, @settlements)
-  basis = records.stages[settlement.count_behind(year, @settlements)]
+  basis = records.stages[settlement.count_reflected(year, @settlements)]
   explained = in_force.equalize(basis.tax_bases(window, year, history))
   rerun = in_force.equalize(records.corrected.tax_bases(window, year, history))
   comparison = reopening.compare(paid, rerun, @threshold)

@@ -99,7 +99,7 @@ spec fn Case.is_rerun(self, review: Review, rules: Formula, records: Checked) ->
     and window.first == window.last - rules.window_years + 1
     and is_result(comparison.rerun, rules, year, records.corrected, records.history)
     and any count, basis in records.stages {
-      is_behind(count, year, @settlements) and any explained: Ledger {
+      are_reflected(count, year, @settlements) and any explained: Ledger {
         is_result(explained, rules, year, basis, records.history) and any stray: Ledger {
           stray.is_difference_of(explained, comparison.paid)
             and Measure.largest_difference.gives(review.unexplained, stray)

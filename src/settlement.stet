@@ -253,7 +253,7 @@ fn Settlement.is_reflected_in(self, year: Int) -> Bool {
 
 // Whether the first `count` settlements end with the last that reopened the year, lists it as
 // unpaid or is from an earlier year. It's 0 if there's none.
-pub spec fn is_behind(count: Int, year: Int, settlements: [Settlement]) -> Bool {
+pub spec fn are_reflected(count: Int, year: Int, settlements: [Settlement]) -> Bool {
   0 <= count <= settlements.size and every i, settlement in settlements {
     counts = (any entry in settlement.reopened { entry.year == year })
       or settlement.unpaid_years.has(year)
@@ -262,9 +262,9 @@ pub spec fn is_behind(count: Int, year: Int, settlements: [Settlement]) -> Bool 
   }
 }
 
-// Returns how many of the settlements' corrections are behind what was paid for a year.
-pub fn count_behind(year: Int, settlements: [Settlement]) -> Int {
-  claim is_behind(result, year, settlements)
+// Returns how many of the settlements, from the oldest, are reflected in what was paid for a year.
+pub fn count_reflected(year: Int, settlements: [Settlement]) -> Int {
+  claim are_reflected(result, year, settlements)
 
   last = settlements.find_last_where(settlement => settlement.is_reflected_in(year)) else return 0
   last + 1
