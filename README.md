@@ -3,7 +3,8 @@
 A library, with a small command, that reruns a canton's past equalization transfers after a
 municipality corrects its tax figures. It reruns every paid year whose averaging window includes
 the error, reopens those that reach the threshold, passes the differences on to today's
-municipalities and phases large repayments.
+municipalities and phases large repayments. It keeps account of earlier corrections, from the
+records that it printed for them.
 
 ## The command
 
@@ -32,8 +33,9 @@ figures. If it isn't 0, there's a warning on standard error: check the formula a
 since the mismatch is part of that year's differences.
 
 `--format details` adds each year's rerun under the names of that year, `--format csv` prints the
-correction table for a spreadsheet, and `--format json` prints everything. With no file, the case is
-read from standard input. The exit code is 1 for a mistake in the case, 2 for a wrong option or an
+correction table for a spreadsheet, `--format json` prints everything, and `--format settlement`
+prints the record to keep for [later corrections](#later-corrections). With no file, the case is read
+from standard input. The exit code is 1 for a mistake in the case, 2 for a wrong option or an
 unreadable file, and 3 if output was lost.
 
 ## A case
@@ -48,11 +50,12 @@ if received and negative if paid. Each year's records use the names of that year
 | `mergers` | Each has the `year` on whose January 1 it takes effect, the `dissolved` names, and `successors` with weights. A successor may be new, may exist already or may keep a dissolved name. |
 | `current_municipalities` | The names in the current year, each once and in any order. It's usually optional, as below. |
 | `formulas` | One for each change in the law, as below. |
-| `figures` | For each tax year, every municipality's `population` and `revenue`, as reported. Revenue has to be comparable already, such as at a standard tax rate. |
-| `transfers` | For each year, what the `canton` and the `municipalities` paid or received. They have to add up to 0. A municipality that's left out had none. |
-| `corrections` | Each has a `municipality`, a tax `year` and the right `revenue`. |
+| `figures` | For each tax year, every municipality's `population` and `revenue`, as first reported. Revenue has to be comparable already, such as at a standard tax rate. |
+| `transfers` | For each year, what the `canton` and the `municipalities` first paid or received. They have to add up to 0. A municipality that's left out had none. |
+| `settlements` | The records of earlier runs, oldest first, as below. It's optional. |
+| `corrections` | The new ones. Each has a `municipality`, a tax `year` and the right `revenue`. It may be empty only if there's a settlement. |
 | `threshold` | A year is reopened if its `measure` is at least `francs`. That's `largest_difference`, of any one municipality or the canton, or `total_moved`, all that changes hands. |
-| `phasing` | A `yearly_limit`, in francs `per_resident` or `per_municipality`, and `max_years`. A municipality's net repayment is spread evenly over as few years as keep to the limit, but no more than `max_years`. Credits are paid at once, and the canton advances the gap. |
+| `phasing` | A `yearly_limit`, in francs `per_resident` or `per_municipality`, and `max_years`. A municipality's net repayment is spread evenly over as few years as keep to the limit, but no more than `max_years`. Credits are paid at once, and the canton advances the gap. Earlier installments change this, as below. |
 
 A merger pools all that its `dissolved` have, and divides that by the weights. So if they go
 different ways, write a merger for each. Successors have to be the municipalities that are left
@@ -87,18 +90,73 @@ error that lists them, and the outcome has them as `years_without_formula`. If t
 equalization then, supply that law and its transfers. An older law with another window may have
 averaged the error in other years too, which the warning can't name.
 
-**For a later correction,** first move the earlier ones from `corrections` into `figures`, and put
-each reopened year's rerun in `transfers`, even if installments are still due. The program keeps no
-records, so it would otherwise charge the same differences again.
-
 So that the arithmetic stays exact, a year's revenues and its payouts can each total a trillion
-francs, and its population 100 million. Windows, lags and terms can be 100 years.
+francs, and its population 100 million. Windows, lags and terms can be 100 years. All the amounts in
+a case's settlements, without their signs, can total 10^18 francs.
+
+## Later corrections
+
+Once a run is decided, add what `--format settlement` prints to the end of the case's `settlements`,
+and take its corrections out of `corrections`. Do that even if no year was reopened. Leave `figures`
+and `transfers` as they were. [examples/settlement.json](examples/settlement.json) is the example's
+record.
+
+| Field | What it holds |
+|-|-|
+| `year` | The current year of that run. |
+| `corrections` | Its new corrections. |
+| `reopened` | Each reopened year's differences, under that year's names. |
+| `unpaid_years` | The years that it listed as not paid yet. |
+| `installments` | Its new installments by year, under the names of its own year. |
+
+Lists go by year and then name. Municipalities with 0, and years with no installment, are left out.
+
+**Reruns.** Only the new corrections decide which years are rerun, unpaid or without a formula. A
+rerun uses all corrections, and the latest for a municipality and tax year wins. "Paid" is a year's
+transfers plus its settled differences, so what was left closed counts toward the threshold again.
+"Unexplained" uses the figures as corrected up to the last settlement that reopened the year, lists
+it as unpaid, or is from an earlier year. If there's none, it uses those first reported.
+
+**Earlier installments** before the current year count as paid. The others keep their year, and pass
+through the mergers since their settlement as differences do, each settlement's years separately.
+What a municipality *still owes* in a year is their net payment, or 0 if that's a credit.
+
+**Phasing.** A year's room is the limit, which is at least a franc, less what's still owed then, and
+never under 0. A new repayment takes the fewest years whose room covers it, but no more than
+`max_years`. Within those, each franc goes to the year in which the municipality pays least so far,
+and in a tie to the earliest. A new credit first cancels what's still owed, last year first, and the
+rest is paid at once.
+
+**The table** gains a column "Earlier", which is `earlier` in the JSON: the sum of the earlier
+installments that are still due. The "Due" columns and `schedule` have earlier and new installments
+together, and `new_installments` has just the new ones. To see what's still due, leave `corrections`
+empty. A year after the example, that gives:
+
+    There are no new corrections.
+
+    Corrections in francs. A positive amount is received, and a negative one is paid.
+    Municipality  Total   Earlier  Due 2028  Due 2029
+    Aarwil            0         0         0         0
+    Goldküste         0         0         0         0
+    Ried              0  -272'902  -136'451  -136'451
+    Seedorf           0         0         0         0
+    (canton)          0   272'902   136'451   136'451
+
+**A settlement is refused,** and named by its year, if it:
+
+- is out of order, or after the current year
+- has installments and repeats the one before it
+- reopens a year that has no transfers or is after its own
+- has an installment before its own year
+- has a wrong name, a repeat or an imbalance that corrections or transfers would be refused for
+- gives a municipality installments that don't add up to its differences, as passed on to its year
 
 ## The library
 
 It's the modules in src/ other than main.stet, and it does no input or output. Build a `Case`, or
 read one from JSON, and call `correct`. That returns an `Outcome`, or fails with a `Problem` that
-says which record is wrong. src/report.stet lays an Outcome out.
+says which record is wrong. src/report.stet lays an Outcome out, and `case.record(outcome)` returns
+its `Settlement`.
 
 To use it in another Stet project, add this one's src/ folder there:
 
@@ -123,39 +181,52 @@ are in src/equalization.stet, and src/rules.stet defines their terms.
 
 - **Balance.** Contributions, including the canton's, equal payouts in whole francs: in every rerun,
   every year's differences and every year of repayment.
-- **Which years.** Every paid year whose window includes a corrected tax year, by the formula in
-  force then, is rerun once, and no other year is. Such a year can be unpaid only from the current
+- **Which years.** Every paid year whose window includes a newly corrected tax year, by the formula
+  in force then, is rerun once, and no other year is. Such a year can be unpaid only from the current
   one on. `years_without_formula` has just the years described above, each once and in order.
-- **The rerun.** It's on the corrected figures, added up over the window and passed on through the
-  mergers. Those under the lower line get the formula's payout, to the nearest franc, and nobody
-  else receives. Only those over the upper line pay, and no more than the rate. The canton pays at
-  least its share, and contributions are cut only if it pays no more than that. They're then all cut
-  in the same proportion, to within a franc. Everyone who has a transfer has residents in the
-  window, where a successor's share of them may be rounded either way.
-- **Reopening.** The rerun is compared with the case's transfers for that year. If the case's
-  threshold is reached, everyone's difference is passed on, and if not, nobody's is. "Unexplained" is
-  what's described above.
+- **The rerun.** It's on the figures with each settlement's corrections in turn and then the new
+  ones, added up over the window and passed on through the mergers. Those under the lower line get
+  the formula's payout, to the nearest franc, and nobody else receives. Only those over the upper
+  line pay, and no more than the rate. The canton pays at least its share, and contributions are cut
+  only if it pays no more than that. They're then all cut in the same proportion, to within a franc.
+  Everyone who has a transfer has residents in the window, where a successor's share of them may be
+  rounded either way.
+- **Reopening.** The rerun is compared with the case's transfers and settled differences for that
+  year, so those and the new differences add up to it. If the case's threshold is reached, everyone's
+  difference is passed on, and if not, nobody's is. "Unexplained" is what's described above.
 - **Successors.** Each merger from then until today, in order of year, hands all that the dissolved
   have to its successors, by their weights to within a franc, and changes nobody else's amount. A
   history in which two mergers of one year depend on each other is never accepted.
 - **Today's names.** The outcome lists each of today's municipalities once, and nobody else has an
-  amount in a year's column, the totals or the schedule. So each of those balances over that list.
-  If the case has `current_municipalities`, the outcome lists just those. If not, each one that it
-  lists is in the latest figures.
-- **Totals.** Each party's total is its differences as passed on, and its installments add up to
-  that, within the longest term. Something is due in each year of the schedule.
-- **Phasing.** No installment is over the municipality's yearly limit if the term allows that, and
-  otherwise none is over an even share, rounded up. A repayment takes as few years as the limit
-  allows, and each installment is within a franc of an even share. A credit is paid at once.
+  amount in a year's column, the totals, "Earlier" or the schedule. So each of those balances over
+  that list. If the case has `current_municipalities`, the outcome lists just those. If not, each one
+  that it lists is in the latest figures.
+- **Settlements.** In each one, every municipality's installments add up to its differences, as
+  passed on to its year. Its installments from the current year on are in the schedule, each in its
+  own year and passed on to today's municipalities, and "Earlier" is their sum.
+- **Totals.** Each party's total is its differences as passed on, and the schedule adds up to that
+  plus "Earlier". Something is due in the schedule's last year. With no settlements, something is due
+  in each of its years, and it keeps to the longest term.
+- **Phasing.** New installments are just those described under "Later corrections", to the franc. A
+  new payment never takes a municipality over its yearly limit if the term has room for the whole
+  repayment. For one that owes nothing else, each installment is within a franc of an even share,
+  over as few years as the limit and the term allow, and a credit is paid at once.
+
+That a record can be added to its case is checked on every call of `record`, which puts the case with
+that record through the checks on its input, and fails if it's refused.
 
 The proofs stop there. These are only tested, by examples and on random cantons, where the whole
 outcome, the summary and the CSV table are compared with a separately written model:
 
 - that a valid case is accepted, since the claims say nothing of one that's refused
 - that other mistakes in the records are refused, and that each refusal names the right record
-- who gets a leftover franc, and that the order of the input doesn't matter
+- that the record has the run's decisions, so that with it the same is due and nothing is charged
+  again
+- who gets a leftover franc in a division or a cut, and that the order of the input doesn't
+  matter
 - that the summary and the table print the outcome's decisions and amounts
 
 Reading JSON, the details, the warnings and the exit codes are tested by examples, and the built
-program is run on 3,000 municipalities over 58 years. Overflow isn't proved impossible: it's checked
-at run time, and would stop the program. One test tries the largest amounts, window and term at once.
+program is run on 3,000 municipalities over 58 years, with and without settlements. Overflow isn't
+proved impossible: it's checked at run time, and would stop the program. One test tries the largest
+amounts, window and term at once.

@@ -21,6 +21,13 @@ test "a case can be read from JSON" {
   expect outcome.schedule[0].amount("Ried") == -136_451
 }
 
+test "a caller can keep a run's record" {
+  var case = json.decode_strict<Case>(example)
+  case.settlements.push(case.record(correct(case)))
+  case.corrections = []
+  expect correct(case).earlier.amount("Ried") == -409_353
+}
+
 test "a caller can build its own records, lay out the outcome and tell refusals apart" {
   var case = json.decode_strict<Case>(example)
   case.corrections = [Correction { municipality: "Tobel", year: 2021, revenue: 901_100 }]
