@@ -2,10 +2,11 @@
 
 ## Open questions about the spec
 
-- A settlement is refused as a repeat only if it repeats the one just before it, as the ticket on
-  earlier corrections says. One that's pasted again after another is accepted, and its installments
-  count twice. Should that be refused too? It can be real, if a correction is undone and then made
-  again within a year.
+- May `round_to` take a municipality over its yearly limit? The ticket on rounding stops only at
+  what's left to repay, and doesn't name rule 11. So that rule is kept: if the term has room for the
+  repayment, an installment is rounded up no further than the limit allows, and then needn't be a
+  multiple. With 50'000, the example's Ried pays its limit of 147'000 twice and then 115'353, where
+  the ticket's words give 150'000 twice and 109'353.
 
 ## Rules that must always hold
 
@@ -26,9 +27,12 @@
     differences add up to its rerun, and each party's "Due" columns add up to "Total" plus
     "Earlier".
 11. A new installment never takes a municipality over its yearly limit, if the term allows that.
+    That goes for a rounded one too.
 12. Every record that's printed is accepted when it's added to its case.
 13. A case without settlements has no "Earlier" column, and the rules on settlements change nothing
     that it prints, apart from adding fields to the JSON.
+14. Rounding changes nobody's "Total", and each party's new installments still add up to it.
+15. With `round_to` left out or 1, rounding changes nothing that's printed.
 
 ## Other rules
 
@@ -41,6 +45,11 @@
   reported figures, the mismatch counts toward the threshold and is corrected too, with a warning.
 - The canton waits while a repayment is phased, and gets no interest.
 - If a repayment can't keep to both the yearly limit and the longest term, the term wins.
+- Only a new repayment is rounded, once it's phased. From the earliest year on, each installment
+  goes up to a multiple of `round_to`, but to no more than is left to repay. So the last ones can
+  shrink, even if they were multiples, or fall away.
+- If the term has too little room for a repayment, as with a limit of 0, the limit doesn't hold back
+  its rounding in any year.
 - Earlier installments keep their years, even if a merger or a lower limit leaves them over the
   limit, or they run past the longest term. A credit cancels those too.
 - Successors share by the merger's weights, which also divide the dissolved municipalities' figures
@@ -73,11 +82,14 @@
   A revenue can't be negative, and a population can't be 0.
 - An empty `settlements` counts as none. Several may have the same year. Each needs all five fields.
 - A settlement repeats another if they differ only in the order of their lists, in amounts of 0 or
-  in years with no installment.
+  in years with no installment. So two of different years are never repeats.
+- A settlement that has installments is refused if it repeats any earlier one, unless one between
+  them corrects a municipality and tax year that they correct too. That goes for each pair. The one
+  between counts whatever revenue it gives, and even if it reopened nothing.
 - A reopened year whose differences are all 0 is still in the record.
-- A run's record isn't printed if it would then be refused. That takes a record that repeats the
-  last settlement, which must then have been edited or made on other inputs, or amounts at the
-  limit of the arithmetic. The other formats still print.
+- A run's record isn't printed if it would then be refused. That takes a record that repeats a
+  settlement, and so inputs that have been edited since that one, or amounts at the limit of the
+  arithmetic. The other formats still print.
 - A settlement's corrections need their tax years' figures, which have to be within the limits after
   each settlement. A case with no corrections still needs some figures.
 - A settlement's differences aren't checked against its corrections. A mismatch shows as
