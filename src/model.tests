@@ -306,12 +306,28 @@ fn pour(debt: Int, owed: [Int]) -> List<Int> {
   List.filled_by(horizon, i => if i < owed.size { owed[i] - pays[i] } else { 0 })
 }
 
-fn new_payments(total: Int, owed: [Int], limit: Int, term: Int) -> List<Int> {
+// Moves francs from the last years to the earliest, until each has a multiple or its most.
+fn round_forward(row: [Int], step: Int, most: [Int]) -> List<Int> {
+  var pays = row.map(amount => -amount)
+  for i in 0..horizon {
+    for later in reverse i + 1..horizon {
+      moved = min(min((-pays[i]).floor_mod(step), pays[later]), most[i] - pays[i])
+      pays[i] += moved
+      pays[later] -= moved
+    }
+  }
+
+  pays.map(amount => -amount)
+}
+
+fn new_payments(total: Int, owed: [Int], limit: Int, term: Int, step: Int) -> List<Int> {
   if total < 0 {
     rooms = owed.map(each => max(max(limit, 1) - each, 0))
     terms = List.filled_by(term, i => i + 1)
     years = terms.first_where(each => rooms[..each].sum() >= -total) else term
-    return pour(-total, owed[..years])
+    is_in_limit = limit > 0 and rooms[..term].sum() >= -total
+    most = if is_in_limit { rooms } else { List.filled(horizon, -total) }
+    return round_forward(pour(-total, owed[..years]), step, most)
   }
 
   var row = List.filled(horizon, 0)
@@ -339,7 +355,8 @@ fn payments_for(case: Case, totals: Book, earlier: Payments) -> Payments {
   var payments = no_payments(case)
   for name, limit in limits(case) {
     owed = earlier[name].map(amount => max(-amount, 0))
-    payments[name] = new_payments(totals[name], owed, limit, case.phasing.max_years)
+    payments[name] =
+      new_payments(totals[name], owed, limit, case.phasing.max_years, case.phasing.round_to)
     for i in 0..horizon { payments[""][i] -= payments[name][i] }
   }
 

@@ -11,11 +11,16 @@ pub const longest_term = 100
 pub type FrancsPerMunicipality = Int where 0 <= it <= max_francs
 pub type FrancsPerResident = Int where 0 <= it <= 1_000_000
 pub type Term = Int where 1 <= it <= longest_term
+pub type RoundTo = Int where 1 <= it <= 1_000_000
 
 // The most that a municipality should have to repay in one year.
 pub type YearlyLimit = per_municipality(FrancsPerMunicipality) | per_resident(FrancsPerResident)
 
-pub data Phasing { yearly_limit: YearlyLimit, max_years: Term }
+pub data Phasing {
+  yearly_limit: YearlyLimit,
+  max_years: Term,
+  round_to: RoundTo = 1,  // A repayment's installments are rounded up to multiples of this.
+}
 
 pub Phasing is Json
 
@@ -280,7 +285,7 @@ proof fn repayment_is_even(amounts: [Int], debt: Int, owed: [Int], limit: Int, m
   }
 }
 
-// Returns a municipality's new installments, given what it still owes in each year.
+// Returns a municipality's new installments before rounding, given what it still owes in each year.
 fn installments(total: Int, owed: [Int], limit: Int, max_years: Term) -> List<Int> {
   require limit >= 0, owed.size >= max_years, owed.all(each => each >= 0)
   claim result.sum() == total and result.size <= owed.size
@@ -306,6 +311,23 @@ fn installments(total: Int, owed: [Int], limit: Int, max_years: Term) -> List<In
 
   amounts = repayment(-total, owed, limit, max_years)
   proof if is_debt_free { repayment_is_even(amounts, -total, owed, limit, max_years) }
+  amounts
+}
+
+// Rounds up each installment of a repayment, from the earliest on, but to no more than is left. If
+// the term has room for the repayment, rounding also stops at the yearly limit.
+fn Phasing.rounded(self, plan: [Int], total: Int, owed: [Int], limit: Int) -> List<Int> {
+  if total >= 0 { return copy plan }
+
+  has_room = -total <= room_under(limit, owed[..@max_years])
+  var amounts = List<Int>(), left = -total
+  for at, planned in plan {
+    var payment = min((-planned).round_up(@round_to), left)
+    if has_room { payment = min(payment, max(limit - owed[at], 0)) }
+    left -= payment
+    amounts.push(-payment)
+  }
+
   amounts
 }
 
@@ -387,7 +409,8 @@ pub fn Phasing.schedule(
     limit = @yearly_limit.francs(amount_of(residents, name))
     owed = still_owed(earlier, name, @max_years)
     spec before = schedule
-    amounts = installments(total, owed, limit, @max_years)
+    plan = installments(total, owed, limit, @max_years)
+    amounts = @rounded(plan, total, owed, limit)
     book_yearly(edit schedule, name, amounts)
     prove every delay: Int { due(before, delay, name) == 0 }
     prove every delay, year in before {

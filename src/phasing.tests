@@ -1,3 +1,5 @@
+import random
+
 // Returns the installments of a municipality that owes nothing else.
 fn debt_free(total: Int, limit: Int, max_years: Term) -> List<Int> {
   installments(total, List.filled(max_years, 0), limit, max_years)
@@ -42,6 +44,67 @@ test "a credit cancels what's owed, last year first, even beyond the term" {
 test "the largest debt is leveled over the longest term" {
   most = 1_000_000_000_000_000_000
   expect installments(-most, [most] + List.filled(99, 0), 0, 100)[..2] == [0, -most / 99 - 1]
+}
+
+fn rounded_to(round_to: RoundTo, total: Int, owed: [Int], limit: Int) -> List<Int> {
+  phasing = Phasing { yearly_limit: :per_municipality(limit), max_years: owed.size, round_to }
+  phasing.rounded(installments(total, owed, limit, owed.size), total, owed, limit)
+}
+
+test "installments are rounded up from the earliest on, to no more than is left" {
+  expect rounded_to(10, -244, [0, 0, 0], 100) == [-90, -90, -64]
+  expect rounded_to(10, -241, [0, 0, 0], 100) == [-90, -80, -71]
+  expect rounded_to(10, -240, [0, 0, 0], 100) == [-80, -80, -80]
+  expect rounded_to(each(10, 1000), -81, [0, 0, 0], 100) == [-81]
+}
+
+test "only the new part is rounded, and a year with none keeps none" {
+  expect rounded_to(10, -111, [33, 100, 0], 100) == [-40, 0, -71]
+  expect rounded_to(10, -31, [70, 0, 0], 100) == [0, -31]
+}
+
+test "neither a credit is rounded, nor what it cancels" {
+  expect rounded_to(10, 101, [11, 22, 0, 55], 100) == [24, 22, 0, 55]
+}
+
+test "rounding stops at the yearly limit, if the term has room" {
+  expect rounded_to(60, -244, [0, 0, 0], 100) == [-100, -100, -44]
+  expect rounded_to(60, -300, [0, 0, 0], 100) == [-100, -100, -100]
+  expect rounded_to(50, -111, [67, 0, 0], 100) == [-33, -78]
+}
+
+test "if the term has too little room, rounding goes on, and the last years can fall away" {
+  expect rounded_to(60, -301, [0, 0, 0], 100) == [-120, -120, -61]
+  expect rounded_to(200, -301, [0, 0, 0], 100) == [-200, -101, 0]
+  expect rounded_to(2, -3, [0, 0, 0, 0], 0) == [-2, -1, 0]
+}
+
+fn is_in_limit(amounts: [Int], owed: [Int], limit: Int) -> Bool {
+  List.filled_by(amounts.size, i => i).all(i => amounts[i] == 0 or owed[i] - amounts[i] <= limit)
+}
+
+test "the limit changes the rounding only where it would be broken" (seed: u64) {
+  var rng = random.new(seed)
+  (step, debt, limit) = (1 + rng.below(30), 1 + rng.below(200), rng.below(60))
+  owed = List.filled_by(1 + rng.below(6), _ => rng.below(2) * rng.below(60))
+  plan = installments(-debt, owed, limit, owed.size)
+  var unchecked = List<Int>()
+  for amount in plan {
+    unchecked.push(max(amount.floor_div(step) * step, -debt - unchecked.sum()))
+  }
+
+  amounts = rounded_to(step, -debt, owed, limit)
+  if is_in_limit(plan, owed, limit) and not is_in_limit(unchecked, owed, limit) {
+    expect is_in_limit(amounts, owed, limit) and amounts.sum() == -debt
+  } else {
+    expect amounts == unchecked
+  }
+}
+
+test "the largest debt is rounded to the largest step" {
+  most = 1_000_000_000_000_000_000
+  expect rounded_to(1_000_000, -most, [0, 0, 0], 0)
+    == [-333_333_333_334_000_000, -333_333_333_334_000_000, -333_333_333_332_000_000]
 }
 
 // Returns each year's amounts for Big, Small, Owed and the canton.

@@ -2,7 +2,7 @@
 import csv
 import json
 import random { Rng }
-import ./equalization { Case, Review, correct }
+import ./equalization { Case, Outcome, Review, correct }
 import ./figures { Correction, Figures, TaxYear }
 import ./formula { Formula, Percent }
 import ./history { Merger }
@@ -133,6 +133,8 @@ fn draw_case(edit rng: Rng) -> Case {
   if rng.below(2) == 0 or not model.late_newcomers(case).is_empty() {
     case.current_municipalities = todays_names(edit rng, case)
   }
+
+  if rng.below(4) > 0 { case.phasing.round_to = 2 + rng.below(limit + 1) }
 
   case
 }
@@ -415,6 +417,27 @@ test "nobody is taken over the limit, if the term has room" (seed: u64) {
   }
 }
 
+fn unrounded(case: Case) -> Case {
+  Case { ..case, phasing: Phasing { ..case.phasing, round_to: 1 } }
+}
+
+test "rounding changes only when a repayment is made, and never puts it off" (seed: u64) {
+  case = either_case(seed)
+  (outcome, plain) = (correct(case), correct(unrounded(case)))
+  expect Outcome { ..outcome, schedule: plain.schedule, new_installments: plain.new_installments }
+    == plain
+
+  rounded = payments_of(case, outcome.new_installments)
+  planned = payments_of(case, plain.new_installments)
+  for name in outcome.municipalities {
+    expect rounded[name].sum() == outcome.totals.amount(name)
+    if outcome.totals.amount(name) >= 0 { expect rounded[name] == planned[name] }
+    for years in 1..=model.horizon {
+      expect rounded[name][..years].sum() <= planned[name][..years].sum()
+    }
+  }
+}
+
 type Mistake =
   | repeated_name
   | unknown_dissolved
@@ -637,4 +660,20 @@ test "the made-up settlements are often still due, divided, canceled and phased 
       })
     })
   })) >= 5
+}
+
+test "the made-up repayments are often rounded, and often stopped by the limit" {
+  var changed = 0, stopped = 0
+  for seed in 0..100 {
+    case = random_case(u64(seed))
+    rounded = payments_of(case, correct(case).new_installments)
+    planned = payments_of(case, correct(unrounded(case)).new_installments)
+    for name, limit in model.limits(case) {
+      if rounded[name] == planned[name] { continue }
+      changed += 1
+      if rounded[name][0] == -limit and limit % case.phasing.round_to != 0 { stopped += 1 }
+    }
+  }
+
+  expect changed - stopped >= 10 and stopped >= 5
 }
