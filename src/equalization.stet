@@ -500,7 +500,7 @@ pub fn Case.record(self, outcome: Outcome) -> Settlement fails Problem {
     ),
   }.tidied()
 
-  // It can repeat the last settlement if that doesn't fit the case's other records.
+  // It can repeat a settlement if that doesn't fit the case's other records.
   _ = Case { ..self, settlements: @settlements + [record] }.checked() catch problem {
     fail Problem.unrecordable(problem)
   }

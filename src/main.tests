@@ -411,6 +411,53 @@ test "a settlement that's cut short or pasted twice is refused" with scenarios {
   })
 }
 
+// Runs the example with each correction in turn, and keeps each run's record.
+fn after_runs(corrections: [Correction]) -> Case {
+  var case = Case { ..json.decode<Case>(example()), corrections: [] }
+  for correction in corrections {
+    run = Case { ..case, corrections: [correction] }
+    case.settlements.push(run.record(equalization.correct(run)))
+  }
+
+  case
+}
+
+const oberried_corrected = Correction { municipality: "Oberried", year: 2021, revenue: 1_742_000 }
+
+test "a record that's pasted again after another is refused" with scenarios {
+  tobel_corrected = Correction { municipality: "Tobel", year: 2020, revenue: 973_600 }
+  var case = after_runs([oberried_corrected, tobel_corrected])
+  case.settlements.push(case.settlements[0])
+  with_tool(() => {
+    expect run_case(case) == refusal(
+      "the settlement of 2027 repeats an earlier one, and none between them corrects the same "
+        + "municipality and tax year"
+    )
+  })
+}
+
+test "a correction can be undone and then made again" with scenarios {
+  undone = Correction { ..oberried_corrected, revenue: 1_202_000 }
+  case = after_runs([oberried_corrected, undone, oberried_corrected])
+  expect case.settlements[2] == case.settlements[0]
+  with_tool(() => {
+    expect run_case(case) == CommandResult {
+      stdout: """
+        There are no new corrections.
+
+        Corrections in francs. A positive amount is received, and a negative one is paid.
+        Municipality  Total   Earlier  Due 2027  Due 2028  Due 2029
+        Aarwil            0   107'345   107'345         0         0
+        Goldküste         0    28'818    28'818         0         0
+        Ried              0  -409'353  -136'451  -136'451  -136'451
+        Seedorf           0     3'579     3'579         0         0
+        (canton)          0   269'611    -3'291   136'451   136'451
+
+        """,
+    }
+  })
+}
+
 test "a record that would be refused as a repeat isn't printed" with scenarios {
   var case = json.decode<Case>(example())
   case.phasing.max_years = 1

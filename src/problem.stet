@@ -30,6 +30,7 @@ pub type Fault =
   | out_of_order(follows: Int)
   | in_the_future
   | repeated
+  | repeats_earlier
   | wrong_corrections(Problem)
   | reopens_unpaid(year: Int)
   | reopens_later(year: Int)
@@ -88,6 +89,8 @@ fn Fault.text(self) -> Text {
     :out_of_order(follows) => "comes after that of {follows}, but the oldest has to be first"
     :in_the_future => "is after the current year"
     :repeated => "repeats the one before it"
+    :repeats_earlier =>
+      "repeats an earlier one, and none between them corrects the same municipality and tax year"
     :wrong_corrections(problem) => "doesn't fit the figures: {problem.text()}"
     :reopens_unpaid(year) => "reopens {year}, which has no transfers"
     :reopens_later(year) => "reopens {year}, which is after its own year"

@@ -176,12 +176,27 @@ fn Settlement.check(self, current_year: Year, paid: Map<Int, Ledger>, history: H
   @check_totals(history)
 }
 
-fn Settlement.check_follows(self, before: Settlement) {
-  if @year < before.year { fail Fault.out_of_order(before.year) }
+// The position of the latest settlement so far to have had each record, and to have corrected each
+// municipality and tax year.
+type Latest { records: Map<Text, Int> = Map(), corrections: Map<(Text, Int), Int> = Map() }
+
+// Refuses a repeat, unless one of its corrections may have been undone in between. Its latest twin
+// decides, since what comes after that comes after the others too.
+fn Latest.add(edit self, settlement: Settlement, at: Int) {
+  corrected = settlement.corrections.map(each => (Text(each.municipality), Int(each.year)))
+  tidy = settlement.tidied()
 
   // Two runs that charge nothing may well print the same record.
-  tidy = @tidied()
-  if not tidy.installments.is_empty() and tidy == before.tidied() { fail Fault.repeated }
+  if not tidy.installments.is_empty() {
+    record = json.encode(tidy)
+    if @records.get(record) is some(twin) and corrected.all(key => @corrections[key] == twin) {
+      fail if twin == at - 1 { Fault.repeated } else { Fault.repeats_earlier }
+    }
+
+    @records[record] = at
+  }
+
+  for key in corrected { @corrections[key] = at }
 }
 
 // Checks everything in the settlements but their corrections. `paid` has the transfers by year.
@@ -195,13 +210,17 @@ pub fn check(
     every settlement in settlements { settlement.fits(current_year, history) }
   }
 
-  var volume = i128(0)
+  var volume = i128(0), latest = Latest {}
   for at, settlement in settlements {
     volume += settlement.volume()
     {
       if volume > max_volume { fail Fault.too_large }
       settlement.check(current_year, paid, history)
-      if at > 0 { settlement.check_follows(settlements[at - 1]) }
+      if at > 0 and settlement.year < settlements[at - 1].year {
+        fail Fault.out_of_order(settlements[at - 1].year)
+      }
+
+      latest.add(settlement, at)
     } catch fault {
       fail Problem.in_settlement(settlement.year, fault)
     }

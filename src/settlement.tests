@@ -61,6 +61,56 @@ test "a repeat is refused however it's laid out, unless it has no installments" 
   expect refusal([idle(2023), idle(2023)]) is none
 }
 
+fn correcting(settlement: Settlement, revenues: [(ledger.Name, Year)]) -> Settlement {
+  corrections =
+    revenues.map(((municipality, year)) => Correction { municipality, year, revenue: 1 })
+  Settlement { ..settlement, corrections }
+}
+
+const repeats_earlier = "the settlement of 2023 repeats an earlier one, and none between them "
+  + "corrects the same municipality and tax year"
+
+test "a repeat of any earlier one is refused, unless it may have been undone in between" {
+  first = correcting(valid(), [("A", 2019), ("B", 2020)])
+  again = each(first, correcting(valid(), [("B", 2020), ("A", 2019)]))
+  other = correcting(each(valid(), idle(2023)), [("A", 2020), ("B", 2019)])
+  undoing = correcting(idle(2023), [("A", 2018), ("B", 2020)])
+  expect refusal([first, other, again]) == repeats_earlier
+  expect refusal([first, other, undoing, again]) is none
+  expect refusal([undoing, first, other, again, undoing]) == repeats_earlier
+
+  // Each pair needs its own.
+  expect refusal([first, undoing, again, undoing, first]) is none
+  expect refusal([first, undoing, first, other, again]) == repeats_earlier
+  expect refusal([first, undoing, first, again])
+    == "the settlement of 2023 repeats the one before it"
+}
+
+test "one that corrects nothing can't have been undone" {
+  expect refusal([valid(), correcting(idle(2023), [("A", 2019)]), valid()]) == repeats_earlier
+}
+
+data Kind { has_installments: Bool, corrects_a: Bool, corrects_b: Bool }
+
+test "a list is refused just if some pair in it is such a repeat" (kinds: List<Kind>) {
+  var settlements = List<Settlement>(), has_repeat = false
+  for j, kind in kinds {
+    var revenues = List<(ledger.Name, Year)>()
+    if kind.corrects_a { revenues.push(("A", 2019)) }
+    if kind.corrects_b { revenues.push(("B", 2019)) }
+    settlements.push(correcting(if kind.has_installments { valid() } else { idle(2023) }, revenues))
+    for i in 0..j {
+      is_excused = kinds[i + 1..j].any(
+        each => (each.corrects_a and kind.corrects_a) or (each.corrects_b and kind.corrects_b)
+      )
+      if kind.has_installments and kinds[i] == kind and not is_excused { has_repeat = true }
+    }
+
+    expect (refusal(settlements) is not none) == has_repeat
+    if has_repeat { return }
+  }
+}
+
 test "a reopened year has transfers, is given once, balances and has the names of its time" {
   expect with_reopened(entry(2023, [("C", 0)])) is none
   expect with_reopened(entry(2019, []))
