@@ -422,7 +422,7 @@ pub fn correct(case: Case) -> Outcome fails Problem {
   }
 
   // Earlier installments keep their years, and new ones are phased around them, by the case's
-  // longest term and its yearly limit for today's residents.
+  // longest term, its rounding and its yearly limit for today's residents.
   claim if succeeds {
     any records: Checked {
       case.is_source_of(records) and case.is_phased(result, records)

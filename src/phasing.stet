@@ -112,7 +112,7 @@ spec fn is_bearable(amounts: [Int], total: Int, owed: [Int], limit: Int, max_yea
   }
 }
 
-// Whether these are a municipality's new installments, starting with this year's.
+// Whether these are a municipality's new installments before rounding, starting with this year's.
 spec fn is_plan(amounts: [Int], total: Int, owed: [Int], limit: Int, max_years: Int) -> Bool {
   opaque
 
@@ -127,6 +127,57 @@ spec fn is_plan(amounts: [Int], total: Int, owed: [Int], limit: Int, max_years: 
     and follows_rule
     and is_bearable(amounts, total, owed, limit, max_years)
     and (is_even or any each in owed { each > 0 })
+}
+
+// Whether each payment is the planned one, rounded up to no more than is left to repay. If the term
+// has room for the debt, it's also no more than the year has room for.
+spec fn Phasing.rounds_up(
+  self,
+  amounts: [Int],
+  plan: [Int],
+  debt: Int,
+  owed: [Int],
+  limit: Int,
+) -> Bool {
+  @max_years <= owed.size
+    and amounts.size == plan.size <= owed.size
+    and every i, amount in amounts {
+      wanted = min((-plan[i]).ceil_div(@round_to) * @round_to, debt + amounts[..i].sum())
+      -amount
+        == if debt <= room(owed[..@max_years], limit) {
+          min(wanted, max(limit - owed[i], 0))
+        } else {
+          wanted
+        }
+    }
+}
+
+// Whether nothing is paid later than planned, paid back, or raised by a whole step.
+spec fn is_near_plan(amounts: [Int], plan: [Int], step: Int) -> Bool {
+  amounts.size == plan.size and every i, amount in amounts {
+    plan[i] - step < amount <= 0 and amounts[..i].sum() <= plan[..i].sum()
+  }
+}
+
+// Whether these are a municipality's new installments, starting with this year's.
+spec fn Phasing.are_installments(
+  self,
+  amounts: [Int],
+  total: Int,
+  owed: [Int],
+  limit: Int,
+) -> Bool {
+  opaque
+
+  amounts.sum() == total
+    and is_bearable(amounts, total, owed, limit, @max_years)
+    and any plan: List<Int> {
+      is_plan(plan, total, owed, limit, @max_years)
+        and (total >= 0
+          or (@rounds_up(amounts, plan, -total, owed, limit)
+            and is_near_plan(amounts, plan, @round_to)))
+        and ((total < 0 and @round_to > 1) or amounts == plan)
+    }
 }
 
 // What a municipality receives or pays `delay` years from now.
@@ -169,7 +220,7 @@ spec fn Phasing.is_kept_for(
 
   any owed: List<Int> {
     is_owed(owed, earlier, name, @max_years) and any amounts: List<Int> {
-      is_plan(amounts, total, owed, limit, @max_years)
+      @are_installments(amounts, total, owed, limit)
         and every delay: Int { due(new, delay, name) == (amounts.get(delay) else 0) }
     }
   }
@@ -317,11 +368,29 @@ fn installments(total: Int, owed: [Int], limit: Int, max_years: Term) -> List<In
 // Rounds up each installment of a repayment, from the earliest on, but to no more than is left. If
 // the term has room for the repayment, rounding also stops at the yearly limit.
 fn Phasing.rounded(self, plan: [Int], total: Int, owed: [Int], limit: Int) -> List<Int> {
+  proved require limit >= 0, is_plan(plan, total, owed, limit, @max_years)
+  claim result.sum() == total and result.size == plan.size
+  claim @are_installments(result, total, owed, limit)
+
+  // Only the last installments can fall away.
+  claim every j, amount in result {
+    amount == 0 or (plan[j] != 0 and every i in 0..j { plan[i] == 0 or result[i] != 0 })
+  }
+
   if total >= 0 { return copy plan }
 
   has_room = -total <= room_under(limit, owed[..@max_years])
   var amounts = List<Int>(), left = -total
   for at, planned in plan {
+    invariant amounts.size == at and left == amounts.sum() - total
+    invariant 0 <= left <= -plan[at..].sum()
+    invariant @rounds_up(amounts, plan[..at], -total, owed, limit)
+    invariant is_near_plan(amounts, plan[..at], @round_to)
+    invariant if @round_to == 1 { amounts == plan[..at] }
+    invariant every i, amount in amounts {
+      amount != 0 or plan[i] == 0 or amounts[..i].sum() == total
+    }
+
     var payment = min((-planned).round_up(@round_to), left)
     if has_room { payment = min(payment, max(limit - owed[at], 0)) }
     left -= payment
@@ -380,7 +449,8 @@ pub fn Phasing.schedule(
   claim every name: Text { result.sum(year => year.amount(name)) == totals.amount(name) }
   claim result.sum(year => year.canton) == totals.canton
 
-  // Each municipality keeps to its own yearly limit, in as few years as that allows.
+  // Each municipality keeps to its own yearly limit, in as few years as that allows, and its
+  // repayment is rounded.
   claim @is_kept(result, totals, earlier, residents)
 
   // Only those who have a total are listed.
