@@ -78,3 +78,27 @@ for first, row in zip(table, later, strict=True):
     assert earlier == first[len(years)] and total + earlier == sum(row[-TERM:])
 
 assert len(json.loads(run("settlement"))["reopened"]) == len(years)
+
+# Rounding moves only what's due, and the new part of a repayment is round until its last year.
+case["phasing"].update(yearly_limit={"per_municipality": 0}, round_to=1_000_000)
+with open("case.json", "w") as file:
+    json.dump(case, file)
+
+outcome = json.loads(run("json"))
+rounded = 0
+for name, row in zip(sorted(roster), later):
+    new = [year["municipalities"].get(name, 0) for year in outcome["new_installments"]]
+    assert sum(new) == row[len(years)]
+    payments = [amount for amount in new if amount < 0]
+    assert all(amount % 1_000_000 == 0 for amount in payments[:-1])
+    rounded += len(payments) > 1
+assert rounded > 10
+
+# The first record is pasted again, with many between that corrected something else.
+elsewhere = {**idle["corrections"][0], "municipality": max(original)}
+case["settlements"] = [record] + [{**idle, "corrections": [elsewhere]}] * 200 + [record]
+with open("case.json", "w") as file:
+    json.dump(case, file)
+
+result = subprocess.run([os.environ["PROGRAM"], "case.json"], capture_output=True, text=True)
+assert result.returncode == 1 and f"of {TODAY} repeats an earlier one" in result.stderr
