@@ -55,7 +55,7 @@ if received and negative if paid. Each year's records use the names of that year
 | `settlements` | The records of earlier runs, oldest first, as below. It's optional. |
 | `corrections` | The new ones. Each has a `municipality`, a tax `year` and the right `revenue`. It may be empty only if there's a settlement. |
 | `threshold` | A year is reopened if its `measure` is at least `francs`. That's `largest_difference`, of any one municipality or the canton, or `total_moved`, all that changes hands. |
-| `phasing` | A `yearly_limit`, in francs `per_resident` or `per_municipality`, and `max_years`. A municipality's net repayment is spread evenly over as few years as keep to the limit, but no more than `max_years`. Credits are paid at once, and the canton advances the gap. Earlier installments change this, as below. |
+| `phasing` | A `yearly_limit`, in francs `per_resident` or `per_municipality`, and `max_years`. A municipality's net repayment is spread evenly over as few years as keep to the limit, but no more than `max_years`. Credits are paid at once, and the canton advances the gap. Earlier installments change this, and so does the optional `round_to`, as below. |
 
 A merger pools all that its `dissolved` have, and divides that by the weights. So if they go
 different ways, write a merger for each. Successors have to be the municipalities that are left
@@ -89,6 +89,15 @@ corrected tax year in any that are before the current year, every format has a w
 error that lists them, and the outcome has them as `years_without_formula`. If there was
 equalization then, supply that law and its transfers. An older law with another window may have
 averaged the error in other years too, which the warning can't name.
+
+**Round installments.** `round_to` is whole francs from 1 to 1'000'000, and 1 if it's left out. A new
+repayment is first phased without it. Then, from the earliest year on, each installment is rounded up
+to a multiple of it, but to no more than is left to repay. With 1000, the example's Ried pays 137'000,
+137'000 and 135'353. Credits and earlier installments aren't rounded.
+
+If the term has room for the repayment, **rounding stops at the yearly limit,** less what's still owed
+in that year, even if that isn't a multiple. With 50'000, Ried pays its limit of 147'000 twice, and
+then 115'353.
 
 So that the arithmetic stays exact, a year's revenues and its payouts can each total a trillion
 francs, and its population 100 million. Windows, lags and terms can be 100 years. All the amounts in
@@ -124,8 +133,8 @@ What a municipality *still owes* in a year is their net payment, or 0 if that's 
 **Phasing.** A year's room is the limit, which is at least a franc, less what's still owed then, and
 never under 0. A new repayment takes the fewest years whose room covers it, but no more than
 `max_years`. Within those, each franc goes to the year in which the municipality pays least so far,
-and in a tie to the earliest. A new credit first cancels what's still owed, last year first, and the
-rest is paid at once.
+and in a tie to the earliest. Then it's rounded, so only the new part of a "Due" amount is round. A
+new credit first cancels what's still owed, last year first, and the rest is paid at once.
 
 **The table** gains a column "Earlier", which is `earlier` in the JSON: the sum of the earlier
 installments that are still due. The "Due" columns and `schedule` have earlier and new installments
@@ -145,11 +154,16 @@ empty. A year after the example, that gives:
 **A settlement is refused,** and named by its year, if it:
 
 - is out of order, or after the current year
-- has installments and repeats the one before it
+- has installments and repeats any earlier one, unless a settlement between them corrects a
+  municipality and tax year that they correct too
 - reopens a year that has no transfers or is after its own
 - has an installment before its own year
 - has a wrong name, a repeat or an imbalance that corrections or transfers would be refused for
 - gives a municipality installments that don't add up to its differences, as passed on to its year
+
+That exception is there because a correction can be undone and then made again. **Such a repeat can't
+be told from a slip:** a record that's pasted again by mistake in that place is accepted, and its
+installments count twice.
 
 ## The library
 
@@ -207,10 +221,14 @@ are in src/equalization.stet, and src/rules.stet defines their terms.
 - **Totals.** Each party's total is its differences as passed on, and the schedule adds up to that
   plus "Earlier". Something is due in the schedule's last year. With no settlements, something is due
   in each of its years, and it keeps to the longest term.
-- **Phasing.** New installments are just those described under "Later corrections", to the franc. A
-  new payment never takes a municipality over its yearly limit if the term has room for the whole
-  repayment. For one that owes nothing else, each installment is within a franc of an even share,
-  over as few years as the limit and the term allow, and a credit is paid at once.
+- **Phasing.** New installments are just those described under "Later corrections" and "Round
+  installments", to the franc. A new payment, rounded or not, never takes a municipality over its
+  yearly limit if the term has room for the whole repayment. For one that owes nothing else, each
+  installment before rounding is within a franc of an even share, over as few years as the limit and
+  the term allow, and a credit is paid at once.
+- **Rounding.** Each party's new installments still add up to its total. None is raised by as much as
+  `round_to`, and no franc is repaid later than without rounding. Rounding changes no credit, and
+  with 1 it changes no installment.
 
 That a record can be added to its case is checked on every call of `record`, which puts the case with
 that record through the checks on its input, and fails if it's refused.
@@ -226,7 +244,8 @@ outcome, the summary and the CSV table are compared with a separately written mo
   matter
 - that the summary and the table print the outcome's decisions and amounts
 
-Reading JSON, the details, the warnings and the exit codes are tested by examples, and the built
-program is run on 3,000 municipalities over 58 years, with and without settlements. Overflow isn't
-proved impossible: it's checked at run time, and would stop the program. One test tries the largest
-amounts, window and term at once.
+Which repeats are refused is tested by examples, and against a plain check of each pair on random
+lists. Reading JSON, the details, the warnings and the exit codes are tested by examples, and the
+built program is run on 3,000 municipalities over 58 years, with and without settlements. Overflow
+isn't proved impossible: it's checked at run time, and would stop the program. One test tries the
+largest amounts, window and term at once.
