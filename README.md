@@ -195,53 +195,62 @@ are in src/equalization.stet, and src/rules.stet defines their terms.
 
 - **Balance.** Contributions, including the canton's, equal payouts in whole francs: in every rerun,
   every year's differences and every year of repayment.
-- **Which years.** Every paid year whose window includes a newly corrected tax year, by the formula
-  in force then, is rerun once, and no other year is. Such a year can be unpaid only from the current
-  one on. `years_without_formula` has just the years described above, each once and in order.
-- **The rerun.** It's on the figures with each settlement's corrections in turn and then the new
-  ones, added up over the window and passed on through the mergers. Those under the lower line get
-  the formula's payout, to the nearest franc, and nobody else receives. Only those over the upper
-  line pay, and no more than the rate. The canton pays at least its share, and contributions are cut
-  only if it pays no more than that. They're then all cut in the same proportion, to within a franc.
-  Everyone who has a transfer has residents in the window, where a successor's share of them may be
-  rounded either way.
-- **Reopening.** The rerun is compared with the case's transfers and settled differences for that
-  year, so those and the new differences add up to it. If the case's threshold is reached, everyone's
-  difference is passed on, and if not, nobody's is. "Unexplained" is what's described above.
-- **Successors.** Each merger from then until today, in order of year, hands all that the dissolved
-  have to its successors, by their weights to within a franc, and changes nobody else's amount. A
-  history in which two mergers of one year depend on each other is never accepted.
-- **Today's names.** The outcome lists each of today's municipalities once, and nobody else has an
-  amount in a year's column, the totals, "Earlier" or the schedule. So each of those balances over
-  that list. If the case has `current_municipalities`, the outcome lists just those. If not, each one
-  that it lists is in the latest figures.
+- **Which years.** Every paid year whose window includes a newly corrected tax year is rerun once,
+  and no other year is. The window is that of the formula in force then. No past year is skipped as
+  "not paid yet". `years_without_formula` has just the years described under "Years before the first
+  formula", each once and in order.
+- **The rerun's figures.** They're those first reported, with each settlement's corrections in turn
+  and then the new ones. They're passed on through the mergers, and added up over the window.
+  Everyone who has a transfer has residents in the window.
+- **The rerun's amounts.** Those under `payout_below` get the formula's payout, to the nearest franc,
+  and nobody else receives. Those over `contribution_above` pay the formula's contribution unless
+  it's cut, and nobody else pays. The canton pays at least its share. If contributions are cut, it
+  pays just that share, and they're all cut in the same proportion, to within a franc.
+- **Reopening.** A year's new differences are its rerun, less its transfers and settled differences.
+  If they reach the case's threshold, everyone's difference is passed on, and if not, nobody's is.
+  "Unexplained" is the amount described under "The command" and "Later corrections".
+- **Successors.** A reopened year's differences follow each merger from then until today, in order of
+  year. A merger hands all that the dissolved have to its successors, by their weights to within a
+  franc, and changes nobody else's amount. A case is never accepted if two mergers of one year depend
+  on each other.
+- **Today's names.** The outcome lists each municipality that exists today, by the case's mergers,
+  once. Nobody else has an amount in the correction table, so each of its columns balances. If the
+  case has `current_municipalities`, the outcome lists just those. If not, each one that it lists is
+  in the latest figures.
 - **Settlements.** In each one, every municipality's installments add up to its differences, as
-  passed on to its year. Its installments from the current year on are in the schedule, each in its
-  own year and passed on to today's municipalities, and "Earlier" is their sum.
-- **Totals.** Each party's total is its differences as passed on, and the schedule adds up to that
-  plus "Earlier". Something is due in the schedule's last year. With no settlements, something is due
-  in each of its years, and it keeps to the longest term.
+  passed on to the settlement's year. Installments from the current year on keep their year, and are
+  passed on to today's municipalities. "Earlier" is their sum.
+- **Totals.** Each party's "Total" is the sum of the differences passed on to it. Its new
+  installments add up to that, and its "Due" columns to that plus "Earlier". Something is due in the
+  schedule's last year. With no settlements, something is due in each of its years, and there are no
+  more than `max_years`.
 - **Phasing.** New installments are just those described under "Later corrections" and "Round
-  installments", to the franc. A new payment, rounded or not, never takes a municipality over its
-  yearly limit if the term has room for the whole repayment. For one that owes nothing else, each
-  installment before rounding is within a franc of an even share, over as few years as the limit and
-  the term allow, and a credit is paid at once.
-- **Rounding.** Each party's new installments still add up to its total. None is raised by as much as
-  `round_to`, and no franc is repaid later than without rounding. Rounding changes no credit, and
-  with 1 it changes no installment.
+  installments", to the franc. If a municipality owes nothing else, a credit is paid at once. Its
+  repayment, before rounding, is spread evenly to within a franc, over as few years as the limit and
+  the term allow.
+- **The yearly limit.** If the term has room for the whole repayment, a new installment never takes a
+  municipality over its limit, rounded or not. If it hasn't, the limit isn't kept, and rounding can
+  take an installment further over it.
+- **Rounding.** It raises no installment by as much as `round_to`, and no franc is repaid later than
+  without it. It changes no credit, and with `round_to` 1 it changes nothing.
 
-That a record can be added to its case is checked on every call of `record`, which puts the case with
-that record through the checks on its input, and fails if it's refused.
+**A settlement's differences are taken as given.** Nothing proves or checks that they follow from its
+corrections. So if two versions of one run's record are added, such as one with rounding and one
+without, both are charged. There's no warning until one of their years is rerun.
 
-The proofs stop there. These are only tested, by examples and on random cantons, where the whole
-outcome, the summary and the CSV table are compared with a separately written model:
+That a record can be added to its case isn't proved, but checked on every call of `record`. It adds
+the record, checks the case's input again, and fails if that's refused.
+
+These are only tested, by examples and on random cantons, where the whole outcome, the summary and
+the CSV table are compared with a separately written model:
 
 - that a valid case is accepted, since the claims say nothing of one that's refused
 - that other mistakes in the records are refused, and that each refusal names the right record
 - that the record has the run's decisions, so that with it the same is due and nothing is charged
   again
-- who gets a leftover franc in a division or a cut, and that the order of the input doesn't
-  matter
+- who gets a leftover franc in a division or a cut, and who gets a leftover resident, which can shift
+  a transfer or a limit per resident
+- that the order of the input doesn't matter
 - that the summary and the table print the outcome's decisions and amounts
 
 Which repeats are refused is tested by examples, and against a plain check of each pair on random
