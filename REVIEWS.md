@@ -52,3 +52,62 @@ examples/canton.json, where Ried owes 409'353, and all exit with 0 and no warnin
 5. **A merger that's left out after the latest figures goes unnoticed.** Leave out Tobel's division,
    or date it 2028, and Tobel is paid 10'734 that belong to Aarwil and Seedorf. README.md warns of
    this in bold, but the example itself has no `current_municipalities`. Should the list be required?
+
+## 2027-01-07, at c908d61
+
+**No bug found.** This review looked where the one above didn't. It adds seven gaps for the owner to
+decide, and the five above are still open.
+
+### What was tried
+
+- 500 random cantons with four settlements each, in about 26,000 runs that were compared with each
+  other and not with a model. No amount changed with shuffled lists, scaled weights, mergers that
+  change nothing, a restated formula or shifted years. With a threshold of 0, the four runs settled
+  the same differences as one joint run, and the canton's yearly payments added up to its part of
+  them. A record with one franc moved was always refused. Only the order of the keys in
+  `--format json` follows the input.
+- About 60 ways to write the JSON: exponents, points and separators in amounts, percentages as
+  text, nulls, both kinds of limit at once, keys repeated by an escape, deep nesting, a byte-order
+  mark, CR LF and UTF-16. Each was read as written, or refused. Also odd command lines, and names
+  with quotes and terminal escapes.
+- 4,261 mergers with all 128,885 revenues corrected at once, 300 real settlements, 10,000 that
+  reopened nothing, and an installment due in 9028. No run took over 2 s or 620 MB.
+- Several runs in one year, runs made side by side, and mergers and figures edited after a record.
+- README.md's library example, unbalanced ledgers in JSON, and `record` on a case that had changed.
+
+### Gaps for the owner to decide
+
+None contradicts README.md or NOTES.md, but each could hurt a user. The worst is first. All start
+from examples/canton.json, and exit with 0 and no warning unless it says otherwise.
+
+1. **A second run in one year shows what's been paid as due again.** Add the record, pay out its 2027
+   amounts, and later that year correct Ried's 2024 revenue to 1'895'100. Aarwil's "Due 2027" is
+   113'971, of which only 6'626 is new. A case can't say that this year's installments are paid, and
+   neither the table nor the CSV has the new ones by year. Ried's new 8'423 for 2027 is only in the
+   JSON and the record. Should the table show them, or say that "Due" includes what may be paid?
+2. **Two runs made side by side both charge what was left closed.** Correct Oberried's 2021 revenue
+   to 1'237'000, which reopens nothing, and add the record. On two copies of that case, correct 2021
+   to 1'001'100 for Tobel and to 11'718'900 for Aarwil, and add both records. Ried owes 44'676. One
+   after the other, or together, the same corrections give 18'144. This is like gap 1 above, but no
+   rule on repeats would catch it. Should a settlement's differences be checked by a rerun?
+3. **Listing those that absorb a town as dissolved moves their own money.** README.md says that they
+   "needn't" be listed, but with two of them it matters. Add Aarwil and Seedorf to `dissolved` in
+   Tobel's division. Aarwil gets 73'950 for 107'345, and Seedorf 36'974 for 3'579.
+   `current_municipalities` can't notice, since the names are the same. Should a merger in which
+   several of the dissolved keep their names get a warning?
+4. **A merger that's put right after a record blocks every later run.** Leave out Tobel's division,
+   add the record, and then put the division back. The case exits with 1, even in 2035: "the
+   settlement of 2027 has installments for Tobel, which didn't exist in 2027". Changing its weights
+   to 1 and 1 is refused too. Officials have to falsify the merger or rework the record by hand, and
+   README.md doesn't say how. What should they do?
+5. **A credit that's undone in its own year becomes a loan.** Correct Oberried's 2021 revenue to
+   662'000, add the record, and correct it back to 1'202'000. Ried's "Total" and "Earlier" add up to
+   0, yet it receives 272'903 in 2027 and repays that by 2029. A new credit cancels what's still
+   owed, but a new repayment doesn't cancel a credit that's still due. Should it?
+6. **The CSV doesn't name the years that aren't paid yet.** Correct Ried's 2024 revenue to 2'795'100.
+   The summary says to use the corrected figures for 2027 and 2028, but `--format csv` has nothing on
+   them, even on standard error. That leads to gap 3 above. Should it be a warning in every format?
+7. **`record` accepts an outcome that isn't its case's.** In the library, call `correct`, empty the
+   case's `corrections`, and then call `case.record(outcome)`. The record reopens three years and has
+   no corrections, which no run could give, and it's accepted. The next rerun of those years credits
+   Ried all 409'353 again, though with warnings. Should such a settlement be refused?
