@@ -436,6 +436,32 @@ test "a record that's pasted again after another is refused" with scenarios {
   })
 }
 
+test "a second version of a record is refused, rounded or from a later year" with scenarios {
+  var reprinted = json.decode<Case>(example())
+  (year, round_to) = each((2027, 1000), (2028, 1))
+  reprinted.current_year = year
+  reprinted.phasing.round_to = round_to
+  var case = Case { ..next_year(), current_year: year }
+  case.settlements.push(reprinted.record(equalization.correct(reprinted)))
+  with_tool(() => {
+    expect run_case(case) == refusal("the settlement of {year} repeats the one before it")
+  })
+}
+
+test "a repeat is refused after a settlement that only restated its revenue" with scenarios {
+  seedorf_corrected = Correction { municipality: "Seedorf", year: 2024, revenue: 30_607_801 }
+  var case = after_runs([oberried_corrected])
+  restating = Case { ..case, corrections: [oberried_corrected, seedorf_corrected] }
+  case.settlements.push(restating.record(equalization.correct(restating)))
+  case.settlements.push(case.settlements[0])
+  with_tool(() => {
+    expect run_case(case) == refusal(
+      "the settlement of 2027 repeats an earlier one, and none between them gives a different "
+        + "revenue for a municipality and tax year that they correct"
+    )
+  })
+}
+
 test "a correction can be undone and then made again" with scenarios {
   undone = Correction { ..oberried_corrected, revenue: 1_202_000 }
   case = after_runs([oberried_corrected, undone, oberried_corrected])
