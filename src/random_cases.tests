@@ -396,6 +396,32 @@ test "a run's record is accepted, leaves the same due, and isn't charged again" 
   expect correct(with_record(with_record(again))).schedule == schedule
 }
 
+test "a run is charged once, however and whenever its record is printed again" (seed: u64) {
+  var rng = random.new(~seed), case = settled_case(seed)
+  if case.transfers.all(past => past.year != case.current_year) { pay(edit case) }
+  if not model.deserted(case).is_empty() { return }
+
+  var reprinted = Case { ..case, current_year: case.current_year + rng.below(2) }
+  reprinted.current_municipalities = todays_names(edit rng, reprinted)
+  reprinted.phasing.max_years = 1 + rng.below(model.horizon)
+  reprinted.phasing.round_to = 1 + rng.below(1000)
+
+  // The corrections may have been left in for a run in between.
+  var settlements = with_record(case).settlements
+  if each(false, true) {
+    settlements = with_record(Case { ..case, settlements }).settlements
+  }
+
+  once = Case { ..reprinted, settlements, corrections: [] }
+  twice = Case { ..once, settlements: settlements + [reprinted.record(correct(reprinted))] }
+  if problem_of(twice) is some(problem) {
+    expect problem is :in_settlement(year, :repeated | :repeats_earlier)
+      and year == once.current_year
+  } else {
+    expect correct(twice).schedule == correct(once).schedule
+  }
+}
+
 test "a year that was paid by the formula never has anything unexplained" (seed: u64) {
   case = settled_case(seed)
   if not case.settlements.is_empty() {

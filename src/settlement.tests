@@ -90,23 +90,67 @@ test "one that corrects nothing can't have been undone" {
   expect refusal([valid(), correcting(idle(2023), [("A", 2019)]), valid()]) == repeats_earlier
 }
 
-data Kind { has_installments: Bool, corrects_a: Bool, corrects_b: Bool }
+// Differences that cancel out need no installments, but may have some.
+type Charge = nothing | debt | canceling | canceling_in_installments
 
-test "a list is refused just if some pair in it is such a repeat" (kinds: List<Kind>) {
-  var settlements = List<Settlement>(), has_repeat = false
-  for j, kind in kinds {
-    var revenues = List<(ledger.Name, Year)>()
-    if kind.corrects_a { revenues.push(("A", 2019)) }
-    if kind.corrects_b { revenues.push(("B", 2019)) }
-    settlements.push(correcting(if kind.has_installments { valid() } else { idle(2023) }, revenues))
-    for i in 0..j {
-      is_excused = kinds[i + 1..j].any(
-        each => (each.corrects_a and kind.corrects_a) or (each.corrects_b and kind.corrects_b)
-      )
-      if kind.has_installments and kinds[i] == kind and not is_excused { has_repeat = true }
+// What a settlement decides. It may give A and B each a higher or a lower revenue.
+data Kind { charge: Charge, raises_a: Bool?, raises_b: Bool? }
+
+fn Kind.has_installments(self) -> Bool { @charge is :debt | :canceling_in_installments }
+
+fn Kind.has_differences_of(self, other: Kind) -> Bool {
+  @charge == other.charge or [@charge, other.charge].all(each => each.name.starts_with("canceling"))
+}
+
+// Its position sets all that doesn't count: the year, unpaid years, installments and amounts of 0.
+fn Kind.settlement(self, at: Size) -> Settlement {
+  var settlement = Settlement { ..idle(min(2022 + at, 2023)), unpaid_years: [2025 + at % 2] }
+  for (municipality, raises) in [("A", @raises_a), ("B", @raises_b)] {
+    is_higher = raises else continue
+    revenue = if is_higher { 2 } else { 1 }
+    settlement.corrections.push(Correction { municipality, year: 2019, revenue })
+  }
+
+  canceling: List<Entry> = [entry(2020, [("A", 1)]), entry(2021, [("A", -1)])]
+  last = 2024 + at % 3
+  (reopened, installments): (List<Entry>, List<Entry>) = match @charge {
+    :nothing => ([], [])
+    :debt => (valid().reopened, [valid().installments[0], entry(last, [("A", -3)])])
+    :canceling => (canceling, [])
+    :canceling_in_installments => (canceling, [entry(2023, [("A", 1)]), entry(last, [("A", -1)])])
+  }
+
+  settlement.reopened = reopened
+  settlement.installments = installments
+  if at % 2 == 1 { settlement.reopened.push(entry(2022, [("C", 0)])) }
+  settlement
+}
+
+fn are_different(raises: Bool?, other: Bool?) -> Bool {
+  raises is not none and other is not none and raises != other
+}
+
+// In one of the two runs, most have the first one's corrections, so that repeats are common.
+test "a list is refused just if some pair in it is such a repeat" (drawn: List<Kind>) {
+  var kinds = List<Kind>(), settlements = List<Settlement>(), has_repeat = false
+  is_alike = each(false, true)
+  for j, next in drawn {
+    kind = if is_alike and j % 3 != 1 { Kind { ..drawn[0], charge: next.charge } } else { next }
+    for i, earlier in kinds {
+      is_repeat = kind.has_differences_of(earlier)
+        and (kind.raises_a, kind.raises_b) == (earlier.raises_a, earlier.raises_b)
+      is_excused = kinds[i + 1..].any(between => {
+        are_different(between.raises_a, kind.raises_a)
+          or are_different(between.raises_b, kind.raises_b)
+      })
+
+      if is_repeat and kind.has_installments() and not is_excused { has_repeat = true }
     }
 
-    expect (refusal(settlements) is not none) == has_repeat
+    kinds.push(kind)
+    settlements.push(kind.settlement(j))
+    expect refusal(settlements).map(message => message.contains("repeats"))
+      == if has_repeat { some(true) } else { none }
     if has_repeat { return }
   }
 }
