@@ -81,15 +81,13 @@
 - Every tax year that's supplied has to cover all of its municipalities, even if no window needs it.
   A revenue can't be negative, and a population can't be 0.
 - An empty `settlements` counts as none. Several may have the same year. Each needs all five fields.
-- A settlement repeats another if they differ only in the order of their lists, in amounts of 0 or
-  in years with no installment. So two of different years are never repeats.
-- A settlement that has installments is refused if it repeats any earlier one, unless one between
-  them corrects a municipality and tax year that they correct too. That goes for each pair. The one
-  between counts whatever revenue it gives, and even if it reopened nothing.
+- A reopened year whose differences are all 0 doesn't tell two settlements apart. A repeat that has
+  installments is refused even if the earlier one has none.
+- Each pair of repeats needs a different revenue between them. The settlement that gives it counts
+  even if it reopened nothing, or if the next one gave the pair's revenue again.
 - A reopened year whose differences are all 0 is still in the record.
 - A run's record isn't printed if it would then be refused. That takes a record that repeats a
-  settlement, and so inputs that have been edited since that one, or amounts at the limit of the
-  arithmetic. The other formats still print.
+  settlement, or amounts at the limit of the arithmetic. The other formats still print.
 - A settlement's corrections need their tax years' figures, which have to be within the limits after
   each settlement. A case with no corrections still needs some figures.
 - A settlement's differences aren't checked against its corrections. A mismatch shows as

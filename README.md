@@ -154,16 +154,17 @@ empty. A year after the example, that gives:
 **A settlement is refused,** and named by its year, if it:
 
 - is out of order, or after the current year
-- has installments and repeats any earlier one, unless a settlement between them corrects a
-  municipality and tax year that they correct too
+- has installments and repeats any earlier one, unless a settlement between them gives a different
+  revenue for a municipality and tax year that they correct
 - reopens a year that has no transfers or is after its own
 - has an installment before its own year
 - has a wrong name, a repeat or an imbalance that corrections or transfers would be refused for
 - gives a municipality installments that don't add up to its differences, as passed on to its year
 
-That exception is there because a correction can be undone and then made again. **Such a repeat can't
-be told from a slip:** a record that's pasted again by mistake in that place is accepted, and its
-installments count twice.
+A repeat has the same corrections and the same differences, whatever its year, unpaid years and
+installments. Order and amounts of 0 don't count. The exception is there because a correction can be
+undone and then made again. So a record that's pasted again by mistake in that place is accepted, and
+its installments count twice.
 
 ## The library
 
@@ -235,8 +236,7 @@ are in src/equalization.stet, and src/rules.stet defines their terms.
   without it. It changes no credit, and with `round_to` 1 it changes nothing.
 
 **A settlement's differences are taken as given.** Nothing proves or checks that they follow from its
-corrections. So if two versions of one run's record are added, such as one with rounding and one
-without, both are charged. There's no warning until one of their years is rerun.
+corrections. There's no warning until one of their years is rerun.
 
 That a record can be added to its case isn't proved, but checked on every call of `record`. It adds
 the record, checks the case's input again, and fails if that's refused.

@@ -430,8 +430,8 @@ test "a record that's pasted again after another is refused" with scenarios {
   case.settlements.push(case.settlements[0])
   with_tool(() => {
     expect run_case(case) == refusal(
-      "the settlement of 2027 repeats an earlier one, and none between them corrects the same "
-        + "municipality and tax year"
+      "the settlement of 2027 repeats an earlier one, and none between them gives a different "
+        + "revenue for a municipality and tax year that they correct"
     )
   })
 }

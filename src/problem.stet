@@ -90,7 +90,8 @@ fn Fault.text(self) -> Text {
     :in_the_future => "is after the current year"
     :repeated => "repeats the one before it"
     :repeats_earlier =>
-      "repeats an earlier one, and none between them corrects the same municipality and tax year"
+      "repeats an earlier one, and none between them gives a different revenue for a municipality "
+        + "and tax year that they correct"
     :wrong_corrections(problem) => "doesn't fit the figures: {problem.text()}"
     :reopens_unpaid(year) => "reopens {year}, which has no transfers"
     :reopens_later(year) => "reopens {year}, which is after its own year"

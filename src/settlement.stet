@@ -27,6 +27,7 @@ pub data Settlement {
   installments: List<Entry>,  // All under the names of the settlement's year.
 }
 
+Entry is Json
 pub Settlement is Json
 
 pub fn Entry.new(year: EntryYear, amounts: Ledger) -> Entry {
@@ -176,27 +177,40 @@ fn Settlement.check(self, current_year: Year, paid: Map<Int, Ledger>, history: H
   @check_totals(history)
 }
 
-// The position of the latest settlement so far to have had each record, and to have corrected each
+// A tidied settlement's corrections and differences, as text. A repeat has the same.
+fn Settlement.substance(self) -> Text {
+  differences = @reopened.filter(entry => not entry.municipalities.is_empty())
+  json.encode(@corrections) + json.encode(differences)
+}
+
+// The latest revenue that settlements give, and the position from which they all give it.
+data Given { revenue: Int, since: Int }
+
+// The position of the latest settlement so far to have had each substance, and the revenue for each
 // municipality and tax year.
-type Latest { records: Map<Text, Int> = Map(), corrections: Map<(Text, Int), Int> = Map() }
+type Latest { positions: Map<Text, Int> = Map(), revenues: Map<(Text, Int), Given> = Map() }
 
-// Refuses a repeat, unless one of its corrections may have been undone in between. Its latest twin
-// decides, since what comes after that comes after the others too.
+// Refuses a repeat, unless one of its revenues was changed in between. Its latest twin decides,
+// since what comes after that comes after the others too.
 fn Latest.add(edit self, settlement: Settlement, at: Int) {
-  corrected = settlement.corrections.map(each => (Text(each.municipality), Int(each.year)))
-  tidy = settlement.tidied()
-
-  // Two runs that charge nothing may well print the same record.
-  if not tidy.installments.is_empty() {
-    record = json.encode(tidy)
-    if @records.get(record) is some(twin) and corrected.all(key => @corrections[key] == twin) {
-      fail if twin == at - 1 { Fault.repeated } else { Fault.repeats_earlier }
-    }
-
-    @records[record] = at
+  var last_change = 0
+  for each in settlement.corrections {
+    new = Given { revenue: each.revenue, since: at }
+    edit given = @revenues.get_or_insert((Text(each.municipality), Int(each.year)), new)
+    if given.revenue != new.revenue { given = new }
+    last_change = max(last_change, given.since)
   }
 
-  for key in corrected { @corrections[key] = at }
+  tidy = settlement.tidied()
+  substance = tidy.substance()
+
+  // Two runs that charge nothing may well print the same record.
+  is_charged = not tidy.installments.is_empty()
+  if is_charged and @positions.get(substance) is some(twin) and last_change <= twin {
+    fail if twin == at - 1 { Fault.repeated } else { Fault.repeats_earlier }
+  }
+
+  @positions[substance] = at
 }
 
 // Checks everything in the settlements but their corrections. `paid` has the transfers by year.

@@ -61,23 +61,29 @@ test "a repeat is refused however it's laid out, unless it has no installments" 
   expect refusal([idle(2023), idle(2023)]) is none
 }
 
-fn correcting(settlement: Settlement, revenues: [(ledger.Name, Year)]) -> Settlement {
-  corrections =
-    revenues.map(((municipality, year)) => Correction { municipality, year, revenue: 1 })
+fn correcting(
+  settlement: Settlement,
+  revenues: [(ledger.Name, Year)],
+  revenue: Int = 1,
+) -> Settlement {
+  corrections = revenues.map(((municipality, year)) => Correction { municipality, year, revenue })
   Settlement { ..settlement, corrections }
 }
 
 const repeats_earlier = "the settlement of 2023 repeats an earlier one, and none between them "
-  + "corrects the same municipality and tax year"
+  + "gives a different revenue for a municipality and tax year that they correct"
 
-test "a repeat of any earlier one is refused, unless it may have been undone in between" {
+test "a repeat of any earlier one is refused, unless one between gives a different revenue" {
   first = correcting(valid(), [("A", 2019), ("B", 2020)])
   again = each(first, correcting(valid(), [("B", 2020), ("A", 2019)]))
-  other = correcting(each(valid(), idle(2023)), [("A", 2020), ("B", 2019)])
-  undoing = correcting(idle(2023), [("A", 2018), ("B", 2020)])
+  other = correcting(each(valid(), idle(2023)), [("A", 2020), ("B", 2019)], 2)
+  undoing = correcting(idle(2023), [("A", 2018), ("B", 2020)], 2)
+  restating = correcting(idle(2023), [("A", 2018), ("B", 2020)])
   expect refusal([first, other, again]) == repeats_earlier
   expect refusal([first, other, undoing, again]) is none
   expect refusal([undoing, first, other, again, undoing]) == repeats_earlier
+  expect refusal([first, restating, again]) == repeats_earlier
+  expect refusal([first, undoing, restating, again]) is none
 
   // Each pair needs its own.
   expect refusal([first, undoing, again, undoing, first]) is none
