@@ -90,16 +90,19 @@ pub fn window_of(case: Case, year: Int) -> List<Int> {
   List.filled_by(rules.window_years, back => year - rules.lag_years - back)
 }
 
-// Each year that's rerun, with each municipality that has no residents in any year of its window.
+// The municipalities of a year that have no residents in any year of its window.
+fn without_residents(case: Case, year: Int) -> List<Text> {
+  populations = window_of(case, year).map(tax_year => figures_of(case, tax_year, year, []).1)
+  zeros(case, year).keys().filter(name => populations.all(each => each[name] == 0))
+}
+
+// Each year that's rerun, with each municipality that has no residents.
 pub fn deserted(case: Case) -> List<(Int, Text)> {
   var found = List<(Int, Text)>()
   for past in case.transfers {
     window = window_of(case, past.year)
     if not case.corrections.any(each => window.has(each.year)) { continue }
-    populations = window.map(tax_year => figures_of(case, tax_year, past.year, []).1)
-    for name, _ in zeros(case, past.year) {
-      if populations.all(each => each[name] == 0) { found.push((past.year, name)) }
-    }
+    for name in without_residents(case, past.year) { found.push((past.year, name)) }
   }
 
   found
@@ -222,6 +225,30 @@ fn rerun_of(case: Case, past: PastTransfers) -> Rerun {
       parties(case, case.current_year)
     },
   }
+}
+
+// Whether a year's window has figures for each of its tax years, and residents for everyone.
+fn can_be_worked_out(case: Case, year: Int) -> Bool {
+  window = window_of(case, year)
+  window.all(tax_year => case.figures.any(each => each.year == tax_year))
+    and without_residents(case, year).is_empty()
+}
+
+// Each year that's rerun or checked and has an unexplained amount, with that amount.
+pub fn mismatches(case: Case) -> List<(Int, Int)> {
+  var found = List<(Int, Int)>()
+  for past in case.transfers {
+    is_rerun = case.corrections.any(each => window_of(case, past.year).has(each.year))
+    is_named = case.settlements.any(settled => {
+      settled.unpaid_years.has(past.year) or settled.reopened.any(each => each.year == past.year)
+    })
+
+    if (is_rerun or is_named) and can_be_worked_out(case, past.year) {
+      found.push((past.year, rerun_of(case, past).unexplained))
+    }
+  }
+
+  found.filter(each => each.1 != 0).sorted()
 }
 
 // The made-up cases have formulas from 2006, and no window reaches from 2030 back to a correction.

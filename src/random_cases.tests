@@ -429,6 +429,52 @@ test "a year that was paid by the formula never has anything unexplained" (seed:
   }
 }
 
+// Returns a settled case in which some years were paid wrongly. It may also have lost its first
+// record, or figures that only the check of a year needs.
+fn muddled_case(seed: u64) -> Case {
+  var rng = random.new(~seed), case = settled_case(seed)
+  for edit past in case.transfers {
+    if rng.below(3) > 0 { continue }
+    excess = 1 + rng.below(2) * rng.below(100_000)
+    past.municipalities[past.municipalities.keys()[0]] += excess
+    past.canton -= excess
+  }
+
+  if case.settlements.size > 1 and rng.below(3) == 0 { _ = case.settlements.remove(0) }
+  if not case.settlements.is_empty() and rng.below(2) == 0 {
+    case.corrections = []
+    lost = 2003 + rng.below(6)
+    if model.all_corrections(case).all(each => each.year != lost) {
+      case.figures.retain(each => each.year != lost)
+    }
+  }
+
+  case
+}
+
+test "each year that's checked or rerun has one warning, if anything is unexplained" (seed: u64) {
+  case = muddled_case(seed)
+  warnings = report.warnings(correct(case)).filter(line => line.contains("CHF"))
+  numbers = warnings
+    .map(line => line.replace(",", "").replace("'", ""))
+    .map(line => line.words().filter(word => word.to_int() is not none).join(" "))
+  expect numbers == model.mismatches(case).map(((year, francs)) => "{year} {francs}")
+  expect warnings.all(line => line.contains("uncorrected") == case.settlements.is_empty())
+}
+
+test "the muddled cases often have a mismatch in a year that isn't rerun, or lack its figures" {
+  var hidden = 0, lacking = 0
+  for seed in 0..50 {
+    case = muddled_case(u64(seed))
+    reruns = model.expected(case).reruns.map(rerun => rerun.year)
+    hidden += model.mismatches(case).count(each => not reruns.has(each.0))
+    whole = Case { ..case, figures: settled_case(u64(seed)).figures }
+    if model.mismatches(whole) != model.mismatches(case) { lacking += 1 }
+  }
+
+  expect hidden >= 10 and lacking >= 2
+}
+
 test "nobody is taken over the limit, if the term has room" (seed: u64) {
   case = settled_case(seed)
   outcome = correct(case)
