@@ -7,6 +7,11 @@
   repayment, an installment is rounded up no further than the limit allows, and then needn't be a
   multiple. With 50'000, the example's Ried pays its limit of 147'000 twice and then 115'353, where
   the ticket's words give 150'000 twice and 109'353.
+- Should a year that can't be checked get a warning of its own? The ticket passes over one whose
+  window lacks figures. One in which a municipality has no residents over the whole window is passed
+  over too, since the formula has no result for it and the check refuses nothing.
+- Should a run fail if standard error can't be written? The warning of an unexplained amount is then
+  lost, and the exit code is still 0, as for any warning.
 
 ## Rules that must always hold
 
@@ -33,6 +38,8 @@
     that it prints, apart from adding fields to the JSON.
 14. Rounding changes nobody's "Total", and each party's new installments still add up to it.
 15. With `round_to` left out or 1, rounding changes nothing that's printed.
+16. No run succeeds in silence while a year that's checked has an unexplained amount. The check
+    reopens nothing, changes no amount and refuses nothing.
 
 ## Other rules
 
@@ -90,8 +97,8 @@
   settlement, or amounts at the limit of the arithmetic. The other formats still print.
 - A settlement's corrections need their tax years' figures, which have to be within the limits after
   each settlement. A case with no corrections still needs some figures.
-- A settlement's differences aren't checked against its corrections. A mismatch shows as
-  "Unexplained" when the year is next rerun.
+- A year that's both checked and rerun has one warning, and those warnings go in order of year. None
+  says "uncorrected" if the case has settlements.
 - What the JSON reader refuses in a settlement, such as a key that's written twice, is named by its
   position, as in `settlements[0]`, and not by its year.
 - Only revenues can be corrected. Corrections that are supplied together are judged together.

@@ -28,9 +28,10 @@ Tobel has been divided between Aarwil and Seedorf.
     Seedorf          1'193     1'193     1'193     3'579     3'579         0         0
     (canton)        89'868    89'870    89'873   269'611    -3'291   136'451   136'451
 
-"Unexplained" is the most by which a past transfer differs from the formula on the *uncorrected*
-figures. If it isn't 0, there's a warning on standard error: check the formula and the records,
-since the mismatch is part of that year's differences.
+"Unexplained" is the most by which a past transfer differs from the formula on the figures *as first
+reported*, unless there are [settlements](#later-corrections). If it isn't 0, there's a warning on
+standard error: check the formula and the records, since the mismatch is part of that year's
+differences.
 
 `--format details` adds each year's rerun under the names of that year, `--format csv` prints the
 correction table for a spreadsheet, `--format json` prints everything, and `--format settlement`
@@ -126,6 +127,20 @@ transfers plus its settled differences, so what was left closed counts toward th
 "Unexplained" uses the figures as corrected up to the last settlement that reopened the year, lists
 it as unpaid, or is from an earlier year. If there's none, it uses those first reported.
 
+**Checks.** Every run, even one with no new corrections, works out "Unexplained" for each year that
+has transfers and that a settlement reopened or listed as not paid yet. If it isn't 0, every format
+has one warning for that year on standard error. The outcome has these years as `year_checks`, unless
+they're rerun. **A year is passed over in silence if its window lacks figures,** or leaves a
+municipality with no residents, so keep the old figures in the case.
+
+A check reopens nothing, changes no amount and refuses nothing, since the case can't show which
+record is wrong. There are two remedies:
+
+- Take out a wrong record, such as one of two that were printed side by side, and run its corrections
+  again if they still apply.
+- Supply the correction again, to rerun the year. The mismatch is settled only if that reaches the
+  threshold, so lower the threshold for that run if need be. Until then, the warning stays.
+
 **Earlier installments** before the current year count as paid. The others keep their year, and pass
 through the mergers since their settlement as differences do, each settlement's years separately.
 What a municipality *still owes* in a year is their net payment, or 0 if that's a credit.
@@ -171,7 +186,7 @@ its installments count twice.
 It's the modules in src/ other than main.stet, and it does no input or output. Build a `Case`, or
 read one from JSON, and call `correct`. That returns an `Outcome`, or fails with a `Problem` that
 says which record is wrong. src/report.stet lays an Outcome out, and `case.record(outcome)` returns
-its `Settlement`.
+its `Settlement`. Show your users `report.warnings(outcome)`, which are the command's warnings.
 
 To use it in another Stet project, add this one's src/ folder there:
 
@@ -235,8 +250,8 @@ are in src/equalization.stet, and src/rules.stet defines their terms.
 - **Rounding.** It raises no installment by as much as `round_to`, and no franc is repaid later than
   without it. It changes no credit, and with `round_to` 1 it changes nothing.
 
-**A settlement's differences are taken as given.** Nothing proves or checks that they follow from its
-corrections. There's no warning until one of their years is rerun.
+**A settlement's differences are taken as given.** If they don't follow from its corrections, they're
+still charged, with a warning.
 
 That a record can be added to its case isn't proved, but checked on every call of `record`. It adds
 the record, checks the case's input again, and fails if that's refused.

@@ -45,6 +45,12 @@ pub data Review {
   unexplained: Int,
 }
 
+// A year that isn't rerun, but that a settlement reopened or listed as not paid yet.
+pub data YearCheck {
+  year: Int,
+  unexplained: Int,  // As in a Review. If it isn't 0, some record of that year is wrong.
+}
+
 pub data Outcome {
   current_year: Int,
   threshold: Threshold,
@@ -53,7 +59,8 @@ pub data Outcome {
   // Past years before the first formula, in which its window would have included the error. They
   // aren't rerun.
   years_without_formula: List<Int> = [],
-  municipalities: List<Text>,  // Today's, in order of name.
+  year_checks: List<YearCheck> = [],  // In order of year. They change no amount.
+  municipalities: List<Text>,         // Today's, in order of name.
   totals: Ledger,
   earlier: Ledger = Ledger.empty(),  // The sum of the earlier installments that are still due.
   // The payments of each year, starting with the current one. They're earlier and new together.
@@ -239,6 +246,35 @@ fn Case.years_without_formula(self) -> List<Int> {
   years
 }
 
+// Returns the most by which what was paid for a year differs from the formula on the figures that
+// it should go by.
+fn Case.unexplained(self, year: Year, in_force: Formula, paid: Ledger, records: Checked) -> Int {
+  basis = records.stages[settlement.count_reflected(year, @settlements)]
+  explained = in_force.equalize(basis.tax_bases(in_force.window(year), year, records.history))
+  prove is_result(explained, in_force, year, basis, records.history)
+  Measure.largest_difference.of(explained.minus(paid))
+}
+
+// Checks each paid year that a settlement reopened or listed as not paid yet, unless it's been
+// rerun.
+fn Case.year_checks(self, reviews: [Review], records: Checked) -> List<YearCheck> {
+  var checks = List<YearCheck>()
+  for year in 1..=@current_year {
+    transfers = records.paid.get(year) else continue
+    is_rerun = reviews.any(review => review.year == year)
+    if is_rerun or not @settlements.any(settled => settled.lists(year)) { continue }
+
+    in_force = @formula_for(year) else panic("`check_years` has found one for each paid year")
+    paid = settlement.paid_for(year, transfers, @settlements)
+
+    // The formula gives nothing to compare with if the window lacks figures or residents.
+    unexplained = @unexplained(year, in_force, paid, records) catch _ { continue }
+    checks.push(YearCheck { year, unexplained })
+  }
+
+  checks
+}
+
 fn Case.review(self, year: Year, in_force: Formula, transfers: Ledger, records: Checked) -> Review {
   proved require @is_source_of(records)
   proved require year <= @current_year and records.history.covers(transfers.municipalities, year)
@@ -256,11 +292,9 @@ fn Case.review(self, year: Year, in_force: Formula, transfers: Ledger, records: 
   history = records.history
   window = in_force.window(year)
   paid = settlement.paid_for(year, transfers, @settlements)
-  basis = records.stages[settlement.count_reflected(year, @settlements)]
-  explained = in_force.equalize(basis.tax_bases(window, year, history))
+  unexplained = @unexplained(year, in_force, paid, records)
   rerun = in_force.equalize(records.corrected.tax_bases(window, year, history))
   comparison = reopening.compare(paid, rerun, @threshold)
-  prove is_result(explained, in_force, year, basis, history)
   prove is_result(rerun, in_force, year, records.corrected, history)
   prove history.covers(paid.municipalities, year)
   prove history.covers(rerun.municipalities, year)
@@ -269,7 +303,7 @@ fn Case.review(self, year: Year, in_force: Formula, transfers: Ledger, records: 
     year,
     window,
     passed_on: history.pass_on_ledger(comparison.to_settle(), year, @current_year),
-    unexplained: Measure.largest_difference.of(explained.minus(paid)),
+    unexplained,
     comparison,
   }
 }
@@ -473,6 +507,7 @@ pub fn correct(case: Case) -> Outcome fails Problem {
   Outcome {
     current_year: case.current_year,
     threshold: case.threshold,
+    year_checks: case.year_checks(reviews, records),
     reviews,
     unpaid_years,
     years_without_formula: case.years_without_formula(),

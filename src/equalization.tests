@@ -295,6 +295,42 @@ test "a year that was paid after a settlement goes by that settlement's figures"
   expect unexplained(later) == [0, if first.current_year == 2022 { 0 } else { 200 }]
 }
 
+// The three towns' record has reopened 2022 and 2023, and A got a franc too many in every year.
+fn overpaid() -> Case {
+  var case = Case { ..corrected_again(three_towns(), 0), corrections: [] }
+  for edit past in case.transfers {
+    past.municipalities["A"] += 1
+    past.canton -= 1
+  }
+
+  case
+}
+
+fn checks(case: Case) -> List<(Int, Int)> {
+  correct(case).year_checks.map(check => (check.year, check.unexplained))
+}
+
+test "a check reopens nothing, even with a threshold of 0" {
+  var case = overpaid()
+  case.threshold.francs = 0
+  expect checks(case) == [(2022, 1), (2023, 1)]
+  expect correct(case).totals == Ledger.empty() and record_of(case).reopened.is_empty()
+}
+
+test "a check passes over a year without transfers, figures or residents" {
+  var unpaid = overpaid(), lacking = overpaid(), deserted = overpaid()
+  unpaid.settlements[0].unpaid_years = [Int.min_value(), 2020, 2022, 2025, Int.max_value()]
+  expect checks(unpaid) == [(2022, 1), (2023, 1)]
+
+  lacking.figures.retain(each => each.year != 2019)
+  expect checks(lacking) == [(2023, 1)]
+
+  successors: history.Successors = Map.of_pairs([("A", 9999), ("X", 1)])
+  deserted.mergers = [Merger { year: 2023, dissolved: ["A"], successors }]
+  deserted.current_municipalities = ["A", "B", "C", "X"]
+  expect checks(deserted) == [(2022, 1)]
+}
+
 test "only the new corrections decide which years are rerun" {
   var case = corrected_again(three_towns(), 0)
   case.corrections = []

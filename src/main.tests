@@ -560,6 +560,22 @@ test "a year that's rerun too has one warning, and its figures aren't uncorrecte
   })
 }
 
+test "either remedy ends the warnings, though a rerun has to reach the threshold" with scenarios {
+  var taken_out = side_by_side(), rerun = side_by_side()
+  taken_out.settlements.truncate(2)
+  rerun.threshold.francs = 1
+  with_tool(() => {
+    expect run_case(taken_out).stderr == ""
+    for start in [taken_out, rerun] {
+      run = Case { ..start, corrections: [aarwil_corrected] }
+      settlements = run.settlements + [run.record(equalization.correct(run))]
+      case = Case { ..start, settlements }
+      expect run_case(case).stderr == ""
+      expect equalization.correct(case).earlier.amount("Ried") == -18_144
+    }
+  })
+}
+
 // In 2026, before that year's transfers, Ried's revenue is corrected. They go by the old one.
 fn paid_on_old_figures() -> Case {
   var run = Case { ..json.decode<Case>(example()), current_year: 2026 }

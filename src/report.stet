@@ -125,14 +125,34 @@ pub fn spreadsheet(outcome: Outcome) -> Text {
   "\u{feff}{writer.take_text()}"
 }
 
-// Returns a line for each year whose differences don't all come from the corrections, and one for
-// all the years that no formula covers.
-pub fn warnings(outcome: Outcome) -> List<Text> {
-  var lines = outcome.reviews.filter(review => review.unexplained > 0).map(review => {
-    "the transfers of {review.year} differ from the formula on the uncorrected figures by up to "
-      + "CHF {francs(review.unexplained)}, which is included in that year's differences"
-  })
+fn mismatch(year: Int, unexplained: Int, has_settlements: Bool) -> Text {
+  amount = "by up to CHF {francs(unexplained)}"
+  if has_settlements {
+    "the transfers of {year}, with any settled differences, differ {amount} from the formula on "
+      + "the figures that they should go by"
+  } else {
+    "the transfers of {year} differ from the formula on the uncorrected figures {amount}"
+  }
+}
 
+// Those of reruns and of checks go together, in order of year.
+fn mismatches(outcome: Outcome) -> List<Text> {
+  included = ", which is included in that year's differences"
+  remedies = "; take out a wrong settlement, or supply the correction again to rerun the year"
+  years = outcome.reviews.map(review => (review.year, review.unexplained, included))
+    + outcome.year_checks.map(check => (check.year, check.unexplained, remedies))
+  years
+    .filter(((_, unexplained, _)) => unexplained > 0)
+    .sorted()
+    .map(
+      ((year, unexplained, ending)) => mismatch(year, unexplained, outcome.has_settlements) + ending
+    )
+}
+
+// Returns a line for each year that has an unexplained amount, and one for all the years that no
+// formula covers.
+pub fn warnings(outcome: Outcome) -> List<Text> {
+  var lines = mismatches(outcome)
   if not outcome.years_without_formula.is_empty() {
     lines.push(
       "these years weren't rerun because no formula covers them, though the earliest formula's "

@@ -279,10 +279,13 @@ pub fn paid_for(year: Int, transfers: Ledger, settlements: [Settlement]) -> Ledg
   paid
 }
 
-// Whether what was paid for a year goes by the figures as corrected up to this settlement.
-fn Settlement.is_reflected_in(self, year: Int) -> Bool {
-  @reopened.any(entry => entry.year == year) or @unpaid_years.has(year) or @year < year
+// Whether it reopened a year, or listed it as not paid yet.
+pub fn Settlement.lists(self, year: Int) -> Bool {
+  @reopened.any(entry => entry.year == year) or @unpaid_years.has(year)
 }
+
+// Whether what was paid for a year goes by the figures as corrected up to this settlement.
+fn Settlement.is_reflected_in(self, year: Int) -> Bool { @lists(year) or @year < year }
 
 // Whether the first `count` settlements end with the last that reopened the year, lists it as
 // unpaid or is from an earlier year. It's 0 if there's none.
