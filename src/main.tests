@@ -504,6 +504,29 @@ test "a record that would be refused as a repeat isn't printed" with scenarios {
   })
 }
 
+test "a second run in a year shows what's new beside what's due" with scenarios {
+  corrections = [Correction { municipality: "Ried", year: 2024, revenue: 1_895_100 }]
+  with_tool(() => {
+    expect run_case(Case { ..after_runs([oberried_corrected]), corrections }) == CommandResult {
+      stdout: """
+        Threshold: CHF 10'000
+        Year  Tax years  Largest difference  Unexplained  Decision
+        2026  2022-2024              25'269            0  reopened
+        Not paid yet, so use the corrected figures for: 2027, 2028
+
+        Corrections in francs. A positive amount is received, and a negative one is paid.
+        Municipality  For 2026    Total   Earlier  New 2027  Due 2027  Due 2028  Due 2029
+        Aarwil           6'626    6'626   107'345     6'626   113'971         0         0
+        Goldküste        1'778    1'778    28'818     1'778    30'596         0         0
+        Ried           -25'269  -25'269  -409'353    -8'423  -144'874  -144'874  -144'874
+        Seedorf            221      221     3'579       221     3'800         0         0
+        (canton)        16'644   16'644   269'611      -202    -3'493   144'874   144'874
+
+        """,
+    }
+  })
+}
+
 fn mismatch(year: Int, francs: Str, ending: Str) -> Text {
   "equalize: warning: the transfers of {year}, with any settled differences, differ by up to "
     + "CHF {francs} from the formula on the figures that they should go by{ending}\n"
