@@ -270,16 +270,19 @@ test "the printed table has the model's amounts, and each of its columns balance
 
   reopened = expected.reruns.filter(rerun => rerun.is_reopened)
   earlier_columns = min(case.settlements.size, 1)
+  new_columns = min(earlier_columns, reopened.size)
   heading = ["Municipality"]
     + reopened.map(rerun => "For {rerun.year}")
     + ["Total"]
     + List.filled(earlier_columns, "Earlier")
+    + List.filled(new_columns, "New {case.current_year}")
     + List.filled_by(years_due, i => "Due {case.current_year + i}")
   var rows: List<List<Text>> = [heading]
   for name in model.zeros(case, case.current_year).keys().sorted() + [""] {
     amounts = reopened.map(rerun => rerun.passed_on[name])
       + [expected.totals[name]]
       + List.filled(earlier_columns, expected.earlier[name])
+      + List.filled(new_columns, expected.new_payments[name][0])
       + expected.payments[name][..years_due]
     label: Text = if name == "" { "(canton)" } else { name }
     rows.push([label] + amounts.map(amount => "{amount}"))
@@ -290,6 +293,23 @@ test "the printed table has the model's amounts, and each of its columns balance
   for column in 1..heading.size {
     expect printed[1..].sum(row => row[column].to_int() else panic("it's an amount")) == 0
   }
+}
+
+// Returns a column of the printed table, which is all 0 if it's left out.
+fn printed_column(case: Case, title: Str) -> List<Int> {
+  rows = csv.rows(report.spreadsheet(correct(case)), ',')
+  at = rows[0].find_where(each => each == title) else return List.filled(rows.size - 1, 0)
+  rows[1..].map(row => row[at].to_int() else panic("it's an amount"))
+}
+
+test "whoever has paid what was due this year can read off what's left" (seed: u64) {
+  case = settled_case(seed)
+  if case.settlements.is_empty() { return }
+
+  paid = printed_column(Case { ..case, corrections: [] }, "Due {case.current_year}")
+  due = printed_column(case, "Due {case.current_year}")
+  expect printed_column(case, "New {case.current_year}")
+    == List.filled_by(due.size, row => due[row] - paid[row])
 }
 
 // Returns the words of each line, without the marks between thousands.
