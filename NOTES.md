@@ -34,8 +34,8 @@
 11. A new installment never takes a municipality over its yearly limit, if the term allows that.
     That goes for a rounded one too.
 12. Every record that's printed is accepted when it's added to its case.
-13. A case without settlements has no "Earlier" column, and the rules on settlements change nothing
-    that it prints, apart from adding fields to the JSON.
+13. A case without settlements has no "Earlier" or "New" column, and the rules on settlements change
+    nothing that it prints, apart from adding fields to the JSON.
 14. Rounding changes nobody's "Total", and each party's new installments still add up to it.
 15. With `round_to` left out or 1, rounding changes nothing that's printed.
 16. No run succeeds in silence while a year that's checked has an unexplained amount. The check

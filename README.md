@@ -153,8 +153,13 @@ new credit first cancels what's still owed, last year first, and the rest is pai
 
 **The table** gains a column "Earlier", which is `earlier` in the JSON: the sum of the earlier
 installments that are still due. The "Due" columns and `schedule` have earlier and new installments
-together, and `new_installments` has just the new ones. To see what's still due, leave `corrections`
-empty. A year after the example, that gives:
+together, and `new_installments` has just the new ones.
+
+**"Due" includes what may already have been paid this year.** So if the run reopens a year, a column
+such as "New 2027" follows "Earlier", also in the CSV. It has the current year's new installments,
+the canton's too, which are what's left to pay if that year's earlier ones have been paid.
+
+To see what's still due, leave `corrections` empty. A year after the example, that gives:
 
     There are no new corrections.
 

@@ -249,12 +249,12 @@ test "a later correction starts from what was settled, and is phased around it" 
         2026  2022-2024              50'539            0  reopened
 
         Corrections in francs. A positive amount is received, and a negative one is paid.
-        Municipality  For 2024  For 2025  For 2026     Total   Earlier  Due 2028  Due 2029  Due 2030
-        Aarwil          13'252    13'253    13'254    39'759         0    39'759         0         0
-        Goldküste        3'557     3'557     3'557    10'671         0    10'671         0         0
-        Ried           -50'537   -50'538   -50'539  -151'614  -272'902  -141'506  -141'505  -141'505
-        Seedorf            442       442       442     1'326         0     1'326         0         0
-        (canton)        33'286    33'286    33'286    99'858   272'902    89'750   141'505   141'505
+        Municipality  For 2024  For 2025  For 2026     Total   Earlier  New 2028  Due 2028  Due 2029  Due 2030
+        Aarwil          13'252    13'253    13'254    39'759         0    39'759    39'759         0         0
+        Goldküste        3'557     3'557     3'557    10'671         0    10'671    10'671         0         0
+        Ried           -50'537   -50'538   -50'539  -151'614  -272'902    -5'055  -141'506  -141'505  -141'505
+        Seedorf            442       442       442     1'326         0     1'326     1'326         0         0
+        (canton)        33'286    33'286    33'286    99'858   272'902   -46'701    89'750   141'505   141'505
 
         Rerun of 2024
         Municipality        Paid       Rerun  Difference
@@ -327,12 +327,12 @@ test "a credit cancels the last installments first" with scenarios {
         2025  2021-2023              68'227            0  reopened
 
         Corrections in francs. A positive amount is received, and a negative one is paid.
-        Municipality  For 2023  For 2024  For 2025     Total   Earlier  Due 2028
-        Aarwil         -17'890   -17'891   -17'892   -53'673         0   -53'673
-        Goldküste       -4'803    -4'803    -4'803   -14'409         0   -14'409
-        Ried            68'224    68'226    68'227   204'677  -272'902   -68'225
-        Seedorf           -596      -596      -596    -1'788         0    -1'788
-        (canton)       -44'935   -44'936   -44'936  -134'807   272'902   138'095
+        Municipality  For 2023  For 2024  For 2025     Total   Earlier  New 2028  Due 2028
+        Aarwil         -17'890   -17'891   -17'892   -53'673         0   -53'673   -53'673
+        Goldküste       -4'803    -4'803    -4'803   -14'409         0   -14'409   -14'409
+        Ried            68'224    68'226    68'227   204'677  -272'902    68'226   -68'225
+        Seedorf           -596      -596      -596    -1'788         0    -1'788    -1'788
+        (canton)       -44'935   -44'936   -44'936  -134'807   272'902     1'644   138'095
 
         """,
     }
@@ -365,12 +365,12 @@ test "two small corrections reopen a year together, and nothing is unexplained" 
         2026  2022-2024               6'317            0  stays closed
 
         Corrections in francs. A positive amount is received, and a negative one is paid.
-        Municipality  For 2024  For 2025    Total  Earlier  Due 2027
-        Aarwil           3'314     3'313    6'627        0     6'627
-        Goldküste          889       889    1'778        0     1'778
-        Ried           -12'634   -12'635  -25'269        0   -25'269
-        Seedorf            110       110      220        0       220
-        (canton)         8'321     8'323   16'644        0    16'644
+        Municipality  For 2024  For 2025    Total  Earlier  New 2027  Due 2027
+        Aarwil           3'314     3'313    6'627        0     6'627     6'627
+        Goldküste          889       889    1'778        0     1'778     1'778
+        Ried           -12'634   -12'635  -25'269        0   -25'269   -25'269
+        Seedorf            110       110      220        0       220       220
+        (canton)         8'321     8'323   16'644        0    16'644    16'644
 
         """,
     }
@@ -711,12 +711,12 @@ test "earlier installments aren't rounded" with scenarios {
         2026  2022-2024              73'281            0  reopened
 
         Corrections in francs. A positive amount is received, and a negative one is paid.
-        Municipality  For 2024  For 2025  For 2026     Total   Earlier  Due 2028  Due 2029  Due 2030
-        Aarwil          19'216    19'216    19'218    57'650         0    57'650         0         0
-        Goldküste        5'158     5'158     5'158    15'474         0    15'474         0         0
-        Ried           -73'279   -73'281   -73'281  -219'841  -272'902  -164'451  -164'451  -163'841
-        Seedorf            641       641       640     1'922         0     1'922         0         0
-        (canton)        48'264    48'266    48'265   144'795   272'902    89'405   164'451   163'841
+        Municipality  For 2024  For 2025  For 2026     Total   Earlier  New 2028  Due 2028  Due 2029  Due 2030
+        Aarwil          19'216    19'216    19'218    57'650         0    57'650    57'650         0         0
+        Goldküste        5'158     5'158     5'158    15'474         0    15'474    15'474         0         0
+        Ried           -73'279   -73'281   -73'281  -219'841  -272'902   -28'000  -164'451  -164'451  -163'841
+        Seedorf            641       641       640     1'922         0     1'922     1'922         0         0
+        (canton)        48'264    48'266    48'265   144'795   272'902   -47'046    89'405   164'451   163'841
 
         """,
     }

@@ -24,6 +24,10 @@ fn rows(names: [Text], columns: [Column], show: fn(Int) -> Text) -> List<List<Te
   rows
 }
 
+fn is_any_reopened(outcome: Outcome) -> Bool {
+  outcome.reviews.any(review => review.comparison.is_reopened)
+}
+
 fn correction_columns(outcome: Outcome) -> List<Column> {
   var columns = outcome.reviews
     .filter(review => review.comparison.is_reopened)
@@ -31,6 +35,10 @@ fn correction_columns(outcome: Outcome) -> List<Column> {
   columns.push(Column { title: "Total", amounts: outcome.totals })
   if outcome.has_settlements {
     columns.push(Column { title: "Earlier", amounts: outcome.earlier })
+    if is_any_reopened(outcome) {
+      amounts = outcome.new_installments.first() else Ledger.empty()
+      columns.push(Column { title: "New {outcome.current_year}", amounts })
+    }
   }
 
   for i, amounts in outcome.schedule {
@@ -85,8 +93,7 @@ pub fn summary(outcome: Outcome) -> Text {
     text.add("Not paid yet, so use the corrected figures for: {year_list(outcome.unpaid_years)}\n")
   }
 
-  is_any_reopened = outcome.reviews.any(review => review.comparison.is_reopened)
-  if is_any_reopened or not outcome.schedule.is_empty() {
+  if is_any_reopened(outcome) or not outcome.schedule.is_empty() {
     text.add(
       "\nCorrections in francs. A positive amount is received, and a negative one is paid.\n"
     )

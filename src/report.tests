@@ -97,6 +97,18 @@ test "a single franc is warned of, even in a year that stays closed" {
   expect warnings(correct(case)).size == 1
 }
 
+test "a reopened year brings the column of new installments, even if there are none" {
+  var case = example_case()
+  case.settlements = [case.record(correct(case))]
+  case.current_year = 2030
+  expect csv.rows(spreadsheet(correct(case)), ',')[0] == ["Municipality", "Total", "Earlier"]
+
+  case.threshold.francs = 0
+  printed = csv.rows(spreadsheet(correct(case)), ',')
+  expect printed[0].last_items(2).join(",") == "Earlier,New 2030"
+  expect printed[1..].all(row => row.last() == "0")
+}
+
 test "a municipality without a difference still has its row" {
   var case = example_case()
   case.mergers[1].successors["Aarwil"] = 1_000_000

@@ -70,12 +70,14 @@ with open("case.json", "w") as file:
     json.dump(case, file)
 
 heading, *rows = csv.reader(io.StringIO(run("csv")))
-assert heading == ["Municipality", *(f"For {year}" for year in years), "Total", "Earlier", *due]
+sums = ["Total", "Earlier", f"New {TODAY}"]
+assert heading == ["Municipality", *(f"For {year}" for year in years), *sums, *due]
 later = [[int(cell) for cell in row[1:]] for row in rows]
 assert all(sum(column) == 0 and any(column) for column in zip(*later))
 for first, row in zip(table, later, strict=True):
-    total, earlier = row[len(years) : -TERM]
+    total, earlier, new = row[len(years) : -TERM]
     assert earlier == first[len(years)] and total + earlier == sum(row[-TERM:])
+    assert first[-TERM] + new == row[-TERM]
 
 assert len(json.loads(run("settlement"))["reopened"]) == len(years)
 
