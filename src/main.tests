@@ -681,6 +681,21 @@ test "rounding doesn't take Ried over its limit of 147'000" with scenarios {
   })
 }
 
+test "a repayment isn't rounded if the term has too little room for it" with scenarios {
+  input = with_round_to("250000", each(`"per_municipality": 81870`, `"per_municipality": 0`))
+  with_tool(() => {
+    expect run_command("", input: input).stdout.ends_with("""
+      Municipality  For 2023  For 2024  For 2025     Total  Due 2027  Due 2028  Due 2029  Due 2030  Due 2031
+      Aarwil          35'780    35'782    35'783   107'345   107'345         0         0         0         0
+      Goldküste        9'607     9'606     9'605    28'818    28'818         0         0         0         0
+      Ried          -136'448  -136'451  -136'454  -409'353   -81'871   -81'871   -81'871   -81'870   -81'870
+      Seedorf          1'193     1'193     1'193     3'579     3'579         0         0         0         0
+      (canton)        89'868    89'870    89'873   269'611   -57'871    81'871    81'871    81'870    81'870
+
+      """)
+  })
+}
+
 test "the record has the rounded installments" with scenarios {
   var record = json.decode<Settlement>(first_record)
   for i, (ried, canton) in [(-140_000, 258), (-140_000, 140_000), (-129_353, 129_353)] {
