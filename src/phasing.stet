@@ -159,6 +159,13 @@ spec fn is_near_plan(amounts: [Int], plan: [Int], step: Int) -> Bool {
   }
 }
 
+// Whether each year in which more is paid than planned is within the limit, whatever the term.
+spec fn adds_no_excess(amounts: [Int], plan: [Int], owed: [Int], limit: Int) -> Bool {
+  amounts.size == plan.size <= owed.size and every i, amount in amounts {
+    amount >= plan[i] or owed[i] - amount <= limit
+  }
+}
+
 // Whether these are a municipality's new installments, starting with this year's.
 spec fn Phasing.are_installments(
   self,
@@ -173,6 +180,7 @@ spec fn Phasing.are_installments(
     and is_bearable(amounts, total, owed, limit, @max_years)
     and any plan: List<Int> {
       is_plan(plan, total, owed, limit, @max_years)
+        and adds_no_excess(amounts, plan, owed, limit)
         and (total >= 0
           or (@rounds_up(amounts, plan, -total, owed, limit)
             and is_near_plan(amounts, plan, @round_to)))
@@ -371,6 +379,9 @@ fn Phasing.rounded(self, plan: [Int], total: Int, owed: [Int], limit: Int) -> Li
   proved require limit >= 0, is_plan(plan, total, owed, limit, @max_years)
   claim result.sum() == total and result.size == plan.size
   claim @are_installments(result, total, owed, limit)
+
+  // Rounding never takes a municipality over its yearly limit, or further over it.
+  claim adds_no_excess(result, plan, owed, limit)
 
   // Only the last installments can fall away.
   claim every j, amount in result {
