@@ -2,11 +2,6 @@
 
 ## Open questions about the spec
 
-- May `round_to` take a municipality over its yearly limit? The ticket on rounding stops only at
-  what's left to repay, and doesn't name rule 11. So that rule is kept: if the term has room for the
-  repayment, an installment is rounded up no further than the limit allows, and then needn't be a
-  multiple. With 50'000, the example's Ried pays its limit of 147'000 twice and then 115'353, where
-  the ticket's words give 150'000 twice and 109'353.
 - Should a year that can't be checked get a warning of its own? The ticket passes over one whose
   window lacks figures. One in which a municipality has no residents over the whole window is passed
   over too, since the formula has no result for it and the check refuses nothing.
@@ -32,7 +27,7 @@
     differences add up to its rerun, and each party's "Due" columns add up to "Total" plus
     "Earlier".
 11. A new installment never takes a municipality over its yearly limit, if the term allows that.
-    That goes for a rounded one too.
+    Rounding never takes one over its limit, or further over it, whatever the term.
 12. Every record that's printed is accepted when it's added to its case.
 13. A case without settlements has no "Earlier" or "New" column, and the rules on settlements change
     nothing that it prints, apart from adding fields to the JSON.
@@ -55,8 +50,6 @@
 - Only a new repayment is rounded, once it's phased. From the earliest year on, each installment
   goes up to a multiple of `round_to`, but to no more than is left to repay. So the last ones can
   shrink, even if they were multiples, or fall away.
-- If the term has too little room for a repayment, as with a limit of 0, the limit doesn't hold back
-  its rounding in any year.
 - Earlier installments keep their years, even if a merger or a lower limit leaves them over the
   limit, or they run past the longest term. A credit cancels those too.
 - Successors share by the merger's weights, which also divide the dissolved municipalities' figures

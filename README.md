@@ -96,9 +96,9 @@ repayment is first phased without it. Then, from the earliest year on, each inst
 to a multiple of it, but to no more than is left to repay. With 1000, the example's Ried pays 137'000,
 137'000 and 135'353. Credits and earlier installments aren't rounded.
 
-If the term has room for the repayment, **rounding stops at the yearly limit,** less what's still owed
-in that year, even if that isn't a multiple. With 50'000, Ried pays its limit of 147'000 twice, and
-then 115'353.
+**Rounding stops at the yearly limit,** less what's still owed in that year, even if that isn't a
+multiple. With 50'000, Ried pays its limit of 147'000 twice, and then 115'353. If the term has too
+little room for a repayment, as with a limit of 0, that repayment isn't rounded.
 
 So that the arithmetic stays exact, a year's revenues and its payouts can each total a trillion
 francs, and its population 100 million. Windows, lags and terms can be 100 years. All the amounts in
@@ -250,8 +250,8 @@ are in src/equalization.stet, and src/rules.stet defines their terms.
   repayment, before rounding, is spread evenly to within a franc, over as few years as the limit and
   the term allow.
 - **The yearly limit.** If the term has room for the whole repayment, a new installment never takes a
-  municipality over its limit, rounded or not. If it hasn't, the limit isn't kept, and rounding can
-  take an installment further over it.
+  municipality over its limit, rounded or not. If it hasn't, the limit isn't kept, and the repayment
+  isn't rounded. So rounding never takes a municipality over its limit, or further over it.
 - **Rounding.** It raises no installment by as much as `round_to`, and no franc is repaid later than
   without it. It changes no credit, and with `round_to` 1 it changes nothing.
 

@@ -353,8 +353,8 @@ fn new_payments(total: Int, owed: [Int], limit: Int, term: Int, step: Int) -> Li
     terms = List.filled_by(term, i => i + 1)
     years = terms.first_where(each => rooms[..each].sum() >= -total) else term
     is_in_limit = limit > 0 and rooms[..term].sum() >= -total
-    most = if is_in_limit { rooms } else { List.filled(horizon, -total) }
-    return round_forward(pour(-total, owed[..years]), step, most)
+    plan = pour(-total, owed[..years])
+    return if is_in_limit { round_forward(plan, step, rooms) } else { plan }
   }
 
   var row = List.filled(horizon, 0)

@@ -129,8 +129,8 @@ spec fn is_plan(amounts: [Int], total: Int, owed: [Int], limit: Int, max_years: 
     and (is_even or any each in owed { each > 0 })
 }
 
-// Whether each payment is the planned one, rounded up to no more than is left to repay. If the term
-// has room for the debt, it's also no more than the year has room for.
+// Whether each payment is the planned one, rounded up to no more than is left to repay, or than the
+// year has room for.
 spec fn Phasing.rounds_up(
   self,
   amounts: [Int],
@@ -139,17 +139,10 @@ spec fn Phasing.rounds_up(
   owed: [Int],
   limit: Int,
 ) -> Bool {
-  @max_years <= owed.size
-    and amounts.size == plan.size <= owed.size
-    and every i, amount in amounts {
-      wanted = min((-plan[i]).ceil_div(@round_to) * @round_to, debt + amounts[..i].sum())
-      -amount
-        == if debt <= room(owed[..@max_years], limit) {
-          min(wanted, max(limit - owed[i], 0))
-        } else {
-          wanted
-        }
-    }
+  amounts.size == plan.size <= owed.size and every i, amount in amounts {
+    wanted = min((-plan[i]).ceil_div(@round_to) * @round_to, debt + amounts[..i].sum())
+    -amount == min(wanted, max(limit - owed[i], 0))
+  }
 }
 
 // Whether nothing is paid later than planned, paid back, or raised by a whole step.
@@ -161,9 +154,8 @@ spec fn is_near_plan(amounts: [Int], plan: [Int], step: Int) -> Bool {
 
 // Whether each year in which more is paid than planned is within the limit, whatever the term.
 spec fn adds_no_excess(amounts: [Int], plan: [Int], owed: [Int], limit: Int) -> Bool {
-  amounts.size == plan.size <= owed.size and every i, amount in amounts {
-    amount >= plan[i] or owed[i] - amount <= limit
-  }
+  amounts.size == plan.size <= owed.size
+    and every i, amount in amounts { amount >= plan[i] or owed[i] - amount <= limit }
 }
 
 // Whether these are a municipality's new installments, starting with this year's.
@@ -176,15 +168,16 @@ spec fn Phasing.are_installments(
 ) -> Bool {
   opaque
 
+  is_rounded = @max_years <= owed.size and 0 < -total <= room(owed[..@max_years], limit)
   amounts.sum() == total
     and is_bearable(amounts, total, owed, limit, @max_years)
     and any plan: List<Int> {
       is_plan(plan, total, owed, limit, @max_years)
         and adds_no_excess(amounts, plan, owed, limit)
-        and (total >= 0
+        and (not is_rounded
           or (@rounds_up(amounts, plan, -total, owed, limit)
             and is_near_plan(amounts, plan, @round_to)))
-        and ((total < 0 and @round_to > 1) or amounts == plan)
+        and ((is_rounded and @round_to > 1) or amounts == plan)
     }
 }
 
@@ -373,8 +366,8 @@ fn installments(total: Int, owed: [Int], limit: Int, max_years: Term) -> List<In
   amounts
 }
 
-// Rounds up each installment of a repayment, from the earliest on, but to no more than is left. If
-// the term has room for the repayment, rounding also stops at the yearly limit.
+// Rounds up each installment of a repayment, from the earliest on, but to no more than is left or
+// than the yearly limit allows. One that the term has too little room for isn't rounded.
 fn Phasing.rounded(self, plan: [Int], total: Int, owed: [Int], limit: Int) -> List<Int> {
   proved require limit >= 0, is_plan(plan, total, owed, limit, @max_years)
   claim result.sum() == total and result.size == plan.size
@@ -388,9 +381,8 @@ fn Phasing.rounded(self, plan: [Int], total: Int, owed: [Int], limit: Int) -> Li
     amount == 0 or (plan[j] != 0 and every i in 0..j { plan[i] == 0 or result[i] != 0 })
   }
 
-  if total >= 0 { return copy plan }
+  if total >= 0 or -total > room_under(limit, owed[..@max_years]) { return copy plan }
 
-  has_room = -total <= room_under(limit, owed[..@max_years])
   var amounts = List<Int>(), left = -total
   for at, planned in plan {
     invariant amounts.size == at and left == amounts.sum() - total
@@ -402,8 +394,8 @@ fn Phasing.rounded(self, plan: [Int], total: Int, owed: [Int], limit: Int) -> Li
       amount != 0 or plan[i] == 0 or amounts[..i].sum() == total
     }
 
-    var payment = min((-planned).round_up(@round_to), left)
-    if has_room { payment = min(payment, max(limit - owed[at], 0)) }
+    wanted = min((-planned).round_up(@round_to), left)
+    payment = min(wanted, max(limit - owed[at], 0))
     left -= payment
     amounts.push(-payment)
   }

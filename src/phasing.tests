@@ -46,8 +46,9 @@ test "the largest debt is leveled over the longest term" {
   expect installments(-most, [most] + List.filled(99, 0), 0, 100)[..2] == [0, -most / 99 - 1]
 }
 
+// `rounded` goes by the limit that it's given, and not by the Phasing's.
 fn rounded_to(round_to: RoundTo, total: Int, owed: [Int], limit: Int) -> List<Int> {
-  phasing = Phasing { yearly_limit: :per_municipality(limit), max_years: owed.size, round_to }
+  phasing = Phasing { yearly_limit: :per_municipality(0), max_years: owed.size, round_to }
   phasing.rounded(installments(total, owed, limit, owed.size), total, owed, limit)
 }
 
@@ -73,10 +74,10 @@ test "rounding stops at the yearly limit, if the term has room" {
   expect rounded_to(50, -111, [67, 0, 0], 100) == [-33, -78]
 }
 
-test "if the term has too little room, rounding goes on, and the last years can fall away" {
-  expect rounded_to(60, -301, [0, 0, 0], 100) == [-120, -120, -61]
-  expect rounded_to(200, -301, [0, 0, 0], 100) == [-200, -101, 0]
-  expect rounded_to(2, -3, [0, 0, 0, 0], 0) == [-2, -1, 0]
+test "if the term has too little room, a repayment isn't rounded" {
+  expect rounded_to(each(60, 200), -301, [0, 0, 0], 100) == [-101, -100, -100]
+  expect rounded_to(2, -3, [0, 0, 0, 0], 0) == [-1, -1, -1]
+  expect rounded_to(60, -201, [0, 100, 0], 100) == [-101, 0, -100]
 }
 
 fn is_in_limit(amounts: [Int], owed: [Int], limit: Int) -> Bool {
@@ -94,7 +95,9 @@ test "the limit changes the rounding only where it would be broken" (seed: u64) 
   }
 
   amounts = rounded_to(step, -debt, owed, limit)
-  if is_in_limit(plan, owed, limit) and not is_in_limit(unchecked, owed, limit) {
+  if not is_in_limit(plan, owed, limit) {
+    expect amounts == plan
+  } else if not is_in_limit(unchecked, owed, limit) {
     expect is_in_limit(amounts, owed, limit) and amounts.sum() == -debt
   } else {
     expect amounts == unchecked
@@ -103,7 +106,7 @@ test "the limit changes the rounding only where it would be broken" (seed: u64) 
 
 test "the largest debt is rounded to the largest step" {
   most = 1_000_000_000_000_000_000
-  expect rounded_to(1_000_000, -most, [0, 0, 0], 0)
+  expect rounded_to(1_000_000, -most, [0, 0, 0], most / 2 - 1)
     == [-333_333_333_334_000_000, -333_333_333_334_000_000, -333_333_333_332_000_000]
 }
 

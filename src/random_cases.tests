@@ -207,6 +207,25 @@ fn settled_case(seed: u64) -> Case {
   if case.settlements.is_empty() or not model.deserted(case).is_empty() { whole } else { case }
 }
 
+// Returns a case that reopens every year, and whose term has room to round every repayment.
+fn roomy_case(seed: u64) -> Case {
+  var rng = random.new(~seed), case = random_case(seed)
+  case.threshold.francs = 0
+  var most = 0
+  for name, total in model.expected(case).totals {
+    if name != "" { most = max(most, -total) }
+  }
+
+  limit = 1 + most / (2 + rng.below(model.horizon - 1))
+  case.phasing = Phasing {
+    yearly_limit: :per_municipality(limit),
+    max_years: model.horizon,
+    round_to: 2 + rng.below(min(limit, 100_000)),
+  }
+
+  case
+}
+
 fn either_case(seed: u64) -> Case {
   if each(false, true) { settled_case(seed) } else { random_case(seed) }
 }
@@ -245,7 +264,7 @@ fn payments_of(case: Case, schedule: [Ledger]) -> model.Payments {
 }
 
 test "the library agrees with the model" (seed: u64) {
-  case = either_case(seed)
+  case = if each(false, true) { roomy_case(seed) } else { either_case(seed) }
   outcome = correct(case)
   expected = model.expected(case)
   expect outcome.reviews.map(review => rerun_of(case, review)) == expected.reruns
@@ -514,7 +533,7 @@ fn unrounded(case: Case) -> Case {
 }
 
 test "rounding changes only when a repayment is made, and never puts it off" (seed: u64) {
-  case = either_case(seed)
+  case = if each(false, true) { roomy_case(seed) } else { either_case(seed) }
   (outcome, plain) = (correct(case), correct(unrounded(case)))
   expect Outcome { ..outcome, schedule: plain.schedule, new_installments: plain.new_installments }
     == plain
@@ -757,7 +776,7 @@ test "the made-up settlements are often still due, divided, canceled and phased 
 test "the made-up repayments are often rounded, and often stopped by the limit" {
   var changed = 0, stopped = 0
   for seed in 0..100 {
-    case = random_case(u64(seed))
+    case = roomy_case(u64(seed))
     rounded = payments_of(case, correct(case).new_installments)
     planned = payments_of(case, correct(unrounded(case)).new_installments)
     for name, limit in model.limits(case) {

@@ -81,20 +81,32 @@ for first, row in zip(table, later, strict=True):
 
 assert len(json.loads(run("settlement"))["reopened"]) == len(years)
 
-# Rounding moves only what's due, and the new part of a repayment is round until its last year.
-case["phasing"].update(yearly_limit={"per_municipality": 0}, round_to=1_000_000)
-with open("case.json", "w") as file:
-    json.dump(case, file)
+# Rounding moves only what's due. If the term has room, the new part of a repayment is round until
+# its last year, or stops at the limit. If it hasn't, nothing is rounded.
+LIMIT = 100_000_000
 
-outcome = json.loads(run("json"))
-rounded = 0
-for name, row in zip(sorted(roster), later):
-    new = [year["municipalities"].get(name, 0) for year in outcome["new_installments"]]
+
+def new_installments(round_to):
+    case["phasing"].update(yearly_limit={"per_municipality": LIMIT}, round_to=round_to)
+    with open("case.json", "w") as file:
+        json.dump(case, file)
+    schedule = json.loads(run("json"))["new_installments"]
+    return [[year["municipalities"].get(name, 0) for year in schedule] for name in sorted(roster)]
+
+
+rounded = unrounded = 0
+for first, row, plan, new in zip(table, later, new_installments(1), new_installments(1_000_000)):
     assert sum(new) == row[len(years)]
-    payments = [amount for amount in new if amount < 0]
-    assert all(amount % 1_000_000 == 0 for amount in payments[:-1])
-    rounded += len(payments) > 1
-assert rounded > 10
+    rooms = [max(LIMIT + min(amount, 0), 0) for amount in first[-TERM:]]
+    if -sum(new) > sum(rooms):
+        assert new == plan
+        unrounded += 1
+    else:
+        payments = [(-amount, room) for amount, room in zip(new, rooms) if amount < 0]
+        assert all(amount <= room for amount, room in payments)
+        assert all(amount % 1_000_000 == 0 or amount == room for amount, room in payments[:-1])
+        rounded += len(payments) > 1
+assert rounded > 10 and unrounded > 10
 
 # The first record is pasted again, with many between that corrected something else.
 elsewhere = {**idle["corrections"][0], "municipality": max(original)}
