@@ -117,6 +117,27 @@ test "a new successor after the current year needs no list" with scenarios {
   })
 }
 
+test "every format warns of a merger that pools its survivors' own amounts" with scenarios {
+  input = example().replace(`["Tobel"]`, `["Tobel", "Aarwil", "Seedorf"]`)
+  stderr = "equalize: warning: the merger of 2027 lists these successors as dissolved, so their "
+    + "own amounts are pooled too: Aarwil, Seedorf\n"
+  with_tool(() => {
+    expect run_command("", input: input).stdout.ends_with("""
+      Municipality  For 2023  For 2024  For 2025     Total  Due 2027  Due 2028  Due 2029
+      Aarwil          24'649    24'650    24'651    73'950    73'950         0         0
+      Goldküste        9'607     9'606     9'605    28'818    28'818         0         0
+      Ried          -136'448  -136'451  -136'454  -409'353  -136'451  -136'451  -136'451
+      Seedorf         12'324    12'325    12'325    36'974    36'974         0         0
+      (canton)        89'868    89'870    89'873   269'611    -3'291   136'451   136'451
+
+      """)
+    for format in Format.all {
+      result = run_command("-f {format}", input: input)
+      expect result.exit_code == 0 and result.stderr == stderr
+    }
+  })
+}
+
 test "a formula that doesn't give the past transfers is warned of" with scenarios {
   with_tool(() => {
     result = run_edited(`"payout_rate": 80`, `"payout_rate": 79`)
