@@ -59,6 +59,19 @@ pub fn late_newcomers(case: Case) -> List<(Int, Text)> {
   newcomers
 }
 
+// The year of each merger that has several dissolved, several successors and some names among both,
+// with those names.
+pub fn poolings(case: Case) -> List<(Int, List<Text>)> {
+  var found = List<(Int, List<Text>)>()
+  for merger in case.mergers {
+    if merger.dissolved.size == 1 or merger.successors.size == 1 { continue }
+    both = Set.of(merger.dissolved).intersection(Set.of(merger.successors.keys()))
+    if not both.is_empty() { found.push((merger.year, both.keys().map(name => Text(name)).sorted())) }
+  }
+
+  found.sorted()
+}
+
 // Oldest first, so that a later one overwrites an earlier one.
 pub fn all_corrections(case: Case) -> List<Correction> {
   case.settlements.flat_map(settled => settled.corrections) + case.corrections

@@ -514,6 +514,37 @@ test "the muddled cases often have a mismatch in a year that isn't rerun, or lac
   expect hidden >= 10 and lacking >= 2
 }
 
+fn merger_warnings(case: Case) -> List<Text> {
+  report.warnings(correct(case)).filter(line => line.contains("pooled"))
+}
+
+test "a merger has one warning just if it pools survivors with others" (seed: u64) {
+  case = either_case(seed)
+  named = merger_warnings(case).map(line => {
+    line.replace(",", "").words().filter(word => word.size == 1 or word.starts_with("20")).join(" ")
+  })
+
+  expect named == model.poolings(case).map(((year, both)) => "{year} {both.join(" ")}")
+}
+
+test "if listing a successor as dissolved changes any amount, a warning names it" (seed: u64) {
+  case = random_case(seed)
+  warnings = merger_warnings(case)
+  for at, merger in case.mergers {
+    (before, after) = (merger.year - 1, merger.year)
+    amounts = Map.of(model.zeros(case, before).keys(), name => (name, 1000 * Int(name[0])))
+    for name in merger.dissolved.filter(each => merger.successors.has(each)) {
+      others = history.Names.of(merger.dissolved.filter(each => each != name)) else continue
+      var unlisted = copy case
+      unlisted.mergers[at].dissolved = others
+      if model.carry(unlisted, amounts, before, after)
+          != model.carry(case, amounts, before, after) {
+        expect warnings.any(line => line.contains("{merger.year}") and line.contains(name))
+      }
+    }
+  }
+}
+
 test "nobody is taken over the limit, if the term has room" (seed: u64) {
   case = settled_case(seed)
   outcome = correct(case)
@@ -749,6 +780,7 @@ fn has_merger_after_figures(case: Case) -> Bool {
 test "the made-up cases include shared successors, and mergers after the latest figures" {
   cases = List.filled_by(100, seed => random_case(u64(seed)))
   expect cases.count(has_shared_successor) >= 10
+  expect cases.count(case => not model.poolings(case).is_empty()) >= 10
   expect cases.count(has_merger_after_figures) >= 10
   expect cases.count(case => not model.late_newcomers(case).is_empty()) >= 10
 }
