@@ -71,7 +71,7 @@
   term is longer. A year of the schedule lists only those who pay or receive in it, once earlier and
   new installments are netted. One with nothing due keeps its column if a later one has something.
 - A merger after the current year is checked, but has no effect, even on installments that fall due
-  after it.
+  after it. It still gets the warning if it pools a survivor's amounts.
 - A name from long ago may come back. After the latest figures it counts as new, and needs
   `current_municipalities`, even if transfers name it or it's gone again by today.
 - An empty `current_municipalities` counts as given, and so is refused. If the list and the mergers

@@ -61,7 +61,13 @@ if received and negative if paid. Each year's records use the names of that year
 A merger pools all that its `dissolved` have, and divides that by the weights. So if they go
 different ways, write a merger for each. Successors have to be the municipalities that are left
 after all of that year's mergers. If A is divided between B and D in the year that B and C become
-BC, then A's successors are BC and D. One that absorbs another needn't be listed as dissolved.
+BC, then A's successors are BC and D.
+
+One that absorbs another needn't be listed as dissolved. If there are several successors, **listing
+it changes the amounts,** since its own are then pooled and divided too. With Aarwil and Seedorf
+listed beside Tobel, the example's Aarwil gets 73'950, and not 107'345. That could be meant, so it's
+accepted. But every format has a warning on standard error for each merger that has several
+dissolved, several successors and some name among both, and the outcome has them as `poolings`.
 
 A division gives each successor whole residents, which can shift its transfer by about one
 resident's worth. A case is refused if, in a year that's rerun, a municipality has no residents over

@@ -5,7 +5,9 @@ pub module
 import json { Json }
 import ./figures { Correction, TaxRecords, TaxYear }
 import ./formula { Formula, TaxBase, Window, Year }
-import ./history { History, Merger, Names, by_year, chain_turns, exists_in, only_successors_gain }
+import ./history {
+  History, Merger, Names, Pooling, by_year, chain_turns, exists_in, only_successors_gain,
+}
 import ./ledger { Amounts, Ledger, Name }
 import ./phasing { Phasing, due }
 import ./problem { Problem }
@@ -60,6 +62,7 @@ pub data Outcome {
   // aren't rerun.
   years_without_formula: List<Int> = [],
   year_checks: List<YearCheck> = [],  // In order of year. They change no amount.
+  poolings: List<Pooling> = [],       // These mergers may be meant as they're written, or be slips.
   municipalities: List<Text>,         // Today's, in order of name.
   totals: Ledger,
   earlier: Ledger = Ledger.empty(),  // The sum of the earlier installments that are still due.
@@ -511,6 +514,7 @@ pub fn correct(case: Case) -> Outcome fails Problem {
     reviews,
     unpaid_years,
     years_without_formula: case.years_without_formula(),
+    poolings: records.history.poolings(),
     municipalities,
     totals,
     earlier: ledger.sum_of(still_due),

@@ -291,6 +291,29 @@ pub fn History.municipalities_in(self, year: Int) -> Set<Text> {
   roster
 }
 
+// A merger that divides its survivors' own amounts along with those of the others that it
+// dissolves.
+pub data Pooling {
+  year: Int,
+  survivors: List<Text>,  // Those that are both dissolved and successors, in order of name.
+}
+
+// Returns them in order of year and then name.
+pub fn History.poolings(self) -> List<Pooling> {
+  var poolings = List<Pooling>()
+  for merger in @mergers {
+    // With one of either, listing a survivor as dissolved changes nothing, or can't be avoided.
+    if merger.dissolved.size == 1 or merger.successors.size == 1 { continue }
+
+    survivors = merger.dissolved.filter(name => merger.successors.has(name)).map(name => Text(name))
+    if not survivors.is_empty() {
+      poolings.push(Pooling { year: merger.year, survivors: survivors.sorted() })
+    }
+  }
+
+  poolings.sorted_by(pooling => (pooling.year, pooling.survivors[0][..]))
+}
+
 // Checks that the mergers lead to just the names that officials list for the current year.
 pub fn History.check_leads_to(self, listed: [Name], year: Int) fails Problem {
   spec is_roster = every name: Text {

@@ -41,6 +41,15 @@ test "a municipality can be divided in the year that one of its heirs merges" {
   expect passed([merger(2010, ["A", "B", "C"], [("BC", 1), ("D", 1)])]) == [("BC", -39), ("D", -39)]
 }
 
+test "two mergers of one year that pool their survivors are told apart, in order of name" {
+  mergers = [
+    merger(2010, ["C", "D"], [("D", 1), ("E", 1)]),
+    merger(2010, ["B", "A"], [("B", 1), ("A", 1), ("E", 1)]),
+  ]
+  expect History.new(["A", "B", "C", "D"], mergers).poolings()
+    == [Pooling { year: 2010, survivors: ["A", "B"] }, Pooling { year: 2010, survivors: ["D"] }]
+}
+
 test "a chain is followed in order of year, however it's listed" {
   chain = [merger(2020, ["AB"], [("C", 1)]), merger(2010, ["A", "B"], [("AB", 1)])]
   expect passed(chain) == [("C", -78)]

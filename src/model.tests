@@ -66,7 +66,9 @@ pub fn poolings(case: Case) -> List<(Int, List<Text>)> {
   for merger in case.mergers {
     if merger.dissolved.size == 1 or merger.successors.size == 1 { continue }
     both = Set.of(merger.dissolved).intersection(Set.of(merger.successors.keys()))
-    if not both.is_empty() { found.push((merger.year, both.keys().map(name => Text(name)).sorted())) }
+    if not both.is_empty() {
+      found.push((merger.year, both.keys().map(name => Text(name)).sorted()))
+    }
   }
 
   found.sorted()

@@ -156,8 +156,8 @@ fn mismatches(outcome: Outcome) -> List<Text> {
     )
 }
 
-// Returns a line for each year that has an unexplained amount, and one for all the years that no
-// formula covers.
+// Returns a line for each year that has an unexplained amount, one for all the years that no
+// formula covers, and one for each merger that pools its survivors' amounts.
 pub fn warnings(outcome: Outcome) -> List<Text> {
   var lines = mismatches(outcome)
   if not outcome.years_without_formula.is_empty() {
@@ -165,6 +165,13 @@ pub fn warnings(outcome: Outcome) -> List<Text> {
       "these years weren't rerun because no formula covers them, though the earliest formula's "
         + "window would have included a corrected tax year: "
         + year_list(outcome.years_without_formula)
+    )
+  }
+
+  for pooling in outcome.poolings {
+    lines.push(
+      "the merger of {pooling.year} lists these successors as dissolved, so their own amounts are "
+        + "pooled too: {pooling.survivors.join(", ")}"
     )
   }
 
