@@ -252,6 +252,13 @@ fn Case.years_without_formula(self) -> List<Int> {
 // Returns the most by which what was paid for a year differs from the formula on the figures that
 // it should go by.
 fn Case.unexplained(self, year: Year, in_force: Formula, paid: Ledger, records: Checked) -> Int {
+  proved require @is_source_of(records)
+  claim if succeeds {
+    @is_unexplained(result, paid, in_force, year, records)
+  } else {
+    lacks_figures(in_force, year, records)
+  }
+
   basis = records.stages[settlement.count_reflected(year, @settlements)]
   explained = in_force.equalize(basis.tax_bases(in_force.window(year), year, records.history))
   prove is_result(explained, in_force, year, basis, records.history)
@@ -261,8 +268,30 @@ fn Case.unexplained(self, year: Year, in_force: Formula, paid: Ledger, records: 
 // Checks each paid year that a settlement reopened or listed as not paid yet, unless it's been
 // rerun.
 fn Case.year_checks(self, reviews: [Review], records: Checked) -> List<YearCheck> {
+  proved require @is_source_of(records)
+  proved require every past in @transfers {
+    past.year <= @current_year and records.paid.get(past.year) is some(paid) and past.matches(paid)
+  }
+
+  proved require every year, _ in records.paid { @was_paid(year) }
+  claim @are_checks(result, reviews, records)
+
   var checks = List<YearCheck>()
-  for year in 1..=@current_year {
+  for year in 1..@current_year + 1 {
+    invariant every check in checks {
+      check.year < year
+        and @is_to_be_checked(check.year)
+        and @is_check(check, records)
+        and every review in reviews { review.year != check.year }
+    }
+
+    invariant every earlier in 1..year {
+      not @is_to_be_checked(earlier)
+        or (any review in reviews { review.year == earlier })
+        or (any check in checks { check.year == earlier })
+        or @cannot_check(earlier, records)
+    }
+
     transfers = records.paid.get(year) else continue
     is_rerun = reviews.any(review => review.year == year)
     if is_rerun or not @settlements.any(settled => settled.lists(year)) { continue }
@@ -350,6 +379,14 @@ pub fn correct(case: Case) -> Outcome fails Problem {
   claim if succeeds {
     any records: Checked {
       case.is_source_of(records) and case.are_reruns(result.reviews, records)
+    }
+  }
+
+  // No unexplained amount is left out of the outcome, in a year that a settlement reopened or
+  // listed as not paid yet.
+  claim if succeeds {
+    any records: Checked {
+      case.is_source_of(records) and case.are_checks(result.year_checks, result.reviews, records)
     }
   }
 

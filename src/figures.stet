@@ -256,11 +256,30 @@ fn Totals.add_to(self, edit bases: Map<Text, TaxBase>, tax_year: Int, year: Int,
   }
 }
 
+// Whether a tax year from `first` to `last` has no figures, or they leave a municipality of `year`
+// with no residents.
+pub spec fn TaxRecords.fall_short(
+  self,
+  first: Int,
+  last: Int,
+  year: Int,
+  history: History,
+) -> Bool {
+  opaque
+
+  (any tax_year: Int { first <= tax_year <= last and not @years.has(tax_year) })
+    or any bases: Map<Text, TaxBase> {
+      @add_up_to(bases, first, last, year, history)
+        and any name, base in bases { history.has(name, year) and base.population == 0 }
+    }
+}
+
 // Adds up a window's figures for the municipalities of `year`, in order of name. One that's newer
 // than a tax year counts its predecessors' figures.
 pub fn TaxRecords.tax_bases(self, window: Window, year: Int, history: History) -> Map<Text, TaxBase>
     fails Problem {
   require window.last <= year
+  claim if fails { @fall_short(window.first, window.last, year, history) }
   claim if succeeds { @add_up_to(result, window.first, window.last, year, history) }
   claim if succeeds {
     every name: Text { result.has(name) == history.has(name, year) }

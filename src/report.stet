@@ -159,6 +159,13 @@ fn mismatches(outcome: Outcome) -> List<Text> {
 // Returns a line for each year that has an unexplained amount, one for all the years that no
 // formula covers, and one for each merger that pools its survivors' amounts.
 pub fn warnings(outcome: Outcome) -> List<Text> {
+  // No unexplained amount passes in silence, and none is warned of twice.
+  claim result.size
+    == outcome.reviews.count(review => review.unexplained > 0)
+      + outcome.year_checks.count(check => check.unexplained > 0)
+      + min(outcome.years_without_formula.size, 1)
+      + outcome.poolings.size
+
   var lines = mismatches(outcome)
   if not outcome.years_without_formula.is_empty() {
     lines.push(

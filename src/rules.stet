@@ -89,8 +89,28 @@ spec fn is_result(
   }
 }
 
-// Whether a review's rerun is on the corrected figures, and what's unexplained is the most by which
-// what was paid differs from a result on the figures that it went by.
+// Whether an amount is the most by which what was paid for a year differs from a result on the
+// figures that it should go by.
+spec fn Case.is_unexplained(
+  self,
+  amount: Int,
+  paid: Ledger,
+  rules: Formula,
+  year: Int,
+  records: Checked,
+) -> Bool {
+  opaque
+
+  any count, basis in records.stages {
+    are_reflected(count, year, @settlements) and any explained: Ledger {
+      is_result(explained, rules, year, basis, records.history) and any stray: Ledger {
+        stray.is_difference_of(explained, paid) and Measure.largest_difference.gives(amount, stray)
+      }
+    }
+  }
+}
+
+// Whether a review's rerun is on the corrected figures, and it has the year's unexplained amount.
 spec fn Case.is_rerun(self, review: Review, rules: Formula, records: Checked) -> Bool {
   opaque
 
@@ -98,14 +118,7 @@ spec fn Case.is_rerun(self, review: Review, rules: Formula, records: Checked) ->
   window.last == year - rules.lag_years
     and window.first == window.last - rules.window_years + 1
     and is_result(comparison.rerun, rules, year, records.corrected, records.history)
-    and any count, basis in records.stages {
-      are_reflected(count, year, @settlements) and any explained: Ledger {
-        is_result(explained, rules, year, basis, records.history) and any stray: Ledger {
-          stray.is_difference_of(explained, comparison.paid)
-            and Measure.largest_difference.gives(review.unexplained, stray)
-        }
-      }
-    }
+    and @is_unexplained(review.unexplained, comparison.paid, rules, year, records)
 }
 
 spec fn Case.are_reruns(self, reviews: [Review], records: Checked) -> Bool {
@@ -127,6 +140,67 @@ spec fn Case.has_paid(self, review: Review) -> Bool {
           and is_paid(review.comparison.paid, transfers, @settlements, past.year)
       }
     }
+  }
+}
+
+// Whether a year has transfers, and a settlement reopened it or listed it as not paid yet.
+spec fn Case.is_to_be_checked(self, year: Int) -> Bool {
+  @was_paid(year) and any settled in @settlements {
+    settled.unpaid_years.has(year) or any entry in settled.reopened { entry.year == year }
+  }
+}
+
+// Whether a year's window lacks figures, or residents for one of its municipalities.
+spec fn lacks_figures(rules: Formula, year: Int, records: Checked) -> Bool {
+  last = year - rules.lag_years
+  any figures in records.stages {
+    figures.fall_short(last - rules.window_years + 1, last, year, records.history)
+  }
+}
+
+spec fn Case.cannot_check(self, year: Int, records: Checked) -> Bool {
+  opaque
+
+  any rules in @formulas {
+    @is_in_force(rules, year) and lacks_figures(rules, year, records)
+  }
+}
+
+// Whether a check has what's unexplained of the case's transfers and settled differences.
+spec fn Case.is_check(self, check: YearCheck, records: Checked) -> Bool {
+  opaque
+
+  year = check.year
+  any transfers: Ledger {
+    (every past in @transfers { past.year != year or past.matches(transfers) })
+      and any paid: Ledger {
+        is_paid(paid, transfers, @settlements, year) and any rules in @formulas {
+          @is_in_force(rules, year)
+            and @is_unexplained(check.unexplained, paid, rules, year, records)
+        }
+      }
+  }
+}
+
+// Whether each year that has to be checked is either rerun or checked, once, unless it can't be.
+spec fn Case.are_checks(self, checks: [YearCheck], reviews: [Review], records: Checked) -> Bool {
+  opaque
+
+  are_right = every check in checks {
+    @is_to_be_checked(check.year)
+      and @is_check(check, records)
+      and every review in reviews { review.year != check.year }
+  }
+
+  are_in_order = every j in 0..checks.size {
+    every i in 0..j { checks[i].year < checks[j].year }
+  }
+
+  are_right and are_in_order and every year: Int {
+    not @is_to_be_checked(year)
+      or (any review in reviews { review.year == year })
+      or (any check in checks { check.year == year })
+      or @cannot_check(year, records)
   }
 }
 
