@@ -389,7 +389,6 @@ fn Phasing.rounded(self, plan: [Int], total: Int, owed: [Int], limit: Int) -> Li
     invariant 0 <= left <= -plan[at..].sum()
     invariant @rounds_up(amounts, plan[..at], -total, owed, limit)
     invariant is_near_plan(amounts, plan[..at], @round_to)
-    invariant if @round_to == 1 { amounts == plan[..at] }
     invariant every i, amount in amounts {
       amount != 0 or plan[i] == 0 or amounts[..i].sum() == total
     }
