@@ -1,7 +1,7 @@
 #!/usr/bin/env python3
 # Runs the built program on a canton larger than Switzerland, with figures near the limits, and
 # checks the rules on the table that it prints.
-import csv, io, json, os, random, subprocess
+import csv, io, json, os, random, re, subprocess
 
 FIRST, TODAY, TERM = 1970, 2027, 10
 rng = random.Random(1)
@@ -107,6 +107,18 @@ for first, row, plan, new in zip(table, later, new_installments(1), new_installm
         assert all(amount % 1_000_000 == 0 or amount == room for amount, room in payments[:-1])
         rounded += len(payments) > 1
 assert rounded > 10 and unrounded > 10
+
+# With no new corrections, every year is checked. Each has a warning once its transfers are wrong.
+case["corrections"] = []
+for excess in (0, 1000):
+    for past in case["transfers"]:
+        name = min(figures[past["year"] - FIRST]["municipalities"])
+        past.update(canton=-excess, municipalities={name: excess})
+    result = subprocess.run(
+        [os.environ["PROGRAM"]], input=json.dumps(case), check=True, capture_output=True, text=True
+    )
+    warned = re.findall(r"transfers of (\d+), .* CHF (\S+)", result.stderr)
+    assert warned == [(str(year), "1'000") for year in years if excess]
 
 # The first record is pasted again, with many between that corrected something else.
 elsewhere = {**idle["corrections"][0], "municipality": max(original)}
