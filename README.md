@@ -236,6 +236,9 @@ are in src/equalization.stet, and src/rules.stet defines their terms.
 - **Reopening.** A year's new differences are its rerun, less its transfers and settled differences.
   If they reach the case's threshold, everyone's difference is passed on, and if not, nobody's is.
   "Unexplained" is the amount described under "The command" and "Later corrections".
+- **Checks.** Each year that has transfers, and that a settlement reopened or listed as not paid yet,
+  is either rerun or checked, once, and the outcome has its "Unexplained". The only exception is a
+  window that lacks figures or residents.
 - **Successors.** A reopened year's differences follow each merger from then until today, in order of
   year. A merger hands all that the dissolved have to its successors, by their weights to within a
   franc, and changes nobody else's amount. A case is never accepted if two mergers of one year depend
@@ -262,7 +265,9 @@ are in src/equalization.stet, and src/rules.stet defines their terms.
   without it. It changes no credit, and with `round_to` 1 it changes nothing.
 
 **A settlement's differences are taken as given.** If they don't follow from its corrections, they're
-still charged, with a warning.
+still charged, and all that shows it is the warning on "Unexplained". It's proved that
+`report.warnings` has as many lines as there are such amounts and other causes for a warning. What
+the lines say, and that the command prints them, is only tested.
 
 That a record can be added to its case isn't proved, but checked on every call of `record`. It adds
 the record, checks the case's input again, and fails if that's refused.
@@ -273,14 +278,16 @@ the CSV table are compared with a separately written model:
 - that a valid case is accepted, since the claims say nothing of one that's refused
 - that other mistakes in the records are refused, and that each refusal names the right record
 - that the record has the run's decisions, so that with it the same is due and nothing is charged
-  again
+  again, even if it's printed once more with another year, term or rounding
 - who gets a leftover franc in a division or a cut, and who gets a leftover resident, which can shift
   a transfer or a limit per resident
 - that the order of the input doesn't matter
-- that the summary and the table print the outcome's decisions and amounts
+- that the summary and the table print the outcome's decisions and amounts, and that "New" is what
+  the run adds to this year's "Due"
+- that the warnings name the right years and unexplained amounts, and the right mergers and names
 
 Which repeats are refused is tested by examples, and against a plain check of each pair on random
-lists. Reading JSON, the details, the warnings and the exit codes are tested by examples, and the
-built program is run on 3,000 municipalities over 58 years, with and without settlements. Overflow
-isn't proved impossible: it's checked at run time, and would stop the program. One test tries the
-largest amounts, window and term at once.
+lists. Reading JSON, the details, the words of the warnings and the exit codes are tested by
+examples, and the built program is run on 3,000 municipalities over 58 years, with and without
+settlements. Overflow isn't proved impossible: it's checked at run time, and would stop the program.
+One test tries the largest amounts, window and term at once.
