@@ -265,8 +265,7 @@ fn Case.unexplained(self, year: Year, in_force: Formula, paid: Ledger, records: 
   Measure.largest_difference.of(explained.minus(paid))
 }
 
-// Checks each paid year that a settlement reopened or listed as not paid yet, unless it's been
-// rerun.
+// Checks each paid year that isn't rerun, if a settlement reopened it or listed it as not paid yet.
 fn Case.year_checks(self, reviews: [Review], records: Checked) -> List<YearCheck> {
   proved require @is_source_of(records)
   proved require every past in @transfers {

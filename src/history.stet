@@ -291,8 +291,7 @@ pub fn History.municipalities_in(self, year: Int) -> Set<Text> {
   roster
 }
 
-// A merger that divides its survivors' own amounts along with those of the others that it
-// dissolves.
+// A merger that pools its survivors' own amounts with others', and divides them by its weights.
 pub data Pooling {
   year: Int,
   survivors: List<Text>,  // Those that are both dissolved and successors, in order of name.

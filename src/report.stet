@@ -142,7 +142,7 @@ fn mismatch(year: Int, unexplained: Int, has_settlements: Bool) -> Text {
   }
 }
 
-// Those of reruns and of checks go together, in order of year.
+// Returns the warnings on unexplained amounts, from reruns and checks alike, in order of year.
 fn mismatches(outcome: Outcome) -> List<Text> {
   included = ", which is included in that year's differences"
   remedies = "; take out a wrong settlement, or supply the correction again to rerun the year"
