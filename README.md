@@ -37,7 +37,8 @@ differences.
 correction table for a spreadsheet, `--format json` prints everything, and `--format settlement`
 prints the record to keep for [later corrections](#later-corrections). With no file, the case is read
 from standard input. The exit code is 1 for a mistake in the case, 2 for a wrong option or an
-unreadable file, and 3 if output was lost.
+unreadable file, and 3 if output was lost. A warning that can't be written is lost, and doesn't change
+the exit code.
 
 ## A case
 
