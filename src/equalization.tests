@@ -1,4 +1,5 @@
 import ./figures { Figures }
+import ./fixtures { merger_of, record_of, with_record }
 
 // Three towns of ten residents report 1,000, 2,000 and 3,000 francs each year, so A gets 500 and C
 // pays 500. A had 2,200 in 2020. That adds 600 to its average over two years and 200 to the average
@@ -59,11 +60,7 @@ test "below the threshold, nobody pays" {
 }
 
 test "today's municipalities settle for those that are gone" {
-  successors: history.Successors = Map.of_pairs([("B", 3), ("C", 1)])
-  var case = Case {
-    ..three_towns(),
-    mergers: [Merger { year: 2025, dissolved: ["A"], successors }],
-  }
+  var case = Case { ..three_towns(), mergers: [merger_of(2025, ["A"], [("B", 3), ("C", 1)])] }
 
   expect correct(case).municipalities == ["B", "C"]
   expect payments(correct(case)) == [[-100, 100, 0]]
@@ -74,10 +71,9 @@ test "today's municipalities settle for those that are gone" {
 }
 
 test "a limit per resident counts those who joined after the latest figures" {
-  successors: history.Successors = Map.of_pairs([("AB", 1)])
   case = Case {
     ..three_towns(),
-    mergers: [Merger { year: 2025, dissolved: ["A", "B"], successors }],
+    mergers: [merger_of(2025, ["A", "B"], [("AB", 1)])],
     current_municipalities: ["AB", "C"],
     phasing: Phasing { yearly_limit: :per_resident(5), max_years: 5 },
   }
@@ -86,36 +82,31 @@ test "a limit per resident counts those who joined after the latest figures" {
   expect payments(correct(case)) == [[-100, 200, -100], [-100, 0, 100]]
 }
 
-fn renaming(year: Year, gone: Name, heir: Name) -> Merger {
-  Merger { year, dissolved: [gone], successors: Map.of_pairs([(heir, 1)]) }
-}
-
 test "without the list, a late successor has to have existed the year before" {
   var case = three_towns()
   case.transfers.truncate(3)
-  case.mergers = [renaming(2024, "A", "A"), renaming(2025, "B", "A")]
+  case.mergers = [merger_of(2024, ["A"], [("A", 1)]), merger_of(2025, ["B"], [("A", 1)])]
   expect correct(case).municipalities == ["A", "C"]
 
   // A is in the latest figures, but was gone in between.
-  case.mergers = [renaming(2024, "A", "B"), renaming(2025, "C", "A")]
+  case.mergers = [merger_of(2024, ["A"], [("B", 1)]), merger_of(2025, ["C"], [("A", 1)])]
   expect correct(case) fails :successor_unconfirmed("A", 2025)
 
   // X has no row, since it's gone again, but its name still decides who inherits.
-  case.mergers = [renaming(2024, "A", "X"), renaming(2025, "X", "B")]
+  case.mergers = [merger_of(2024, ["A"], [("X", 1)]), merger_of(2025, ["X"], [("B", 1)])]
   expect correct(case) fails :successor_unconfirmed("X", 2024)
 }
 
 test "missing figures aren't reported as a missing list" {
-  var case = Case { ..three_towns(), mergers: [renaming(2021, "B", "X")] }
+  var case = Case { ..three_towns(), mergers: [merger_of(2021, ["B"], [("X", 1)])] }
   case.figures.truncate(2)
   expect correct(case) fails :year_missing(2021, :figures)
 }
 
 test "a successor needs residents in some year of each window that's rerun" {
-  successors: history.Successors = Map.of_pairs([("A", 99), ("X", 1)])
   var case = Case {
     ..three_towns(),
-    mergers: [Merger { year: 2024, dissolved: ["A"], successors }],
+    mergers: [merger_of(2024, ["A"], [("A", 99), ("X", 1)])],
     current_municipalities: ["A", "B", "C", "X"],
   }
 
@@ -153,7 +144,7 @@ test "each year has the window of the formula that applied to it" {
   expect years(correct(Case { ..three_towns(), formulas: [one_year, two_year_average] })) == [2022]
 }
 
-test "a year that was already corrected isn't charged again" {
+test "transfers that already go by the corrected figures are unexplained, but aren't charged" {
   var case = three_towns()
   case.transfers[1].municipalities = Map.of_pairs([("A", 300), ("B", 100), ("C", -400)])
   outcome = correct(case)
@@ -193,12 +184,11 @@ fn largest_case() -> Case {
     ("B", Figures { population: formula.max_residents - 1, revenue: 0 }),
   ])
   paid: Map<ledger.Name, reopening.Transfer> = Map.of_pairs([("A", most), ("B", -most)])
-  successors: history.Successors = Map.of_pairs([("C", most), ("D", most)])
   tax_years = List.filled_by(100, i => 9800 + i)
   Case {
     current_year: 9999,
     municipalities: ["A", "B"],
-    mergers: [Merger { year: 9999, dissolved: ["A"], successors }],
+    mergers: [merger_of(9999, ["A"], [("C", most), ("D", most)])],
     current_municipalities: ["B", "C", "D"],
     formulas: [
       Formula {
@@ -228,8 +218,6 @@ test "the largest amounts, weights, window and term are exact together" {
   expect payments(outcome)[1..] == List.filled(99, [0, -owed / 200, -owed / 200, owed / 100])
 }
 
-fn record_of(case: Case) -> Settlement { case.record(correct(case)) }
-
 test "the record lists the corrections by year and then name" {
   in_order = [(2019, "C"), (2020, "A"), (2020, "B")].map(((year, municipality)) => Correction {
     municipality,
@@ -252,22 +240,17 @@ test "the record has a reopened year with no differences, but not one that stays
   expect record_of(case).installments.is_empty()
 }
 
-// Adds the case's record to it, and gives it a new correction of A's revenue in 2020.
-fn corrected_again(case: Case, revenue: figures.Revenue) -> Case {
-  Case {
-    ..case,
-    settlements: case.settlements + [record_of(case)],
-    corrections: [Correction { municipality: "A", year: 2020, revenue }],
-  }
+fn revenue_of_a(revenue: figures.Revenue) -> Correction {
+  Correction { municipality: "A", year: 2020, revenue }
 }
 
 fn unexplained(case: Case) -> List<Int> { correct(case).reviews.map(review => review.unexplained) }
 
 test "a settled correction isn't charged again, and a later one of the same revenue wins" {
-  same = corrected_again(three_towns(), 2200)
+  same = with_record(three_towns(), next: [revenue_of_a(2200)])
   expect correct(same).reviews.map(review => review.comparison.size) == [0, 0]
 
-  undone = corrected_again(three_towns(), 1000)
+  undone = with_record(three_towns(), next: [revenue_of_a(1000)])
   expect correct(undone).totals == Ledger.empty().minus(correct(three_towns()).totals)
   expect unexplained(undone) == [0, 0]
 }
@@ -277,7 +260,7 @@ test "what was left closed counts toward the threshold again, and isn't unexplai
   half.corrections[0].revenue = 1600
   expect record_of(half).reopened.is_empty()
 
-  whole = corrected_again(half, 2200)
+  whole = with_record(half, next: [revenue_of_a(2200)])
   expect correct(whole).totals == correct(three_towns()).totals
   expect unexplained(whole) == [0, 0]
 }
@@ -285,7 +268,7 @@ test "what was left closed counts toward the threshold again, and isn't unexplai
 test "a year that was paid after a settlement goes by that settlement's figures" {
   var first = Case { ..three_towns(), current_year: each(2022, 2023) }
   first.transfers.truncate(2)
-  var later = Case { ..corrected_again(first, 1000), current_year: 2025 }
+  var later = Case { ..with_record(first, next: [revenue_of_a(1000)]), current_year: 2025 }
   paid: Map<ledger.Name, reopening.Transfer> = Map.of_pairs([("A", 300), ("B", 100), ("C", -400)])
   later.transfers.push(PastTransfers { year: 2023, canton: 0, municipalities: paid })
   expect unexplained(later) == [0, 0]
@@ -297,7 +280,7 @@ test "a year that was paid after a settlement goes by that settlement's figures"
 
 // The three towns' record has reopened 2022 and 2023, and A got a franc too many in every year.
 fn overpaid() -> Case {
-  var case = Case { ..corrected_again(three_towns(), 0), corrections: [] }
+  var case = with_record(three_towns())
   for edit past in case.transfers {
     past.municipalities["A"] += 1
     past.canton -= 1
@@ -325,15 +308,13 @@ test "a check passes over a year without transfers, figures or residents" {
   lacking.figures.retain(each => each.year != 2019)
   expect checks(lacking) == [(2023, 1)]
 
-  successors: history.Successors = Map.of_pairs([("A", 9999), ("X", 1)])
-  deserted.mergers = [Merger { year: 2023, dissolved: ["A"], successors }]
+  deserted.mergers = [merger_of(2023, ["A"], [("A", 9999), ("X", 1)])]
   deserted.current_municipalities = ["A", "B", "C", "X"]
   expect checks(deserted) == [(2022, 1)]
 }
 
 test "only the new corrections decide which years are rerun" {
-  var case = corrected_again(three_towns(), 0)
-  case.corrections = []
+  var case = with_record(three_towns())
   expect years(correct(case)) == []
 
   case.settlements = []
@@ -341,14 +322,13 @@ test "only the new corrections decide which years are rerun" {
 }
 
 test "a settlement's corrections are checked as new ones are" {
-  var case = corrected_again(three_towns(), 0)
+  var case = with_record(three_towns(), next: [revenue_of_a(0)])
   case.settlements[0].corrections.push(case.corrections[0])
   expect correct(case) fails :in_settlement(2025, :wrong_corrections(:corrected_twice("A", 2020)))
 }
 
 test "a case with no corrections at all still needs figures" {
-  var case = corrected_again(three_towns(), 0)
-  case.corrections = []
+  var case = with_record(three_towns())
   case.settlements[0].corrections = []
   case.figures = []
   expect correct(case) fails :year_missing(2025, :figures)
@@ -356,7 +336,7 @@ test "a case with no corrections at all still needs figures" {
 
 test "a record is accepted with more than any transfer, and installments after the year 9999" {
   case = largest_case()
-  record = json.decode_strict<Settlement>(json.encode(record_of(case)))
+  record = record_of(case)
   expect record.reopened[0].municipalities["B"] > formula.max_francs
   expect record.installments[99].year == 10_098
   expect correct(Case { ..case, settlements: [record] }).schedule == correct(case).schedule

@@ -1,4 +1,4 @@
-import ./history { Merger }
+import ./fixtures { merger_of }
 
 // Takes each municipality's name, population and revenue.
 fn tax_year(year: Year, rows: [(Name, Population, Revenue)]) -> TaxYear {
@@ -9,8 +9,7 @@ fn tax_year(year: Year, rows: [(Name, Population, Revenue)]) -> TaxYear {
 
 // In 2021, B is divided between A and the new C.
 fn division() -> History {
-  successors: history.Successors = Map.of_pairs([("A", 1), ("C", 3)])
-  History.new(["B", "A"], [Merger { year: 2021, dissolved: ["B"], successors }])
+  History.new(["B", "A"], [merger_of(2021, ["B"], [("A", 1), ("C", 3)])])
 }
 
 fn two_years() -> TaxRecords {

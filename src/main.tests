@@ -1,21 +1,17 @@
 // These tests run the real main on a simulated machine.
 import server/scenarios { CommandResult, run_command }
 import ./figures { Correction }
-import ./history { Merger }
+import ./fixtures { example_case, example_text, merger_of, record_of, with_record }
 import ./phasing { Phasing }
 import ./settlement { Settlement }
 import ./reopening
 
-const example_bytes: [u8] = embed "../examples/canton.json"
-
-fn example() -> Text { example_bytes.utf8_lossy() }
-
 fn with_tool(scene: fn()) {
-  scenarios.run(main, autostart: false, files: [("case.json", example())], scene)
+  scenarios.run(main, autostart: false, files: [("case.json", example_text())], scene)
 }
 
 fn run_edited(before: Str, after: Str) -> CommandResult {
-  run_command("", input: example().replace(before, after))
+  run_command("", input: example_text().replace(before, after))
 }
 
 fn refusal(message: Str) -> CommandResult {
@@ -23,11 +19,11 @@ fn refusal(message: Str) -> CommandResult {
 }
 
 test "each format is printed, from a file or from standard input" with scenarios {
-  outcome = equalization.correct(json.decode<Case>(example()))
+  outcome = equalization.correct(example_case())
   summary = report.summary(outcome)
   with_tool(() => {
     expect run_command("case.json") == CommandResult { stdout: summary }
-    expect run_command("", input: example()) == CommandResult { stdout: summary }
+    expect run_command("", input: example_text()) == CommandResult { stdout: summary }
     expect run_command("case.json -f details").stdout == summary + report.details(outcome)
     expect run_command("case.json --format csv").stdout == report.spreadsheet(outcome)
     expect json.decode<Outcome>(run_command("case.json -f json").stdout) == outcome
@@ -75,17 +71,17 @@ test "a new successor after the latest figures needs today's municipalities" wit
 test "the mergers have to lead to just the municipalities that are listed" with scenarios {
   today = ["Seedorf", "Aarwil", "Ried", "Goldküste"]
   with_tool(() => {
-    expect run_listing(today, example()) == run_command("case.json")
-    expect run_listing(today, example().replace(`"Aarwil": 2,`, `"Oberried": 2,`)) == refusal(
+    expect run_listing(today, example_text()) == run_command("case.json")
+    expect run_listing(today, example_text().replace(`"Aarwil": 2,`, `"Oberried": 2,`)) == refusal(
       "by the mergers, Oberried exists in 2027, but current_municipalities leaves it out"
     )
-    expect run_listing(today, example().replace(",\n    {tobel_divided}", ""))
+    expect run_listing(today, example_text().replace(",\n    {tobel_divided}", ""))
       == refusal("by the mergers, Tobel exists in 2027, but current_municipalities leaves it out")
-    expect run_listing([], example())
+    expect run_listing([], example_text())
       == refusal("by the mergers, Aarwil exists in 2027, but current_municipalities leaves it out")
-    expect run_listing(today + ["Tobel"], example())
+    expect run_listing(today + ["Tobel"], example_text())
       == refusal("current_municipalities has Tobel, but by the mergers it doesn't exist in 2027")
-    expect run_listing(today + ["Ried"], example())
+    expect run_listing(today + ["Ried"], example_text())
       == refusal("Ried is listed twice in current_municipalities")
   })
 }
@@ -93,7 +89,7 @@ test "the mergers have to lead to just the municipalities that are listed" with 
 test "a name from long ago may come back if it's listed" with scenarios {
   ried_divided =
     `{"year": 2027, "dissolved": ["Ried"], "successors": {"Oberried": 2, "Hinterried": 1}}`
-  case = example().replace(tobel_divided, "{tobel_divided}, {ried_divided}")
+  case = example_text().replace(tobel_divided, "{tobel_divided}, {ried_divided}")
   with_tool(() => {
     result = run_listing(["Seedorf", "Oberried", "Aarwil", "Hinterried", "Goldküste"], case)
     expect result.exit_code == 0 and result.stderr == ""
@@ -118,7 +114,7 @@ test "a new successor after the current year needs no list" with scenarios {
 }
 
 test "every format warns of a merger that pools its survivors' own amounts" with scenarios {
-  input = example().replace(`["Tobel"]`, `["Tobel", "Aarwil", "Seedorf"]`)
+  input = example_text().replace(`["Tobel"]`, `["Tobel", "Aarwil", "Seedorf"]`)
   stderr = "equalize: warning: the merger of 2027 lists these successors as dissolved, so their "
     + "own amounts are pooled too: Aarwil, Seedorf\n"
   with_tool(() => {
@@ -152,7 +148,7 @@ fn passed_over(years: Str) -> Text {
 }
 
 test "with only the newest law, every format warns of the years before it" with scenarios {
-  var case = json.decode<Case>(example())
+  var case = example_case()
   case.formulas[0].from_year = 2026
   case.transfers.retain(past => past.year == 2026)
   input = json.encode(case)
@@ -194,7 +190,7 @@ test "the years before the first formula are warned of, and the others are rerun
 }
 
 test "the JSON has the years without a formula, even if there are none" with scenarios {
-  early = example().replace(`2021, "revenue": 1742000`, `2019, "revenue": 1671200`)
+  early = example_text().replace(`2021, "revenue": 1742000`, `2019, "revenue": 1671200`)
   with_tool(() => {
     expect run_command("-f json", input: early).stdout
       .words()
@@ -224,7 +220,7 @@ test "a file that can't be read, or a wrong option, exits with 2" with scenarios
 
 test "a mistyped number gives a table or a refusal, and never a crash" (position: u16, typed: u8)
     with scenarios {
-  var input = copy example_bytes
+  var input = example_text().into_bytes()
   digits = List.filled_by(input.size, at => at).filter(at => input[at].is_digit())
   input[digits[Int(position) % digits.size]] = "0123456789-.e "[Int(typed) % 14]
   with_tool(() => {
@@ -245,7 +241,7 @@ test "the record has what the run decided" with scenarios {
 // Returns the example a year later, with its record and no new corrections.
 fn next_year() -> Case {
   Case {
-    ..json.decode<Case>(example()),
+    ..example_case(),
     current_year: 2028,
     settlements: [json.decode_strict<Settlement>(first_record)],
     corrections: [],
@@ -311,8 +307,7 @@ test "a later correction starts from what was settled, and is phased around it" 
 
 test "with no new corrections, the table has what's still due after mergers" with scenarios {
   var case = next_year()
-  successors: history.Successors = Map.of_pairs([("Aarwil", 2), ("Seedorf", 1)])
-  case.mergers.push(Merger { year: 2028, dissolved: ["Ried"], successors })
+  case.mergers.push(merger_of(2028, ["Ried"], [("Aarwil", 2), ("Seedorf", 1)]))
   with_tool(() => {
     expect run_case(case) == CommandResult {
       stdout: """
@@ -361,7 +356,7 @@ test "a credit cancels the last installments first" with scenarios {
 }
 
 test "two small corrections reopen a year together, and nothing is unexplained" with scenarios {
-  var case = json.decode<Case>(example())
+  var case = example_case()
   case.corrections = [Correction { ..hinterried_corrected, revenue: 525_100 }]
   case.settlements = [
     Settlement {
@@ -432,22 +427,11 @@ test "a settlement that's cut short or pasted twice is refused" with scenarios {
   })
 }
 
-// Runs the example with each correction in turn, and keeps each run's record.
-fn after_runs(corrections: [Correction]) -> Case {
-  var case = Case { ..json.decode<Case>(example()), corrections: [] }
-  for correction in corrections {
-    run = Case { ..case, corrections: [correction] }
-    case.settlements.push(run.record(equalization.correct(run)))
-  }
-
-  case
-}
-
 const oberried_corrected = Correction { municipality: "Oberried", year: 2021, revenue: 1_742_000 }
 
 test "a record that's pasted again after another is refused" with scenarios {
   tobel_corrected = Correction { municipality: "Tobel", year: 2020, revenue: 973_600 }
-  var case = after_runs([oberried_corrected, tobel_corrected])
+  var case = with_record(with_record(example_case(), next: [tobel_corrected]))
   case.settlements.push(case.settlements[0])
   with_tool(() => {
     expect run_case(case) == refusal(
@@ -458,12 +442,12 @@ test "a record that's pasted again after another is refused" with scenarios {
 }
 
 test "a second version of a record is refused, rounded or from a later year" with scenarios {
-  var reprinted = json.decode<Case>(example())
+  var reprinted = example_case()
   (year, round_to) = each((2027, 1000), (2028, 1))
   reprinted.current_year = year
   reprinted.phasing.round_to = round_to
   var case = Case { ..next_year(), current_year: year }
-  case.settlements.push(reprinted.record(equalization.correct(reprinted)))
+  case.settlements.push(record_of(reprinted))
   with_tool(() => {
     expect run_case(case) == refusal("the settlement of {year} repeats the one before it")
   })
@@ -471,9 +455,8 @@ test "a second version of a record is refused, rounded or from a later year" wit
 
 test "a repeat is refused after a settlement that only restated its revenue" with scenarios {
   seedorf_corrected = Correction { municipality: "Seedorf", year: 2024, revenue: 30_607_801 }
-  var case = after_runs([oberried_corrected])
-  restating = Case { ..case, corrections: [oberried_corrected, seedorf_corrected] }
-  case.settlements.push(restating.record(equalization.correct(restating)))
+  restating = with_record(example_case(), next: [oberried_corrected, seedorf_corrected])
+  var case = with_record(restating)
   case.settlements.push(case.settlements[0])
   with_tool(() => {
     expect run_case(case) == refusal(
@@ -485,7 +468,8 @@ test "a repeat is refused after a settlement that only restated its revenue" wit
 
 test "a correction can be undone and then made again" with scenarios {
   undone = Correction { ..oberried_corrected, revenue: 1_202_000 }
-  case = after_runs([oberried_corrected, undone, oberried_corrected])
+  undoing = with_record(example_case(), next: [undone])
+  case = with_record(with_record(undoing, next: [oberried_corrected]))
   expect case.settlements[2] == case.settlements[0]
   with_tool(() => {
     expect run_case(case) == CommandResult {
@@ -506,9 +490,9 @@ test "a correction can be undone and then made again" with scenarios {
 }
 
 test "a record that would be refused as a repeat isn't printed" with scenarios {
-  var case = json.decode<Case>(example())
+  var case = example_case()
   case.phasing.max_years = 1
-  case.settlements = [case.record(equalization.correct(case))]
+  case.settlements = [record_of(case)]
 
   // With these transfers, the same differences come out again.
   for i, entry in case.settlements[0].reopened {
@@ -528,7 +512,7 @@ test "a record that would be refused as a repeat isn't printed" with scenarios {
 test "a second run in a year shows what's new beside what's due" with scenarios {
   corrections = [Correction { municipality: "Ried", year: 2024, revenue: 1_895_100 }]
   with_tool(() => {
-    expect run_case(Case { ..after_runs([oberried_corrected]), corrections }) == CommandResult {
+    expect run_case(with_record(example_case(), next: corrections)) == CommandResult {
       stdout: """
         Threshold: CHF 10'000
         Year  Tax years  Largest difference  Unexplained  Decision
@@ -561,8 +545,9 @@ const aarwil_corrected = Correction { municipality: "Aarwil", year: 2021, revenu
 fn side_by_side() -> Case {
   left_closed = Correction { ..oberried_corrected, revenue: 1_237_000 }
   tobel_corrected = Correction { municipality: "Tobel", year: 2021, revenue: 1_001_100 }
-  var case = after_runs([left_closed, tobel_corrected])
-  case.settlements.push(after_runs([left_closed, aarwil_corrected]).settlements[1])
+  start = Case { ..example_case(), corrections: [left_closed] }
+  var case = with_record(with_record(start, next: [tobel_corrected]))
+  case.settlements.push(record_of(with_record(start, next: [aarwil_corrected])))
   case
 }
 
@@ -611,9 +596,7 @@ test "either remedy ends the warnings, though a rerun has to reach the threshold
   with_tool(() => {
     expect run_case(taken_out).stderr == ""
     for start in [taken_out, rerun] {
-      run = Case { ..start, corrections: [aarwil_corrected] }
-      settlements = run.settlements + [run.record(equalization.correct(run))]
-      case = Case { ..start, settlements }
+      case = with_record(Case { ..start, corrections: [aarwil_corrected] })
       expect run_case(case).stderr == ""
       expect equalization.correct(case).earlier.amount("Ried") == -18_144
     }
@@ -622,11 +605,10 @@ test "either remedy ends the warnings, though a rerun has to reach the threshold
 
 // In 2026, before that year's transfers, Ried's revenue is corrected. They go by the old one.
 fn paid_on_old_figures() -> Case {
-  var run = Case { ..json.decode<Case>(example()), current_year: 2026 }
+  var run = Case { ..example_case(), current_year: 2026 }
   run.corrections = [Correction { municipality: "Ried", year: 2024, revenue: 2_795_100 }]
   run.transfers.truncate(3)
-  record = run.record(equalization.correct(run))
-  Case { ..json.decode<Case>(example()), settlements: [record], corrections: [] }
+  Case { ..example_case(), settlements: [record_of(run)], corrections: [] }
 }
 
 test "a year that was listed as not paid yet is checked once it's paid" with scenarios {
@@ -640,7 +622,7 @@ test "a year that was listed as not paid yet is checked once it's paid" with sce
 
 // Returns the example with a `round_to`, which is written as given.
 fn with_round_to(value: Str, limit: Str = `"per_resident": 150`) -> Text {
-  example()
+  example_text()
     .replace(`"max_years": 5`, `"max_years": 5, "round_to": ` + value)
     .replace(`"per_resident": 150`, limit)
 }

@@ -1,9 +1,9 @@
 // Compares the library with the model, on made-up cantons with a busy history of mergers.
 import csv
-import json
 import random { Rng }
 import ./equalization { Case, Outcome, Review, correct }
 import ./figures { Correction, Figures, TaxYear }
+import ./fixtures { merger_of, record_of, with_record }
 import ./formula { Formula, Percent }
 import ./history { Merger }
 import ./ledger { Ledger, Name }
@@ -12,7 +12,6 @@ import ./phasing { Phasing }
 import ./problem { Problem }
 import ./reopening { PastTransfers, Threshold }
 import ./report
-import ./settlement { Settlement }
 
 const names: List<Name> = ["A", "B", "C", "D", "E", "F", "G"]
 
@@ -170,12 +169,6 @@ fn pay(edit case: Case) {
   }
 
   case.transfers.push(PastTransfers { year: case.current_year, canton: book[""], municipalities })
-}
-
-// Adds a run's record to its case, as printed.
-fn with_record(case: Case) -> Case {
-  record = json.decode_strict<Settlement>(json.encode(case.record(correct(case))))
-  Case { ..case, settlements: case.settlements + [record], corrections: [] }
 }
 
 // Returns a case that has lived through the years from 2009, with runs before and after each year's
@@ -410,7 +403,7 @@ test "if the oldest formula is given as starting later, no year drops out in sil
   expect accounted_for[0] == accounted_for[1]
 }
 
-test "once the reopened years are on record, nobody is charged again" (seed: u64) {
+test "if the transfers are replaced by their reruns, nobody is charged" (seed: u64) {
   var case = random_case(seed)
   for review in correct(case).reviews.filter(each => each.comparison.is_reopened) {
     edit past =
@@ -452,7 +445,7 @@ test "a run is charged once, however and whenever its record is printed again" (
   }
 
   once = Case { ..reprinted, settlements, corrections: [] }
-  twice = Case { ..once, settlements: settlements + [reprinted.record(correct(reprinted))] }
+  twice = Case { ..once, settlements: settlements + [record_of(reprinted)] }
   if problem_of(twice) is some(problem) {
     expect problem is :in_settlement(year, :repeated | :repeats_earlier)
       and year == once.current_year
@@ -600,10 +593,6 @@ type Mistake =
   | unknown_in_list
   | list_not_given
 
-fn merger_of(year: Int, gone: Name, heir: Name) -> Merger {
-  Merger { year, dissolved: [gone], successors: Map.of_pairs([(heir, 1)]) }
-}
-
 // Makes a mistake somewhere in a case, and returns the problem that should be reported. Returns
 // none if the case has no place for it. The names X and Y never exist.
 fn make_mistake(edit rng: Rng, edit case: Case, mistake: Mistake) -> Problem? {
@@ -625,16 +614,22 @@ fn make_mistake(edit rng: Rng, edit case: Case, mistake: Mistake) -> Problem? {
       Problem.listed_twice("B")
     }
     :unknown_dissolved => {
-      case.mergers.push(merger_of(year, "X", "Y"))
+      case.mergers.push(merger_of(year, ["X"], [("Y", 1)]))
       Problem.does_not_exist("X", year, :mergers)
     }
     :dissolved_twice => {
-      case.mergers.append([merger_of(year, name, "X"), merger_of(year, name, "Y")])
+      case.mergers.append([
+        merger_of(year, [name], [("X", 1)]),
+        merger_of(year, [name], [("Y", 1)]),
+      ])
       Problem.dissolved_twice(name, year)
     }
     :dependent_mergers => {
       other = try existing.first_where(each => each != name)
-      case.mergers.append([merger_of(year, name, "X"), merger_of(year, other, name)])
+      case.mergers.append([
+        merger_of(year, [name], [("X", 1)]),
+        merger_of(year, [other], [(name, 1)]),
+      ])
       Problem.merger_order_unclear(name, year)
     }
     :repeated_figures => {

@@ -1,11 +1,7 @@
 // The example's transfers and differences were worked out separately, with exact fractions.
-import json
-import ./equalization { Case, correct }
+import ./equalization { correct }
 import ./figures
-
-const example: [u8] = embed "../examples/canton.json"
-
-fn example_case() -> Case { json.decode_strict<Case>(example) }
+import ./fixtures { example_case, record_of }
 
 test "the summary has each decision and the correction table" {
   expect summary(correct(example_case())) == """
@@ -99,7 +95,7 @@ test "a single franc is warned of, even in a year that stays closed" {
 
 test "a reopened year brings the column of new installments, even if there are none" {
   var case = example_case()
-  case.settlements = [case.record(correct(case))]
+  case.settlements = [record_of(case)]
   case.current_year = 2030
   expect csv.rows(spreadsheet(correct(case)), ',')[0] == ["Municipality", "Total", "Earlier"]
 

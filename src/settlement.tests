@@ -1,13 +1,10 @@
-import ./history { Merger }
+import ./fixtures { merger_of }
 
 // B is divided between A and the new C in 2022, and A becomes D in 2024.
 fn mergers() -> History {
   History.new(
     ["A", "B"],
-    [
-      Merger { year: 2022, dissolved: ["B"], successors: Map.of_pairs([("A", 1), ("C", 2)]) },
-      Merger { year: 2024, dissolved: ["A"], successors: Map.of_pairs([("D", 1)]) },
-    ],
+    [merger_of(2022, ["B"], [("A", 1), ("C", 2)]), merger_of(2024, ["A"], [("D", 1)])],
   )
 }
 
