@@ -14,6 +14,32 @@ pub fn example_text() -> Text { example_bytes.utf8_lossy() }
 
 pub fn example_case() -> Case { json.decode_strict<Case>(example_text()) }
 
+// The record that the example prints.
+pub const example_record: [u8] = embed "../examples/settlement.json"
+
+// Returns the example a year later, with its record and no new corrections.
+pub fn next_year() -> Case {
+  Case {
+    ..example_case(),
+    current_year: 2028,
+    settlements: [json.decode_strict<Settlement>(example_record)],
+    corrections: [],
+  }
+}
+
+// The example's own correction, and another that's often made after it.
+pub const oberried_corrected = Correction {
+  municipality: "Oberried",
+  year: 2021,
+  revenue: 1_742_000,
+}
+
+pub const hinterried_corrected = Correction {
+  municipality: "Hinterried",
+  year: 2022,
+  revenue: 700_100,
+}
+
 pub fn merger_of(year: Year, dissolved: List<Name>, successors: List<(Name, Weight)>) -> Merger {
   Merger { year, dissolved, successors: Map.of_pairs(successors) }
 }
