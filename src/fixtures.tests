@@ -40,6 +40,9 @@ pub const hinterried_corrected = Correction {
   revenue: 700_100,
 }
 
+// A case in which a division leaves West with no residents.
+pub const dorf_divided: [u8] = embed "../test/dorf.json"
+
 pub fn merger_of(year: Year, dissolved: List<Name>, successors: List<(Name, Weight)>) -> Merger {
   Merger { year, dissolved, successors: Map.of_pairs(successors) }
 }

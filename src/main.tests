@@ -35,6 +35,30 @@ test "each format is printed, from a file or from standard input" with scenarios
   })
 }
 
+test "a year that just reaches the threshold is reopened, beside one that doesn't" with scenarios {
+  with_tool(() => {
+    expect run_edited(`"largest_difference", "francs": 10000`, `"total_moved", "francs": 136454`)
+      == CommandResult {
+        stdout: """
+          Threshold: CHF 136'454
+          Year  Tax years  Total moved  Unexplained  Decision
+          2023  2019-2021      138'913            0  reopened
+          2024  2020-2022      136'451            0  stays closed
+          2025  2021-2023      136'454            0  reopened
+
+          Corrections in francs. A positive amount is received, and a negative one is paid.
+          Municipality  For 2023  For 2025     Total  Due 2027  Due 2028
+          Aarwil          35'780    35'783    71'563    71'563         0
+          Goldküste        9'607     9'605    19'212    19'212         0
+          Ried          -136'448  -136'454  -272'902  -136'451  -136'451
+          Seedorf          1'193     1'193     2'386     2'386         0
+          (canton)        89'868    89'873   179'741    43'290   136'451
+
+          """,
+      }
+  })
+}
+
 test "a mistake in the case is named, and no table is printed" with scenarios {
   with_tool(() => {
     expect run_edited("canton_share", "canton_shar") == refusal(

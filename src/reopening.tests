@@ -45,3 +45,11 @@ test "past transfers that can't be right are refused" {
     :transfers,
   )
 }
+
+test "of an unknown name and too large a sum, the one that comes first is reported" {
+  at_limit: List<(Name, Transfer)> = [("A", max_francs), ("B", -max_francs)]
+  (known_first, unknown_first) =
+    (at_limit + [("C", 1), ("X", -1)], at_limit + [("X", 1), ("C", -1)])
+  expect checked([past(0, known_first)]) fails :too_large(2020, :transfers)
+  expect checked([past(0, unknown_first)]) fails :does_not_exist("X", 2020, :transfers)
+}

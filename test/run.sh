@@ -41,4 +41,11 @@ if [ -c /dev/full ]; then
   "$PROGRAM" case.json > /dev/full 2> err || code=$?
   test "$code" = 3
   grep -q 'the output is incomplete' err
+
+  # A warning that couldn't be written doesn't change the exit code.
+  sed 's/"A": 100, "B": -100/"A": 101, "B": -101/' case.json > overpaid.json
+  "$PROGRAM" overpaid.json > expected 2> err
+  grep -q 'warning: the transfers of 2026' err
+  "$PROGRAM" overpaid.json > out 2> /dev/full
+  diff expected out
 fi

@@ -1,9 +1,13 @@
 // The warnings on years that a settlement reopened or listed as not paid yet.
+import json
 import server/scenarios { CommandResult }
 import ../equalization { Case, correct }
 import ../figures { Correction }
-import ../fixtures { example_case, oberried_corrected, record_of, with_record }
+import ../fixtures {
+  dorf_divided, example_case, next_year, oberried_corrected, record_of, with_record,
+}
 import ../main { formats, run_case, with_tool }
+import ../settlement { Settlement }
 
 fn mismatch(year: Int, francs: Str, ending: Str) -> Text {
   "equalize: warning: the transfers of {year}, with any settled differences, differ by up to "
@@ -89,6 +93,50 @@ test "a year that was listed as not paid yet is checked once it's paid" with sce
     expect run_case(paid_on_old_figures()) == CommandResult {
       stdout: "There are no new corrections.\n\nNo year is reopened, so nothing is due.\n",
       stderr: mismatch(2026, "252'695", remedies),
+    }
+  })
+}
+
+test "a year that lacks figures gets no warning, and the others still do" with scenarios {
+  var case = next_year()
+  case.figures.retain(each => each.year != 2019)
+  for i, excess in [700, 1500] {
+    case.transfers[i].municipalities["Tobel"] += excess
+    case.transfers[i].canton -= excess
+  }
+
+  with_tool(() => {
+    expect run_case(case) == CommandResult {
+      stdout: """
+        There are no new corrections.
+
+        Corrections in francs. A positive amount is received, and a negative one is paid.
+        Municipality  Total   Earlier  Due 2028  Due 2029
+        Aarwil            0         0         0         0
+        Goldküste         0         0         0         0
+        Ried              0  -272'902  -136'451  -136'451
+        Seedorf           0         0         0         0
+        (canton)          0   272'902   136'451   136'451
+
+        """,
+      stderr: mismatch(2024, "1'500", remedies),
+    }
+  })
+}
+
+test "a year in which a municipality has no residents gets no warning" with scenarios {
+  case = json.decode_strict<Case>(dorf_divided)
+  record = Settlement {
+    year: 2026,
+    corrections: case.corrections,
+    reopened: [],
+    unpaid_years: [2026],
+    installments: [],
+  }
+
+  with_tool(() => {
+    expect run_case(Case { ..case, settlements: [record], corrections: [] }) == CommandResult {
+      stdout: "There are no new corrections.\n\nNo year is reopened, so nothing is due.\n",
     }
   })
 }

@@ -1,7 +1,7 @@
 // Mergers, and the list of today's municipalities.
 import json
 import server/scenarios { CommandResult, run_command }
-import ../fixtures { example_text }
+import ../fixtures { dorf_divided, example_text }
 import ../main { formats, refusal, run_edited, with_tool }
 
 const tobel_divided =
@@ -67,6 +67,13 @@ test "a new successor after the current year needs no list" with scenarios {
   })
 }
 
+test "transfers have to use the names of their own year" with scenarios {
+  with_tool(() => {
+    expect run_edited(`"Ried": 1252864, "Tobel": 509381`, `"Tobel": 509381, "Oberried": 1252864`)
+      == refusal("the transfers of 2024 name Oberried, which didn't exist then")
+  })
+}
+
 test "every format warns of a merger that pools its survivors' own amounts" with scenarios {
   input = example_text().replace(`["Tobel"]`, `["Tobel", "Aarwil", "Seedorf"]`)
   stderr = "equalize: warning: the merger of 2027 lists these successors as dissolved, so their "
@@ -87,8 +94,6 @@ test "every format warns of a merger that pools its survivors' own amounts" with
     }
   })
 }
-
-const dorf_divided: [u8] = embed "../../test/dorf.json"
 
 test "a municipality with no residents in a year that's rerun is refused" with scenarios {
   with_tool(() => {

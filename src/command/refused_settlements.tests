@@ -2,7 +2,9 @@
 import server/scenarios { CommandResult }
 import ../equalization { Case }
 import ../figures { Correction }
-import ../fixtures { example_case, next_year, oberried_corrected, record_of, with_record }
+import ../fixtures {
+  example_case, hinterried_corrected, next_year, oberried_corrected, record_of, with_record,
+}
 import ../main { refusal, run_case, with_tool }
 
 test "a settlement that's cut short or pasted twice is refused" with scenarios {
@@ -95,5 +97,35 @@ test "a record that would be refused as a repeat isn't printed" with scenarios {
       "this run's record couldn't be added to the case: the settlement of 2027 repeats the one "
         + "before it"
     )
+  })
+}
+
+test "a settlement whose differences don't balance is refused" with scenarios {
+  var case = next_year()
+  case.settlements[0].reopened[1].canton += 37
+  with_tool(() => {
+    expect run_case(case)
+      == refusal("the settlement of 2027 has differences for 2024 that add up to 37 and not 0")
+  })
+}
+
+test "once a merger is put right, the records since then have to be made again" with scenarios {
+  var mistaken = example_case()
+  mistaken.mergers.truncate(1)
+  second_run = Case { ..with_record(mistaken, next: [hinterried_corrected]), current_year: 2028 }
+  put_right = Case { ..with_record(second_run), mergers: example_case().mergers }
+
+  // Both records are taken out, and each one's corrections are run in its own year.
+  var redone = Case { ..put_right, settlements: [] }
+  for settled in put_right.settlements {
+    redone.current_year = settled.year
+    redone = with_record(Case { ..redone, corrections: settled.corrections })
+  }
+
+  with_tool(() => {
+    expect run_case(put_right)
+      == refusal("the settlement of 2027 has installments for Tobel, which didn't exist in 2027")
+    expect run_case(redone).exit_code == 0
+    expect redone == with_record(Case { ..next_year(), corrections: [hinterried_corrected] })
   })
 }

@@ -199,3 +199,30 @@ test "a second run in a year shows what's new beside what's due" with scenarios 
     }
   })
 }
+
+test "the CSV has what's new too, but doesn't name the years that aren't paid yet" with scenarios {
+  corrections = [Correction { municipality: "Ried", year: 2024, revenue: 1_895_100 }]
+  lines = [
+    "\u{feff}Municipality,For 2026,Total,Earlier,New 2027,Due 2027,Due 2028,Due 2029",
+    "Aarwil,6626,6626,107345,6626,113971,0,0",
+    "Goldküste,1778,1778,28818,1778,30596,0,0",
+    `"Ried","-25269","-25269","-409353","-8423","-144874","-144874","-144874"`,
+    "Seedorf,221,221,3579,221,3800,0,0",
+    `"(canton)","16644","16644","269611","-202","-3493","144874","144874"`,
+  ]
+  with_tool(() => {
+    expect run_case(with_record(example_case(), next: corrections), "--format csv")
+      == CommandResult { stdout: lines.join("\r\n") + "\r\n" }
+  })
+}
+
+// Its settlement reopened 2025, and its new correction reopens 2026.
+const two_towns: [u8] = embed "../../test/two_towns.json"
+const two_towns_outcome: [u8] = embed "../../test/two_towns_outcome.json"
+
+test "the JSON has every field of a run that follows a settlement" with scenarios {
+  with_tool(() => {
+    expect run_command("--format json", input: two_towns)
+      == CommandResult { stdout: two_towns_outcome.utf8_lossy() }
+  })
+}
