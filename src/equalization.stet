@@ -1,4 +1,7 @@
 // The library's entry point: `correct` takes a Case and returns its Outcome. It uses no ports.
+//
+// Throughout the library, to validate is to refuse input that can't be right. A check refuses
+// nothing: it works out what's unexplained in a paid year, which can only lead to a warning.
 
 pub module
 
@@ -76,7 +79,7 @@ pub data Outcome {
 pub Outcome is Json
 
 // A case's records, once they're known to agree with each other.
-type Checked {
+type ValidRecords {
   history: History,
   stages: List<TaxRecords>,  // The figures as first reported, and then after each settlement.
   corrected: TaxRecords,     // With the new corrections too.
@@ -90,7 +93,7 @@ fn Case.formula_for(self, year: Int) -> Formula? {
   @formulas.filter(formula => formula.from_year <= year).max_by(formula => formula.from_year)
 }
 
-fn Case.check_years(self) {
+fn Case.validate_years(self) {
   claim if succeeds { @has_distinct_formulas() }
   claim if succeeds {
     every past in @transfers { past.year <= @current_year }
@@ -133,7 +136,7 @@ fn Case.stages(self, take reported: TaxRecords) -> List<TaxRecords> {
   stages
 }
 
-fn Case.checked(self) -> Checked {
+fn Case.validated(self) -> ValidRecords {
   claim if succeeds { @is_source_of(result) and @has_distinct_formulas() }
   claim if succeeds { @figures_fit(result.history) }
   claim if succeeds {
@@ -155,17 +158,17 @@ fn Case.checked(self) -> Checked {
   claim if succeeds { @settlements_fit(result.history) }
 
   if @corrections.is_empty() and @settlements.is_empty() { fail Problem.no_corrections }
-  @check_years()
+  @validate_years()
   history = History.new(@municipalities, @mergers)
   stages = @stages(TaxRecords.new(@figures, history))
   corrected = stages[@settlements.size].corrected(@corrections)
   paid = reopening.paid_by_year(@transfers, history)
-  settlement.check(@settlements, @current_year, paid, history)
-  Checked { history, stages, corrected, paid }
+  settlement.validate(@settlements, @current_year, paid, history)
+  ValidRecords { history, stages, corrected, paid }
 }
 
 // Tax figures arrive late, so only the officials' list can confirm the latest mergers.
-fn Case.check_todays_names(self, history: History) {
+fn Case.validate_todays_names(self, history: History) {
   proved require @figures_fit(history)
   claim if succeeds and @current_municipalities is some(listed) {
     every name: Text {
@@ -180,11 +183,11 @@ fn Case.check_todays_names(self, history: History) {
   }
 
   if @current_municipalities is some(listed) {
-    history.check_leads_to(listed, @current_year)
+    history.validate_leads_to(listed, @current_year)
   } else {
     latest = @figures.max_by(tax_year => tax_year.year)
       else fail Problem.year_missing(@current_year, :figures)
-    history.check_no_new_successors(latest.year, @current_year)
+    history.validate_no_new_successors(latest.year, @current_year)
   }
 }
 
@@ -208,6 +211,9 @@ fn Case.affected_years(self) -> List<(Year, Formula)> {
 
   tax_years = @corrected_years()
   var affected = List<(Year, Formula)>()
+
+  // Each formula has its own window and lag, so an error can reach years that are far apart, and
+  // years still to come. Trying every Year is cheap, and finds each of them once and in order.
   for year in 1..=formula.last_year {
     invariant every entry in affected {
       entry.0 < year and @averages_error(entry.0) and @is_in_force(entry.1, entry.0)
@@ -251,12 +257,18 @@ fn Case.years_without_formula(self) -> List<Int> {
 
 // Returns the most by which what was paid for a year differs from the formula on the figures that
 // it should go by.
-fn Case.unexplained(self, year: Year, in_force: Formula, paid: Ledger, records: Checked) -> Int {
+fn Case.unexplained(
+  self,
+  year: Year,
+  in_force: Formula,
+  paid: Ledger,
+  records: ValidRecords,
+) -> Int {
   proved require @is_source_of(records)
   claim if succeeds {
     @is_unexplained(result, paid, in_force, year, records)
   } else {
-    lacks_figures(in_force, year, records)
+    lacks_figures_or_residents(in_force, year, records)
   }
 
   basis = records.stages[settlement.count_reflected(year, @settlements)]
@@ -266,7 +278,7 @@ fn Case.unexplained(self, year: Year, in_force: Formula, paid: Ledger, records: 
 }
 
 // Checks each paid year that isn't rerun, if a settlement reopened it or listed it as not paid yet.
-fn Case.year_checks(self, reviews: [Review], records: Checked) -> List<YearCheck> {
+fn Case.year_checks(self, reviews: [Review], records: ValidRecords) -> List<YearCheck> {
   proved require @is_source_of(records)
   proved require every past in @transfers {
     past.year <= @current_year and records.paid.get(past.year) is some(paid) and past.matches(paid)
@@ -276,6 +288,8 @@ fn Case.year_checks(self, reviews: [Review], records: Checked) -> List<YearCheck
   claim @are_checks(result, reviews, records)
 
   var checks = List<YearCheck>()
+
+  // The transfers can be in any order, so counting up from the first Year puts the checks in order.
   for year in 1..@current_year + 1 {
     invariant every check in checks {
       check.year < year
@@ -295,7 +309,7 @@ fn Case.year_checks(self, reviews: [Review], records: Checked) -> List<YearCheck
     is_rerun = reviews.any(review => review.year == year)
     if is_rerun or not @settlements.any(settled => settled.lists(year)) { continue }
 
-    in_force = @formula_for(year) else panic("`check_years` has found one for each paid year")
+    in_force = @formula_for(year) else panic("`validate_years` has found one for each paid year")
     paid = settlement.paid_for(year, transfers, @settlements)
 
     // The formula gives nothing to compare with if the window lacks figures or residents.
@@ -306,7 +320,13 @@ fn Case.year_checks(self, reviews: [Review], records: Checked) -> List<YearCheck
   checks
 }
 
-fn Case.review(self, year: Year, in_force: Formula, transfers: Ledger, records: Checked) -> Review {
+fn Case.review(
+  self,
+  year: Year,
+  in_force: Formula,
+  transfers: Ledger,
+  records: ValidRecords,
+) -> Review {
   proved require @is_source_of(records)
   proved require year <= @current_year and records.history.covers(transfers.municipalities, year)
   proved require @settlements_fit(records.history)
@@ -376,7 +396,7 @@ pub fn correct(case: Case) -> Outcome fails Problem {
   // Each rerun is the formula of its year, on the case's figures with all corrections. It has no
   // transfer for a municipality without residents.
   claim if succeeds {
-    any records: Checked {
+    any records: ValidRecords {
       case.is_source_of(records) and case.are_reruns(result.reviews, records)
     }
   }
@@ -384,7 +404,7 @@ pub fn correct(case: Case) -> Outcome fails Problem {
   // No unexplained amount is left out of the outcome, in a year that a settlement reopened or
   // listed as not paid yet.
   claim if succeeds {
-    any records: Checked {
+    any records: ValidRecords {
       case.is_source_of(records) and case.are_checks(result.year_checks, result.reviews, records)
     }
   }
@@ -398,7 +418,7 @@ pub fn correct(case: Case) -> Outcome fails Problem {
 
   // No settled difference is left without installments, or has more than it should.
   claim if succeeds {
-    any records: Checked {
+    any records: ValidRecords {
       case.is_source_of(records) and case.settlements_fit(records.history)
     }
   }
@@ -497,12 +517,12 @@ pub fn correct(case: Case) -> Outcome fails Problem {
   // Earlier installments keep their years, and new ones are phased around them, by the case's
   // longest term, its rounding and its yearly limit for today's residents.
   claim if succeeds {
-    any records: Checked {
+    any records: ValidRecords {
       case.is_source_of(records) and case.is_phased(result, records)
     }
   }
 
-  records = case.checked()
+  records = case.validated()
   var reviews = List<Review>(), unpaid_years = List<Int>(), totals = Ledger.empty()
   affected = case.affected_years()
   for at, (year, in_force) in affected {
@@ -526,7 +546,7 @@ pub fn correct(case: Case) -> Outcome fails Problem {
   }
 
   // This comes after the reruns, so that missing figures aren't reported as a missing list.
-  case.check_todays_names(records.history)
+  case.validate_todays_names(records.history)
 
   residents = records.corrected.residents(case.current_year, records.history)
   still_due = settlement.still_due(case.settlements, case.current_year, records.history)
@@ -576,7 +596,7 @@ pub fn Case.record(self, outcome: Outcome) -> Settlement fails Problem {
   }.tidied()
 
   // It can repeat a settlement if that doesn't fit the case's other records.
-  _ = Case { ..self, settlements: @settlements + [record] }.checked() catch problem {
+  _ = Case { ..self, settlements: @settlements + [record] }.validated() catch problem {
     fail Problem.unrecordable(problem)
   }
 

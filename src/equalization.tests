@@ -321,7 +321,7 @@ test "only the new corrections decide which years are rerun" {
   expect correct(case) fails :no_corrections
 }
 
-test "a settlement's corrections are checked as new ones are" {
+test "a settlement's corrections are validated as new ones are" {
   var case = with_record(three_towns(), next: [revenue_of_a(0)])
   case.settlements[0].corrections.push(case.corrections[0])
   expect correct(case) fails :in_settlement(2025, :wrong_corrections(:corrected_twice("A", 2020)))

@@ -30,7 +30,7 @@ type Years = Map<Int, Frozen<Totals>>
 
 type Totals { revenues: Amounts, populations: Amounts }
 
-fn Totals.check_size(self, year: Int, source: Source) {
+fn Totals.validate_size(self, year: Int, source: Source) {
   if @revenues.values().sum(revenue => i128(revenue)) > max_francs
       or @populations.values().sum() > max_residents {
     fail Problem.too_large(year, source)
@@ -105,7 +105,7 @@ pub fn TaxRecords.new(tax_years: [TaxYear], history: History) -> TaxRecords fail
       if not totals.revenues.has(name) { fail Problem.figures_missing(name, year) }
     }
 
-    totals.check_size(year, :figures)
+    totals.validate_size(year, :figures)
     years[year] = Frozen.of(totals)
   }
 
@@ -163,7 +163,7 @@ pub fn TaxRecords.corrected(self, corrections: [Correction]) -> TaxRecords fails
     totals.edit_value(changed => changed.revenues[name] = correction.revenue)
   }
 
-  for year, totals in years { totals.check_size(year, :corrections) }
+  for year, totals in years { totals.validate_size(year, :corrections) }
 
   TaxRecords { years }
 }

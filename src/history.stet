@@ -161,8 +161,8 @@ proof fn independent_year_by_year(mergers: [Merger]) {
   independent_year_by_year(mergers[end..])
 }
 
-// Checks one year's mergers. They take effect together, so none may depend on another.
-fn check_year(mergers: [Merger], roster: Set<Text>) {
+// Validates one year's mergers. They take effect together, so none may depend on another.
+fn validate_mergers(mergers: [Merger], roster: Set<Text>) {
   claim if succeeds {
     every merger in mergers {
       every name in merger.dissolved { roster.has(name) }
@@ -263,7 +263,7 @@ pub fn History.new(municipalities: [Name], mergers: [Merger]) -> History fails P
   in_order = by_year(mergers)
   var roster = copy original
   for same_year in in_order.chunks_by(merger => merger.year) {
-    check_year(same_year, roster)
+    validate_mergers(same_year, roster)
     for merger in same_year { merger.change_roster(edit roster) }
   }
 
@@ -313,8 +313,8 @@ pub fn History.poolings(self) -> List<Pooling> {
   poolings.sorted_by(pooling => (pooling.year, pooling.survivors[0][..]))
 }
 
-// Checks that the mergers lead to just the names that officials list for the current year.
-pub fn History.check_leads_to(self, listed: [Name], year: Int) fails Problem {
+// Fails unless the mergers lead to just the names that officials list for the current year.
+pub fn History.validate_leads_to(self, listed: [Name], year: Int) fails Problem {
   spec is_roster = every name: Text {
     @has(name, year) == any each in listed { each == name }
   }
@@ -372,8 +372,8 @@ fn History.new_successors(self, year: Year) -> List<Text> {
   heirs.difference(@municipalities_in(year - 1)).keys()
 }
 
-// Checks that each successor after one year and up to another existed the year before its merger.
-pub fn History.check_no_new_successors(self, from_year: Year, to_year: Year) fails Problem {
+// Fails unless each successor after one year and up to another existed the year before its merger.
+pub fn History.validate_no_new_successors(self, from_year: Year, to_year: Year) fails Problem {
   claim succeeds == every merger in @mergers {
     if from_year < merger.year <= to_year {
       every name, _ in merger.successors { @has(name, merger.year - 1) }

@@ -21,7 +21,7 @@ pub spec fn PastTransfers.matches(self, amounts: Ledger) -> Bool {
     and every name: Text { amounts.amount(name) == (@municipalities.get(name) else 0) }
 }
 
-// Checks the past transfers, and returns them by year.
+// Validates the past transfers, and returns them by year.
 pub fn paid_by_year(transfers: [PastTransfers], history: History) -> Map<Int, Ledger>
     fails Problem {
   claim if succeeds {

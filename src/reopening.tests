@@ -27,20 +27,20 @@ fn past(canton: Transfer, amounts: List<(Name, Transfer)>) -> PastTransfers {
   PastTransfers { year: 2020, canton, municipalities: Map.of_pairs(amounts) }
 }
 
-fn checked(transfers: [PastTransfers]) -> Map<Int, Ledger> {
+fn validated(transfers: [PastTransfers]) -> Map<Int, Ledger> {
   paid_by_year(transfers, History.new(["A", "B", "C"], []))
 }
 
 test "a municipality that the transfers leave out had none" {
-  paid = checked([past(-5, [("A", 5)])])[2020]
+  paid = validated([past(-5, [("A", 5)])])[2020]
   expect (paid.amount("A"), paid.amount("B"), paid.canton) == (5, 0, -5)
 }
 
 test "past transfers that can't be right are refused" {
-  expect checked([past(5, [("A", 5)])]) fails :unbalanced(2020, 10)
-  expect checked([past(-5, [("X", 5)])]) fails :does_not_exist("X", 2020, :transfers)
-  expect checked([past(0, []), past(0, [])]) fails :year_given_twice(2020, :transfers)
-  expect checked([past(-1, [("A", max_francs), ("B", -max_francs), ("C", 1)])]) fails :too_large(
+  expect validated([past(5, [("A", 5)])]) fails :unbalanced(2020, 10)
+  expect validated([past(-5, [("X", 5)])]) fails :does_not_exist("X", 2020, :transfers)
+  expect validated([past(0, []), past(0, [])]) fails :year_given_twice(2020, :transfers)
+  expect validated([past(-1, [("A", max_francs), ("B", -max_francs), ("C", 1)])]) fails :too_large(
     2020,
     :transfers,
   )
@@ -50,6 +50,6 @@ test "of an unknown name and too large a sum, the one that comes first is report
   at_limit: List<(Name, Transfer)> = [("A", max_francs), ("B", -max_francs)]
   (known_first, unknown_first) =
     (at_limit + [("C", 1), ("X", -1)], at_limit + [("X", 1), ("C", -1)])
-  expect checked([past(0, known_first)]) fails :too_large(2020, :transfers)
-  expect checked([past(0, unknown_first)]) fails :does_not_exist("X", 2020, :transfers)
+  expect validated([past(0, known_first)]) fails :too_large(2020, :transfers)
+  expect validated([past(0, unknown_first)]) fails :does_not_exist("X", 2020, :transfers)
 }

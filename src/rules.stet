@@ -57,7 +57,7 @@ spec fn Case.are_stages(self, stages: [TaxRecords]) -> Bool {
 }
 
 // Whether the records are the case's history, and its figures with each round of corrections.
-spec fn Case.is_source_of(self, records: Checked) -> Bool {
+spec fn Case.is_source_of(self, records: ValidRecords) -> Bool {
   @are_stages(records.stages)
     and records.stages[0].matches(@figures)
     and records.corrected.corrects(records.stages[@settlements.size], @corrections)
@@ -97,7 +97,7 @@ spec fn Case.is_unexplained(
   paid: Ledger,
   rules: Formula,
   year: Int,
-  records: Checked,
+  records: ValidRecords,
 ) -> Bool {
   opaque
 
@@ -111,7 +111,7 @@ spec fn Case.is_unexplained(
 }
 
 // Whether a review's rerun is on the corrected figures, and it has the year's unexplained amount.
-spec fn Case.is_rerun(self, review: Review, rules: Formula, records: Checked) -> Bool {
+spec fn Case.is_rerun(self, review: Review, rules: Formula, records: ValidRecords) -> Bool {
   opaque
 
   (year, window, comparison) = (review.year, review.window, review.comparison)
@@ -121,7 +121,7 @@ spec fn Case.is_rerun(self, review: Review, rules: Formula, records: Checked) ->
     and @is_unexplained(review.unexplained, comparison.paid, rules, year, records)
 }
 
-spec fn Case.are_reruns(self, reviews: [Review], records: Checked) -> Bool {
+spec fn Case.are_reruns(self, reviews: [Review], records: ValidRecords) -> Bool {
   opaque
 
   every review in reviews {
@@ -151,23 +151,23 @@ spec fn Case.is_to_be_checked(self, year: Int) -> Bool {
 }
 
 // Whether a year's window lacks figures, or residents for one of its municipalities.
-spec fn lacks_figures(rules: Formula, year: Int, records: Checked) -> Bool {
+spec fn lacks_figures_or_residents(rules: Formula, year: Int, records: ValidRecords) -> Bool {
   last = year - rules.lag_years
   any figures in records.stages {
     figures.fall_short(last - rules.window_years + 1, last, year, records.history)
   }
 }
 
-spec fn Case.cannot_check(self, year: Int, records: Checked) -> Bool {
+spec fn Case.cannot_check(self, year: Int, records: ValidRecords) -> Bool {
   opaque
 
   any rules in @formulas {
-    @is_in_force(rules, year) and lacks_figures(rules, year, records)
+    @is_in_force(rules, year) and lacks_figures_or_residents(rules, year, records)
   }
 }
 
 // Whether a check has what's unexplained of the case's transfers and settled differences.
-spec fn Case.is_check(self, check: YearCheck, records: Checked) -> Bool {
+spec fn Case.is_check(self, check: YearCheck, records: ValidRecords) -> Bool {
   opaque
 
   year = check.year
@@ -183,7 +183,12 @@ spec fn Case.is_check(self, check: YearCheck, records: Checked) -> Bool {
 }
 
 // Whether each year that has to be checked is either rerun or checked, once, unless it can't be.
-spec fn Case.are_checks(self, checks: [YearCheck], reviews: [Review], records: Checked) -> Bool {
+spec fn Case.are_checks(
+  self,
+  checks: [YearCheck],
+  reviews: [Review],
+  records: ValidRecords,
+) -> Bool {
   opaque
 
   are_right = every check in checks {
@@ -274,7 +279,7 @@ spec fn Case.reaches_successors(self, review: Review) -> Bool {
 
 // Whether the schedule is the installments that are still due and the new ones, and those keep to
 // the yearly limits that follow from the latest populations.
-spec fn Case.is_phased(self, outcome: Outcome, records: Checked) -> Bool {
+spec fn Case.is_phased(self, outcome: Outcome, records: ValidRecords) -> Bool {
   opaque
 
   new = outcome.new_installments

@@ -67,7 +67,7 @@ fn Settlement.volume(self) -> i128 {
   @reopened.sum(entry => entry.volume()) + @installments.sum(entry => entry.volume())
 }
 
-fn Entry.check_names(self, year: Int, history: History, kind: Entries) {
+fn Entry.validate_names(self, year: Int, history: History, kind: Entries) {
   claim succeeds == history.covers(@municipalities, year)
 
   roster = history.municipalities_in(year)
@@ -76,8 +76,8 @@ fn Entry.check_names(self, year: Int, history: History, kind: Entries) {
   }
 }
 
-// Checks that each entry balances, and has a year of its own.
-fn check_entries(entries: [Entry], kind: Entries) {
+// Refuses an entry that doesn't balance, or repeats a year.
+fn validate_entries(entries: [Entry], kind: Entries) {
   claim if succeeds { entries.all_distinct(entry => entry.year) }
 
   var years = Set<Int>()
@@ -91,7 +91,7 @@ fn check_entries(entries: [Entry], kind: Entries) {
 fn Entry.ledger(self) -> Ledger {
   claim identical(result.municipalities, @municipalities) and result.canton == @canton
 
-  Ledger.of(@municipalities, @canton) else panic("`check` has found that it balances")
+  Ledger.of(@municipalities, @canton) else panic("`validate` has found that it balances")
 }
 
 // A municipality's part of an entry, once that's passed on from one year's names to another's.
@@ -109,7 +109,7 @@ pub spec fn Settlement.adds_up(self, history: History) -> Bool {
   }
 }
 
-fn Settlement.check_totals(self, history: History) {
+fn Settlement.validate_totals(self, history: History) {
   claim succeeds == @adds_up(history)
 
   var differences = Ledger.empty(), installments = Ledger.empty()
@@ -156,7 +156,7 @@ pub spec fn Settlement.fits(self, current_year: Int, history: History) -> Bool {
     and @adds_up(history)
 }
 
-fn Settlement.check(self, current_year: Year, paid: Map<Int, Ledger>, history: History) {
+fn Settlement.validate(self, current_year: Year, paid: Map<Int, Ledger>, history: History) {
   claim if succeeds { @fits(current_year, history) }
 
   if @year > current_year { fail Fault.in_the_future }
@@ -164,17 +164,17 @@ fn Settlement.check(self, current_year: Year, paid: Map<Int, Ledger>, history: H
   for entry in @reopened {
     if entry.year > @year { fail Fault.reopens_later(entry.year) }
     if not paid.has(entry.year) { fail Fault.reopens_unpaid(entry.year) }
-    entry.check_names(entry.year, history, :differences)
+    entry.validate_names(entry.year, history, :differences)
   }
 
   for entry in @installments {
     if entry.year < @year { fail Fault.due_earlier(entry.year) }
-    entry.check_names(@year, history, :installments)
+    entry.validate_names(@year, history, :installments)
   }
 
-  check_entries(@reopened, :differences)
-  check_entries(@installments, :installments)
-  @check_totals(history)
+  validate_entries(@reopened, :differences)
+  validate_entries(@installments, :installments)
+  @validate_totals(history)
 }
 
 // A tidied settlement's corrections and differences, as text. A repeat has the same.
@@ -213,8 +213,8 @@ fn Latest.add(edit self, settlement: Settlement, at: Int) {
   @positions[substance] = at
 }
 
-// Checks everything in the settlements but their corrections. `paid` has the transfers by year.
-pub fn check(
+// Validates everything in the settlements but their corrections. `paid` has the transfers by year.
+pub fn validate(
   settlements: [Settlement],
   current_year: Year,
   paid: Map<Int, Ledger>,
@@ -229,7 +229,7 @@ pub fn check(
     volume += settlement.volume()
     {
       if volume > max_volume { fail Fault.too_large }
-      settlement.check(current_year, paid, history)
+      settlement.validate(current_year, paid, history)
       if at > 0 and settlement.year < settlements[at - 1].year {
         fail Fault.out_of_order(settlements[at - 1].year)
       }
@@ -260,7 +260,7 @@ pub spec fn is_paid(paid: Ledger, transfers: Ledger, settlements: [Settlement], 
     }
 }
 
-// Adds a year's settled differences to its transfers. The settlements have to have been checked.
+// Adds a year's settled differences to its transfers. The settlements have to have been validated.
 pub fn paid_for(year: Int, transfers: Ledger, settlements: [Settlement]) -> Ledger {
   claim is_paid(result, transfers, settlements, year)
   claim every name, _ in result.municipalities {
@@ -385,7 +385,7 @@ fn Settlement.add_still_due(self, edit schedule: List<Ledger>, today: Year, hist
 }
 
 // Returns the installments that are still due in each year, starting with the current one, under
-// today's names. The settlements have to have been checked.
+// today's names. The settlements have to have been validated.
 pub fn still_due(settlements: [Settlement], current_year: Year, history: History) -> List<Ledger> {
   proved require every settlement in settlements { settlement.fits(current_year, history) }
   claim is_still_due(result, settlements, current_year, history)

@@ -26,7 +26,7 @@ fn valid() -> Settlement {
 // It's 2025, and there are transfers from 2020 to 2024.
 fn refusal(settlements: [Settlement]) -> Text? {
   paid = Map.of([2020, 2021, 2022, 2023, 2024], year => (year, Ledger.empty()))
-  check(settlements, 2025, paid, mergers()) catch problem { return problem.text() }
+  validate(settlements, 2025, paid, mergers()) catch problem { return problem.text() }
   none
 }
 
