@@ -12,9 +12,10 @@ import ./history {
   History, Merger, Names, Pooling, by_year, chain_turns, exists_in, only_successors_gain,
 }
 import ./ledger { Amounts, Ledger, Name }
-import ./phasing { Phasing, due }
+import ./phasing { Phasing }
 import ./problem { Problem }
 import ./reopening { Comparison, Measure, PastTransfers, Threshold }
+import ./schedule { due, together }
 import ./settlement { Entry, Settlement, are_reflected, is_paid, is_still_due }
 
 part rules, validation
@@ -468,7 +469,7 @@ pub fn correct(case: Case) -> Outcome fails Problem {
     municipalities,
     totals,
     earlier: ledger.sum_of(still_due),
-    schedule: phasing.together(still_due, new_installments),
+    schedule: together(still_due, new_installments),
     new_installments,
     has_settlements: not case.settlements.is_empty(),
     has_corrections: not case.corrections.is_empty(),

@@ -5,6 +5,7 @@ pub module
 import json { Json }
 import ./formula { max_francs, max_residents }
 import ./ledger { Amounts, Ledger, amount_of, is_fair_share }
+import ./schedule { book_yearly, due }
 
 pub const longest_term = 100
 
@@ -179,11 +180,6 @@ spec fn Phasing.are_installments(
             and is_near_plan(amounts, plan, @round_to)))
         and ((is_rounded and @round_to > 1) or amounts == plan)
     }
-}
-
-// What a municipality receives or pays `delay` years from now.
-pub spec fn due(schedule: [Ledger], delay: Int, name: Str) -> Int {
-  if schedule.get(delay) is some(year) { year.amount(name) } else { 0 }
 }
 
 // Whether `owed` is a municipality's net payment in each year, or 0 where it has a credit. It runs
@@ -402,40 +398,9 @@ fn Phasing.rounded(self, plan: [Int], total: Int, owed: [Int], limit: Int) -> Li
   amounts
 }
 
-// Books a municipality's installments, one to a year.
-fn book_yearly(edit schedule: List<Ledger>, name: Str, amounts: [Int]) {
-  claim schedule.size == (old schedule).size
-    or ((old schedule).size < schedule.size <= amounts.size and amounts[schedule.size - 1] != 0)
-  claim schedule.sum(year => year.canton) == (old schedule).sum(year => year.canton) - amounts.sum()
-  claim every other: Text {
-    schedule.sum(year => year.amount(other))
-      == (old schedule).sum(year => year.amount(other))
-        + if other == name { amounts.sum() } else { 0 }
-  }
-
-  claim every delay: Int {
-    every other: Text {
-      due(schedule, delay, other)
-        == due(old schedule, delay, other)
-          + if other == name { amounts.get(delay) else 0 } else { 0 }
-    }
-  }
-
-  claim every i, year in schedule {
-    every other, _ in year.municipalities {
-      other == name or ((old schedule).get(i) is some(was) and was.municipalities.has(other))
-    }
-  }
-
-  for i, amount in amounts {
-    if amount == 0 { continue }
-    while schedule.size <= i { schedule.push(Ledger.empty()) }
-    schedule[i].book(name, amount)
-  }
-}
-
 // Returns the new installments of each year, starting with this one. `earlier` has those that are
-// still due from before. The canton pays credits at once, and so advances what's repaid later.
+// still due from before. A credit first cancels what its municipality still owes, and only the rest
+// is paid at once. The canton makes up each year's balance, and so advances what's repaid later.
 pub fn Phasing.schedule(
   self,
   totals: Ledger,
@@ -501,82 +466,4 @@ pub fn Phasing.schedule(
   }
 
   schedule
-}
-
-fn without_empty_end(take schedule: List<Ledger>) -> List<Ledger> {
-  claim result.size <= (old schedule).size and identical(result, (old schedule)[..result.size])
-  claim every delay: Int {
-    every name: Text { due(result, delay, name) == due(old schedule, delay, name) }
-  }
-
-  claim every name: Text {
-    result.sum(year => year.amount(name)) == (old schedule).sum(year => year.amount(name))
-  }
-
-  claim result.sum(year => year.canton) == (old schedule).sum(year => year.canton)
-  claim if result.last() is some(year) { not year.municipalities.is_empty() }
-
-  while schedule.last() is some(year) and year.municipalities.is_empty() { _ = schedule.pop() }
-  schedule
-}
-
-// Nets the earlier and the new installments of each year, up to the last in which anything is due.
-pub fn together(earlier: [Ledger], new: [Ledger]) -> List<Ledger> {
-  claim every delay: Int {
-    every name: Text {
-      due(result, delay, name) == due(earlier, delay, name) + due(new, delay, name)
-    }
-  }
-
-  claim every name: Text {
-    result.sum(year => year.amount(name))
-      == earlier.sum(year => year.amount(name)) + new.sum(year => year.amount(name))
-  }
-
-  claim result.sum(year => year.canton)
-    == earlier.sum(year => year.canton) + new.sum(year => year.canton)
-  claim result.size <= max(earlier.size, new.size)
-  claim if result.last() is some(year) { year.has_payment() }
-
-  // A year lists only those who pay or receive in it.
-  claim every year in result {
-    every name, _ in year.municipalities { year.amount(name) != 0 }
-  }
-
-  var schedule = List<Ledger>()
-  for delay in 0..max(earlier.size, new.size) {
-    invariant schedule.size == delay
-    invariant every done, year in schedule {
-      every name: Text {
-        year.amount(name) == due(earlier, done, name) + due(new, done, name)
-      }
-    }
-
-    invariant every year in schedule {
-      every name, _ in year.municipalities { year.amount(name) != 0 }
-    }
-
-    invariant every name: Text {
-      schedule.sum(year => year.amount(name))
-        == earlier[..min(delay, earlier.size)].sum(year => year.amount(name))
-          + new[..min(delay, new.size)].sum(year => year.amount(name))
-    }
-
-    invariant schedule.sum(year => year.canton)
-      == earlier[..min(delay, earlier.size)].sum(year => year.canton)
-        + new[..min(delay, new.size)].sum(year => year.canton)
-
-    both = (earlier.get(delay) else Ledger.empty()).plus(new.get(delay) else Ledger.empty())
-    schedule.push(both.without_zeros())
-  }
-
-  prove every delay: Int {
-    every name: Text {
-      due(schedule, delay, name) == due(earlier, delay, name) + due(new, delay, name)
-    }
-  }
-
-  trimmed = without_empty_end(schedule)
-  prove if trimmed.last() is some(year) { year.amount(year.municipalities.keys()[0]) != 0 }
-  trimmed
 }

@@ -7,8 +7,9 @@ import ./figures { Correction }
 import ./formula { Year, last_year }
 import ./history { History }
 import ./ledger { Amounts, Ledger, amount_of }
-import ./phasing { due, longest_term }
+import ./phasing { longest_term }
 import ./problem { Entries, Fault, Problem }
+import ./schedule { add_in, due }
 
 // This keeps every sum within an Int. A first record has at most about a tenth of it.
 const max_volume = 1_000_000_000_000_000_000
@@ -330,25 +331,6 @@ pub spec fn is_still_due(
           == settlements.sum(settlement => settlement.due(today + delay, name, today, history))
     }
   }
-}
-
-fn add_in(edit schedule: List<Ledger>, delay: Size, amounts: Ledger) {
-  claim every other: Int {
-    every name: Text {
-      due(schedule, other, name)
-        == due(old schedule, other, name) + if other == delay { amounts.amount(name) } else { 0 }
-    }
-  }
-
-  claim every i, year in schedule {
-    every name, _ in year.municipalities {
-      amounts.municipalities.has(name)
-        or ((old schedule).get(i) is some(was) and was.municipalities.has(name))
-    }
-  }
-
-  schedule.grow_to(delay + 1, Ledger.empty())
-  schedule[delay] = schedule[delay].plus(amounts)
 }
 
 fn Settlement.add_still_due(self, edit schedule: List<Ledger>, today: Year, history: History) {
