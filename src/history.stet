@@ -291,6 +291,19 @@ pub fn History.municipalities_in(self, year: Int) -> Set<Text> {
   roster
 }
 
+// Returns the first name with an amount that isn't a municipality of the year.
+pub fn History.first_unknown(self, amounts: Amounts, year: Int) -> Text? {
+  claim (result is none) == @covers(amounts, year)
+  claim if result is some(name) { amounts.has(name) }
+
+  roster = @municipalities_in(year)
+  for name, _ in amounts {
+    if not roster.has(name) { return name }
+  }
+
+  none
+}
+
 // A merger that pools its survivors' own amounts with others', and divides them by its weights.
 pub data Pooling {
   year: Int,

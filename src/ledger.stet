@@ -13,6 +13,20 @@ pub type Amounts = Map<Text, Int>
 // A municipality that isn't listed neither pays nor receives.
 pub fn amount_of(amounts: Amounts, name: Str) -> Int { amounts.get(name) else 0 }
 
+// What's received beyond what's paid, which is 0 if the amounts balance.
+pub fn surplus(municipalities: Amounts, canton: Int) -> Int {
+  municipalities.values().sum() + canton
+}
+
+pub fn nonzero(take amounts: Amounts) -> Amounts {
+  claim result.values().sum() == (old amounts).values().sum()
+  claim every name: Text { amount_of(result, name) == amount_of(old amounts, name) }
+  claim every name: Text { result.has(name) == (amount_of(old amounts, name) != 0) }
+
+  amounts.retain((_, amount) => amount != 0)
+  amounts
+}
+
 // What each municipality and the canton pay or receive.
 pub type Ledger { pub readonly municipalities: Amounts, pub readonly canton: Int }
   // Contributions, including the canton's, equal payouts.
@@ -29,7 +43,7 @@ pub fn Ledger.of(take municipalities: Amounts, canton: Int) -> Ledger? {
     identical(ledger.municipalities, old municipalities) and ledger.canton == canton
   }
 
-  if municipalities.values().sum() + canton != 0 { return none }
+  if surplus(municipalities, canton) != 0 { return none }
   Ledger { municipalities, canton }
 }
 
@@ -88,14 +102,7 @@ pub fn Ledger.without_zeros(self) -> Ledger {
   claim result.canton == @canton and every name: Text { result.amount(name) == @amount(name) }
   claim every name: Text { result.municipalities.has(name) == (@amount(name) != 0) }
 
-  var kept = Ledger.empty()
-  for name, amount in @municipalities {
-    invariant kept.canton - _rest.entry_list().sum(entry => entry.value) == @canton
-
-    if amount != 0 { kept.book(name, amount) }
-  }
-
-  kept
+  Ledger { municipalities: nonzero(@municipalities), canton: @canton }
 }
 
 pub spec fn Ledger.is_difference_of(self, first: Ledger, second: Ledger) -> Bool {

@@ -5,7 +5,7 @@ pub module
 import json { Json }
 import ./formula { Year, max_francs }
 import ./history { History }
-import ./ledger { Ledger, Name, amount_of }
+import ./ledger { Amounts, Ledger, Name, amount_of, surplus }
 import ./problem { Problem }
 
 pub type Transfer = Int where -max_francs <= it <= max_francs
@@ -19,6 +19,46 @@ pub PastTransfers is Json
 pub spec fn PastTransfers.matches(self, amounts: Ledger) -> Bool {
   amounts.canton == @canton
     and every name: Text { amounts.amount(name) == (@municipalities.get(name) else 0) }
+}
+
+fn PastTransfers.amounts(self) -> Amounts {
+  claim every name: Text {
+    amount_of(result, name) == (@municipalities.get(name) else 0)
+  }
+
+  var amounts = Amounts()
+  for name, amount in @municipalities {
+    invariant every other: Text {
+      amount_of(amounts, other)
+        == if _rest.has(other) { 0 } else { @municipalities.get(other) else 0 }
+    }
+
+    amounts[name] = amount
+  }
+
+  amounts
+}
+
+fn PastTransfers.ledger(self, history: History) -> Ledger {
+  claim if succeeds {
+    @matches(result) and history.covers(result.municipalities, @year)
+  }
+
+  amounts = @amounts()
+  unknown = history.first_unknown(amounts, @year)
+
+  // Of an unknown name and too large a sum, the one that comes first is reported.
+  var volume = Int(@canton).abs()
+  for name, amount in amounts {
+    if unknown == name { fail Problem.does_not_exist(name, @year, :transfers) }
+
+    // Each franc is counted twice, as it's paid in and as it's paid out.
+    volume += amount.abs()
+    if volume > 2 * max_francs { fail Problem.too_large(@year, :transfers) }
+  }
+
+  excess = surplus(amounts, @canton)
+  Ledger.of(amounts, @canton) else fail Problem.unbalanced(@year, excess)
 }
 
 // Validates the past transfers, and returns them by year.
@@ -50,25 +90,7 @@ pub fn paid_by_year(transfers: [PastTransfers], history: History) -> Map<Int, Le
 
     if paid.has(past.year) { fail Problem.year_given_twice(past.year, :transfers) }
 
-    roster = history.municipalities_in(past.year)
-    var amounts = Map<Text, Int>(), volume = Int(past.canton).abs()
-    for name, amount in past.municipalities {
-      invariant history.covers(amounts, past.year)
-      invariant every other: Text {
-        amount_of(amounts, other)
-          == if _rest.has(other) { 0 } else { past.municipalities.get(other) else 0 }
-      }
-
-      if not roster.has(name) { fail Problem.does_not_exist(name, past.year, :transfers) }
-      amounts[name] = amount
-
-      // Each franc is counted twice, as it's paid in and as it's paid out.
-      volume += Int(amount).abs()
-      if volume > 2 * max_francs { fail Problem.too_large(past.year, :transfers) }
-    }
-
-    paid[past.year] = Ledger.of(amounts, past.canton)
-      else fail Problem.unbalanced(past.year, amounts.values().sum() + past.canton)
+    paid[past.year] = past.ledger(history)
   }
 
   paid

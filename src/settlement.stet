@@ -7,7 +7,7 @@ import json { Json }
 import ./figures { Correction }
 import ./formula { Year, last_year }
 import ./history { History }
-import ./ledger { Amounts, Ledger, amount_of }
+import ./ledger { Amounts, Ledger, amount_of, nonzero, surplus }
 import ./phasing { longest_term }
 import ./problem { Entries, Fault, Problem }
 import ./schedule { add_in, due }
@@ -47,12 +47,7 @@ spec fn Entry.passed_on(self, name: Str, from_year: Int, to_year: Int, history: 
 }
 
 fn Entry.tidied(self) -> Entry {
-  names = @municipalities.keys().filter(name => @municipalities[name] != 0).sorted()
-  Entry {
-    year: @year,
-    canton: @canton,
-    municipalities: Map.of(names, name => (name, @municipalities[name])),
-  }
+  Entry { ..self, municipalities: Map.of_pairs(nonzero(@municipalities).into_list().sorted()) }
 }
 
 fn tidied(entries: [Entry]) -> List<Entry> {

@@ -15,9 +15,8 @@ fn Settlement.volume(self) -> i128 {
 fn Entry.validate_names(self, year: Int, history: History, kind: Entries) {
   claim succeeds == history.covers(@municipalities, year)
 
-  roster = history.municipalities_in(year)
-  for name, _ in @municipalities {
-    if not roster.has(name) { fail Fault.does_not_exist(name, year, kind) }
+  if history.first_unknown(@municipalities, year) is some(name) {
+    fail Fault.does_not_exist(name, year, kind)
   }
 }
 
@@ -28,8 +27,8 @@ fn validate_entries(entries: [Entry], kind: Entries) {
   var years = Set<Int>()
   for entry in entries {
     if not years.add(entry.year) { fail Fault.year_given_twice(entry.year, kind) }
-    surplus = entry.municipalities.values().sum() + entry.canton
-    if surplus != 0 { fail Fault.unbalanced(entry.year, surplus, kind) }
+    excess = surplus(entry.municipalities, entry.canton)
+    if excess != 0 { fail Fault.unbalanced(entry.year, excess, kind) }
   }
 }
 
