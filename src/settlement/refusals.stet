@@ -121,7 +121,7 @@ pub fn validate(
     every settlement in settlements { settlement.fits(current_year, history) }
   }
 
-  var volume = i128(0), latest = Latest {}
+  var volume = i128(0), repeats = RepeatFinder {}
   for at, settlement in settlements {
     volume += settlement.volume()
     {
@@ -131,7 +131,7 @@ pub fn validate(
         fail Fault.out_of_order(settlements[at - 1].year)
       }
 
-      latest.add(settlement, at)
+      repeats.add(settlement, at)
     } catch fault {
       fail Problem.in_settlement(settlement.year, fault)
     }

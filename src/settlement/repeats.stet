@@ -1,38 +1,48 @@
 // Finds a record that was added twice, and so would be charged twice.
 part of settlement
 
-// A tidied settlement's corrections and differences, as text. A repeat has the same.
-fn Settlement.substance(self) -> Text {
-  differences = @reopened.filter(entry => not entry.municipalities.is_empty())
-  json.encode(@corrections) + json.encode(differences)
+// What a repeat has in common with its original. A run that's printed again can have another year,
+// term or rounding, so only its corrections and differences count. The differences are lists by
+// year, since a Map can't be part of a key. They leave out the canton's, which balances the others.
+data RepeatKey { corrections: List<Correction>, differences: List<(Int, List<(Text, Int)>)> }
+
+// Takes a tidied settlement, so that neither order nor amounts of 0 count.
+fn RepeatKey.new(tidy: Settlement) -> RepeatKey {
+  reopened = tidy.reopened.filter(entry => not entry.municipalities.is_empty())
+  RepeatKey {
+    corrections: tidy.corrections,
+    differences: reopened.map(entry => (Int(entry.year), entry.municipalities.into_list())),
+  }
 }
 
-// The latest revenue that settlements give, and the position from which they all give it.
-data Given { revenue: Int, since: Int }
+// A corrected revenue, and the position of the settlement since which none has changed it.
+data UnchangedRevenue { revenue: Int, since: Int }
 
-// The position of the latest settlement so far to have had each substance, and the revenue for each
-// municipality and tax year.
-type Latest { positions: Map<Text, Int> = Map(), revenues: Map<(Text, Int), Given> = Map() }
+// What has to be remembered of the settlements so far, to tell whether the next is a repeat.
+type RepeatFinder {
+  positions: Map<RepeatKey, Int> = Map(),                // Of the latest settlement with each key.
+  revenues: Map<(Text, Int), UnchangedRevenue> = Map(),  // By municipality and tax year.
+}
 
 // Refuses a repeat, unless one of its revenues was changed in between. Its latest twin decides,
 // since what comes after that comes after the others too.
-fn Latest.add(edit self, settlement: Settlement, at: Int) {
+fn RepeatFinder.add(edit self, settlement: Settlement, at: Int) {
   var last_change = 0
   for each in settlement.corrections {
-    new = Given { revenue: each.revenue, since: at }
-    edit given = @revenues.get_or_insert((Text(each.municipality), Int(each.year)), new)
-    if given.revenue != new.revenue { given = new }
-    last_change = max(last_change, given.since)
+    new = UnchangedRevenue { revenue: each.revenue, since: at }
+    edit known = @revenues.get_or_insert((Text(each.municipality), Int(each.year)), new)
+    if known.revenue != new.revenue { known = new }
+    last_change = max(last_change, known.since)
   }
 
   tidy = settlement.tidied()
-  substance = tidy.substance()
+  key = RepeatKey(tidy)
 
   // Two runs that charge nothing may well print the same record.
   is_charged = not tidy.installments.is_empty()
-  if is_charged and @positions.get(substance) is some(twin) and last_change <= twin {
+  if is_charged and @positions.get(key) is some(twin) and last_change <= twin {
     fail if twin == at - 1 { Fault.repeated } else { Fault.repeats_earlier }
   }
 
-  @positions[substance] = at
+  @positions[key] = at
 }
