@@ -7,6 +7,8 @@ import ./formula { max_francs, max_residents }
 import ./ledger { Amounts, Ledger, amount_of, is_fair_share }
 import ./schedule { book_yearly, due }
 
+part phasing/rules
+
 pub const longest_term = 100
 
 pub type FrancsPerMunicipality = Int where 0 <= it <= max_francs
@@ -31,195 +33,6 @@ fn YearlyLimit.francs(self, residents: Int) -> Int {
   match self {
     :per_municipality(francs) => francs
     :per_resident(francs) => francs * residents
-  }
-}
-
-spec fn Phasing.limit_for(self, residents: Int) -> Int {
-  match @yearly_limit {
-    :per_municipality(francs) => francs
-    :per_resident(francs) => francs * residents
-  }
-}
-
-// Whether `years` is the fewest that keep a total to the limit, or else the longest term, if
-// nothing else is owed. A limit of 0 counts as a franc.
-spec fn is_term(years: Int, total: Int, limit: Int, max_years: Int) -> Bool {
-  1 <= years <= max_years
-    and (years == max_years or -total <= max(limit, 1) * years)
-    and (years == 1 or -total > max(limit, 1) * (years - 1))
-}
-
-// Whether a part of a municipality's total may fall due `delay` years from now, if it owes nothing
-// else.
-spec fn may_be_due(amount: Int, delay: Int, total: Int, limit: Int, max_years: Int) -> Bool {
-  opaque
-
-  claim if amount == 0 { result }
-
-  // The limit is kept whenever the term allows it. Otherwise an installment is no more than an even
-  // share over the whole term, rounded up.
-  is_bearable =
-    -amount <= limit or (-total > limit * max_years and (-amount - 1) * max_years < -total)
-
-  // Nothing waits if the years before could have settled it all. So a credit never waits.
-  is_prompt = delay == 0 or -total > limit * delay
-
-  // It's within a franc of an even share, over as few years as the limit allows.
-  is_even = any years: Int {
-    is_term(years, total, limit, max_years)
-      and delay < years
-      and is_fair_share(amount, total, 1, years)
-  }
-
-  // Nobody who owes is paid anything, and nobody who is owed has to pay.
-  has_same_sign = (amount < 0 and total < 0) or (amount > 0 and total > 0)
-  amount == 0 or (is_bearable and is_prompt and is_even and has_same_sign)
-}
-
-// What it takes to bring each year's payment up to a level.
-spec fn room(owed: [Int], level: Int) -> Int { owed.sum(each => max(level - each, 0)) }
-
-// Whether each franc went to the year that paid least so far, and in a tie to the earliest.
-spec fn is_level(amounts: [Int], owed: [Int]) -> Bool {
-  amounts.size == owed.size and every i, amount in amounts {
-    amount <= 0 and every j, other in amounts {
-      amount == 0 or owed[i] - amount <= owed[j] - other + if i < j { 1 } else { 0 }
-    }
-  }
-}
-
-// Whether a debt is leveled over the fewest years whose room covers it, or else the longest term.
-spec fn repays(amounts: [Int], debt: Int, owed: [Int], limit: Int, max_years: Int) -> Bool {
-  years = amounts.size
-  1 <= years <= max_years <= owed.size
-    and (years == max_years or debt <= room(owed[..years], max(limit, 1)))
-    and (years == 1 or debt > room(owed[..years - 1], max(limit, 1)))
-    and is_level(amounts, owed[..years])
-}
-
-// Whether a credit cancels what's owed, last year first, and the rest is paid at once.
-spec fn cancels(amounts: [Int], credit: Int, owed: [Int]) -> Bool {
-  amounts.size == owed.size
-    and (every amount in amounts { amount >= 0 })
-    and every i in 1..owed.size {
-      amounts[i] == min(owed[i], max(credit - owed[i + 1..].sum(), 0))
-    }
-}
-
-// Whether no new payment takes a year over the limit, if the term has room for them all.
-spec fn is_bearable(amounts: [Int], total: Int, owed: [Int], limit: Int, max_years: Int) -> Bool {
-  max_years <= owed.size and amounts.size <= owed.size and every i, amount in amounts {
-    amount >= 0 or owed[i] - amount <= limit or -total > room(owed[..max_years], limit)
-  }
-}
-
-// Whether these are a municipality's new installments before rounding, starting with this year's.
-spec fn is_plan(amounts: [Int], total: Int, owed: [Int], limit: Int, max_years: Int) -> Bool {
-  opaque
-
-  follows_rule = if total < 0 {
-    repays(amounts, -total, owed, limit, max_years)
-  } else {
-    cancels(amounts, total, owed)
-  }
-
-  is_even = every i, amount in amounts { may_be_due(amount, i, total, limit, max_years) }
-  amounts.sum() == total
-    and follows_rule
-    and is_bearable(amounts, total, owed, limit, max_years)
-    and (is_even or any each in owed { each > 0 })
-}
-
-// Whether each payment is the planned one, rounded up to no more than is left to repay, or than the
-// year has room for.
-spec fn Phasing.rounds_up(
-  self,
-  amounts: [Int],
-  plan: [Int],
-  debt: Int,
-  owed: [Int],
-  limit: Int,
-) -> Bool {
-  amounts.size == plan.size <= owed.size and every i, amount in amounts {
-    wanted = min((-plan[i]).ceil_div(@round_to) * @round_to, debt + amounts[..i].sum())
-    -amount == min(wanted, max(limit - owed[i], 0))
-  }
-}
-
-// Whether nothing is paid later than planned, paid back, or raised by a whole step.
-spec fn is_near_plan(amounts: [Int], plan: [Int], step: Int) -> Bool {
-  amounts.size == plan.size and every i, amount in amounts {
-    plan[i] - step < amount <= 0 and amounts[..i].sum() <= plan[..i].sum()
-  }
-}
-
-// Whether each year in which more is paid than planned is within the limit, whatever the term.
-spec fn adds_no_excess(amounts: [Int], plan: [Int], owed: [Int], limit: Int) -> Bool {
-  amounts.size == plan.size <= owed.size
-    and every i, amount in amounts { amount >= plan[i] or owed[i] - amount <= limit }
-}
-
-// Whether these are a municipality's new installments, starting with this year's.
-spec fn Phasing.are_installments(
-  self,
-  amounts: [Int],
-  total: Int,
-  owed: [Int],
-  limit: Int,
-) -> Bool {
-  opaque
-
-  is_rounded = @max_years <= owed.size and 0 < -total <= room(owed[..@max_years], limit)
-  amounts.sum() == total
-    and is_bearable(amounts, total, owed, limit, @max_years)
-    and any plan: List<Int> {
-      is_plan(plan, total, owed, limit, @max_years)
-        and adds_no_excess(amounts, plan, owed, limit)
-        and (not is_rounded
-          or (@rounds_up(amounts, plan, -total, owed, limit)
-            and is_near_plan(amounts, plan, @round_to)))
-        and ((is_rounded and @round_to > 1) or amounts == plan)
-    }
-}
-
-// Whether `owed` is a municipality's net payment in each year, or 0 where it has a credit. It runs
-// for at least `years`.
-spec fn is_owed(owed: [Int], earlier: [Ledger], name: Str, years: Int) -> Bool {
-  owed.size == max(earlier.size, years)
-    and every delay, amount in owed { amount == max(-due(earlier, delay, name), 0) }
-}
-
-// Whether each municipality's new installments follow from its total, what it still owes and its
-// own limit.
-pub spec fn Phasing.is_kept(
-  self,
-  new: [Ledger],
-  totals: Ledger,
-  earlier: [Ledger],
-  residents: Amounts,
-) -> Bool {
-  every name: Text { @is_kept_for(name, new, totals, earlier, residents) }
-}
-
-spec fn Phasing.is_kept_for(
-  self,
-  name: Str,
-  new: [Ledger],
-  totals: Ledger,
-  earlier: [Ledger],
-  residents: Amounts,
-) -> Bool {
-  total = totals.amount(name)
-  limit = @limit_for(amount_of(residents, name))
-  if total == 0 {
-    return every delay: Int { due(new, delay, name) == 0 }
-  }
-
-  any owed: List<Int> {
-    is_owed(owed, earlier, name, @max_years) and any amounts: List<Int> {
-      @are_installments(amounts, total, owed, limit)
-        and every delay: Int { due(new, delay, name) == (amounts.get(delay) else 0) }
-    }
   }
 }
 
@@ -309,35 +122,29 @@ proof fn sum_is_near(amounts: [Int], share: Int) {
   if amounts.size > 0 { sum_is_near(amounts[..amounts.size - 1], share) }
 }
 
-proof fn even_share_may_be_due(
-  amount: Int,
-  delay: Int,
-  total: Int,
-  limit: Int,
-  years: Int,
-  max_years: Term,
-) {
-  require total < 0, limit >= 0, 0 <= delay < years, is_term(years, total, limit, max_years)
-  require -years < amount * years - total < years
-  claim amount < 0 and may_be_due(amount, delay, total, limit, max_years)
-}
-
-proof fn repayment_is_even(amounts: [Int], debt: Int, owed: [Int], limit: Int, max_years: Term) {
+proof fn repayment_is_even(plan: [Int], debt: Int, owed: [Int], limit: Int, max_years: Term) {
   require debt > 0, limit >= 0, every each in owed { each == 0 }
-  require amounts.sum() == -debt, repays(amounts, debt, owed, limit, max_years)
-  claim every i, amount in amounts {
-    amount < 0 and may_be_due(amount, i, -debt, limit, max_years)
-  } by {
-    sum_is_near(amounts, amount)
-    even_share_may_be_due(amount, i, -debt, limit, amounts.size, max_years)
+  require plan.sum() == -debt, repays(plan, debt, owed, limit, max_years)
+  claim every amount in plan { amount < 0 }
+  claim is_even(plan, -debt, limit, max_years)
+
+  prove every amount in plan { amount < 0 and is_fair_share(amount, -debt, 1, plan.size) } by {
+    sum_is_near(plan, amount)
   }
 }
 
 // Returns a municipality's new installments before rounding, given what it still owes in each year.
-fn installments(total: Int, owed: [Int], limit: Int, max_years: Term) -> List<Int> {
+fn planned(total: Int, owed: [Int], limit: Int, max_years: Term) -> List<Int> {
   require limit >= 0, owed.size >= max_years, owed.all(each => each >= 0)
   claim result.sum() == total and result.size <= owed.size
-  claim is_plan(result, total, owed, limit, max_years)
+  claim if total < 0 {
+    repays(result, -total, owed, limit, max_years)
+  } else {
+    cancels(result, total, owed)
+  }
+
+  claim keeps_to_limit(result, total, owed, limit, max_years)
+  claim (any each in owed { each > 0 }) or is_even(result, total, limit, max_years)
 
   // If nothing else is owed, no year is skipped.
   claim if owed.all(each => each == 0) {
@@ -350,8 +157,8 @@ fn installments(total: Int, owed: [Int], limit: Int, max_years: Term) -> List<In
   if total >= 0 {
     amounts = refund(total, owed)
 
-    prove if is_debt_free and total > 0 { may_be_due(total, 0, total, limit, max_years) } by {
-      prove is_term(1, total, limit, max_years) and is_fair_share(total, total, 1, 1)
+    prove if is_debt_free { is_even(amounts, total, limit, max_years) } by {
+      prove is_fair_share(total, total, 1, 1)
     }
 
     return amounts
@@ -365,9 +172,16 @@ fn installments(total: Int, owed: [Int], limit: Int, max_years: Term) -> List<In
 // Rounds up each installment of a repayment, from the earliest on, but to no more than is left or
 // than the yearly limit allows. One that the term has too little room for isn't rounded.
 fn Phasing.rounded(self, plan: [Int], total: Int, owed: [Int], limit: Int) -> List<Int> {
-  proved require limit >= 0, is_plan(plan, total, owed, limit, @max_years)
+  proved require limit >= 0,
+    plan.sum() == total,
+    keeps_to_limit(plan, total, owed, limit, @max_years)
+  proved require if total < 0 {
+    every amount in plan { amount <= 0 }
+  }
+
   claim result.sum() == total and result.size == plan.size
-  claim @are_installments(result, total, owed, limit)
+  claim @is_rounding(result, plan, total, owed, limit)
+  claim keeps_to_limit(result, total, owed, limit, @max_years)
 
   // Rounding never takes a municipality over its yearly limit, or further over it.
   claim adds_no_excess(result, plan, owed, limit)
@@ -380,16 +194,14 @@ fn Phasing.rounded(self, plan: [Int], total: Int, owed: [Int], limit: Int) -> Li
   if total >= 0 or -total > room_under(limit, owed[..@max_years]) { return copy plan }
 
   var amounts = List<Int>(), left = -total
-  for at, planned in plan {
+  for at, amount in plan {
     invariant amounts.size == at and left == amounts.sum() - total
     invariant 0 <= left <= -plan[at..].sum()
     invariant @rounds_up(amounts, plan[..at], -total, owed, limit)
     invariant is_near_plan(amounts, plan[..at], @round_to)
-    invariant every i, amount in amounts {
-      amount != 0 or plan[i] == 0 or amounts[..i].sum() == total
-    }
+    invariant every i, paid in amounts { paid != 0 or plan[i] == 0 or amounts[..i].sum() == total }
 
-    wanted = min((-planned).round_up(@round_to), left)
+    wanted = min((-amount).round_up(@round_to), left)
     payment = min(wanted, max(limit - owed[at], 0))
     left -= payment
     amounts.push(-payment)
@@ -418,7 +230,7 @@ pub fn Phasing.schedule(
 
   // Each municipality keeps to its own yearly limit, in as few years as that allows, and its
   // repayment is rounded.
-  claim @is_kept(result, totals, earlier, residents)
+  claim every name: Text { @is_kept_for(name, result, totals, earlier, residents) }
 
   // Only those who have a total are listed.
   claim every year in result {
@@ -446,8 +258,9 @@ pub fn Phasing.schedule(
     limit = @yearly_limit.francs(amount_of(residents, name))
     owed = still_owed(earlier, name, @max_years)
     spec before = schedule
-    plan = installments(total, owed, limit, @max_years)
+    plan = planned(total, owed, limit, @max_years)
     amounts = @rounded(plan, total, owed, limit)
+    prove @are_installments(amounts, total, owed, limit)
     book_yearly(edit schedule, name, amounts)
     prove every delay: Int { due(before, delay, name) == 0 }
     prove every delay, year in before {

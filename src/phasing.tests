@@ -2,7 +2,7 @@ import random
 
 // Returns the installments of a municipality that owes nothing else.
 fn debt_free(total: Int, limit: Int, max_years: Term) -> List<Int> {
-  installments(total, List.filled(max_years, 0), limit, max_years)
+  planned(total, List.filled(max_years, 0), limit, max_years)
 }
 
 test "a repayment takes as few years as the limit allows" {
@@ -21,35 +21,35 @@ test "a credit is never phased" {
 }
 
 test "a repayment takes the fewest years that have room, and evens out what's paid in them" {
-  expect installments(-30, [70, 0, 0], 100, 3) == [-30]
-  expect installments(-31, [70, 0, 0], 100, 3) == [0, -31]
-  expect installments(-101, [70, 0, 0], 100, 3) == [-16, -85]
-  expect installments(-101, [0, 70, 0], 100, 3) == [-86, -15]
+  expect planned(-30, [70, 0, 0], 100, 3) == [-30]
+  expect planned(-31, [70, 0, 0], 100, 3) == [0, -31]
+  expect planned(-101, [70, 0, 0], 100, 3) == [-16, -85]
+  expect planned(-101, [0, 70, 0], 100, 3) == [-86, -15]
 }
 
 test "a year that's over the limit has no room, and takes none from the others" {
-  expect installments(-100, [500, 0, 0], 100, 3) == [0, -100]
-  expect installments(-2, [1, 0, 1, 0, 0], 0, 5) == [0, -1, 0, -1]
+  expect planned(-100, [500, 0, 0], 100, 3) == [0, -100]
+  expect planned(-2, [1, 0, 1, 0, 0], 0, 5) == [0, -1, 0, -1]
 }
 
 test "if the term has too little room, a repayment still goes where least is paid" {
-  expect installments(-300, [100, 500, 0, 0], 100, 3) == [-100, 0, -200]
+  expect planned(-300, [100, 500, 0, 0], 100, 3) == [-100, 0, -200]
 }
 
 test "a credit cancels what's owed, last year first, even beyond the term" {
-  expect installments(60, [10, 20, 0, 50], 100, 1) == [0, 10, 0, 50]
-  expect installments(100, [10, 20, 0, 50], 100, 1) == [30, 20, 0, 50]
+  expect planned(60, [10, 20, 0, 50], 100, 1) == [0, 10, 0, 50]
+  expect planned(100, [10, 20, 0, 50], 100, 1) == [30, 20, 0, 50]
 }
 
 test "the largest debt is leveled over the longest term" {
   most = 1_000_000_000_000_000_000
-  expect installments(-most, [most] + List.filled(99, 0), 0, 100)[..2] == [0, -most / 99 - 1]
+  expect planned(-most, [most] + List.filled(99, 0), 0, 100)[..2] == [0, -most / 99 - 1]
 }
 
 // `rounded` goes by the limit that it's given, and not by the Phasing's.
 fn rounded_to(round_to: RoundTo, total: Int, owed: [Int], limit: Int) -> List<Int> {
   phasing = Phasing { yearly_limit: :per_municipality(0), max_years: owed.size, round_to }
-  phasing.rounded(installments(total, owed, limit, owed.size), total, owed, limit)
+  phasing.rounded(planned(total, owed, limit, owed.size), total, owed, limit)
 }
 
 test "installments are rounded up from the earliest on, to no more than is left" {
@@ -88,7 +88,7 @@ test "the limit changes the rounding only where it would be broken" (seed: u64) 
   var rng = random.new(seed)
   (step, debt, limit) = (1 + rng.below(30), 1 + rng.below(200), rng.below(60))
   owed = List.filled_by(1 + rng.below(6), _ => rng.below(2) * rng.below(60))
-  plan = installments(-debt, owed, limit, owed.size)
+  plan = planned(-debt, owed, limit, owed.size)
   var unchecked = List<Int>()
   for amount in plan {
     unchecked.push(max(amount.floor_div(step) * step, -debt - unchecked.sum()))

@@ -293,7 +293,9 @@ spec fn Case.is_phased(self, outcome: Outcome, records: ValidRecords) -> Bool {
       })
       and any residents: Amounts {
         records.corrected.have_residents(residents, @current_year, records.history)
-          and @phasing.is_kept(new, outcome.totals, earlier, residents)
+          and every name: Text {
+            @phasing.is_kept_for(name, new, outcome.totals, earlier, residents)
+          }
       }
   }
 }
