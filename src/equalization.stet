@@ -256,148 +256,23 @@ fn Case.review(
 
 // Reruns every paid year whose window includes a correction, and works out who owes what and when.
 pub fn correct(case: Case) -> Outcome fails Problem {
-  // Every paid year whose window includes the error is rerun, and no other.
-  claim if succeeds {
-    every review in result.reviews {
-      case.averages_error(review.year) and case.was_paid(review.year)
-    }
-  }
+  // These are the rules of NOTES.md, and rules.stet spells each out under the same heading.
+  claim if succeeds { is_balanced(result) }                // 1. Balance
+  claim if succeeds { case.has_affected_years(result) }    // 2. Which years
+  claim if succeeds { case.reopens_by_threshold(result) }  // 3. Reopening
+  claim if succeeds { case.passes_to_successors(result) }  // 4. Successors
+  claim if succeeds { case.has_todays_names(result) }      // 5. Today's names
+  claim if succeeds { case.adds_up(result) }               // 6. Nothing is charged twice or lost
 
-  claim if succeeds {
-    every year: Year {
-      if case.averages_error(year) {
-        result.unpaid_years.has(year) or any review in result.reviews { review.year == year }
-      }
-    }
-  }
-
-  // No past year escapes by being listed as unpaid.
-  claim if succeeds {
-    every year in result.unpaid_years {
-      year >= case.current_year and case.averages_error(year) and not case.was_paid(year)
-    }
-  }
-
-  // Nor does one escape in silence by coming before the first formula.
-  claim if succeeds { case.are_years_without_formula(result.years_without_formula) }
-
-  // No year is charged twice.
-  claim if succeeds {
-    every j in 0..result.reviews.size {
-      every i in 0..j { result.reviews[i].year < result.reviews[j].year }
-    }
-  }
-
-  // Each rerun is the formula of its year, on the case's figures with all corrections. It has no
-  // transfer for a municipality without residents.
+  // These need the case's history, and its figures with each round of corrections.
   claim if succeeds {
     any records: ValidRecords {
-      case.is_source_of(records) and case.are_reruns(result.reviews, records)
+      case.is_source_of(records)
+        and case.are_reruns(result.reviews, records)                      // 7. The formula
+        and case.is_phased(result, records)                               // 8. The yearly limit
+        and case.are_checks(result.year_checks, result.reviews, records)  // 9. Checks
+        and case.settlements_fit(records.history)                         // 10. Refusals, in part
     }
-  }
-
-  // No unexplained amount is left out of the outcome, in a year that a settlement reopened or
-  // listed as not paid yet.
-  claim if succeeds {
-    any records: ValidRecords {
-      case.is_source_of(records) and case.are_checks(result.year_checks, result.reviews, records)
-    }
-  }
-
-  // Each rerun is compared with what was paid for its year, by the case's own threshold.
-  claim if succeeds {
-    every review in result.reviews {
-      case.has_paid(review) and review.comparison.goes_by(case.threshold)
-    }
-  }
-
-  // No settled difference is left without installments, or has more than it should.
-  claim if succeeds {
-    any records: ValidRecords {
-      case.is_source_of(records) and case.settlements_fit(records.history)
-    }
-  }
-
-  // Nothing is charged twice or lost: a reopened year's transfers, settled differences and new
-  // differences add up to its rerun.
-  claim if succeeds {
-    every review in result.reviews { case.adds_up_to_rerun(review) }
-  }
-
-  claim if succeeds {
-    result.threshold == case.threshold and result.current_year == case.current_year
-  }
-
-  claim if succeeds {
-    every review in result.reviews { is_passed_on(review) }
-  }
-
-  claim if succeeds {
-    every review in result.reviews { case.reaches_successors(review) }
-  }
-
-  // The table has a row for each of today's municipalities, once, and for nobody else.
-  claim if succeeds {
-    every name: Text {
-      result.municipalities.has(name) == case.has_municipality(name, case.current_year)
-    }
-  }
-
-  claim if succeeds {
-    every i in 1..result.municipalities.size {
-      result.municipalities[i - 1] < result.municipalities[i]
-    }
-  }
-
-  // The mergers alone never give a name a row. The rows are just those that officials list, or with
-  // no list, each of them is in the latest figures.
-  claim if succeeds and case.current_municipalities is some(listed) {
-    every name: Text {
-      result.municipalities.has(name) == any each in listed { each == name }
-    }
-  }
-
-  claim if succeeds and case.current_municipalities is none {
-    every name in result.municipalities { case.is_in_latest_figures(name) }
-  }
-
-  // Nothing is left under any other name, where it would drop out of the table.
-  claim if succeeds {
-    case.is_for_today(result.totals)
-      and case.is_for_today(result.earlier)
-      and (every review in result.reviews { case.is_for_today(review.passed_on) })
-      and every year in result.schedule { case.is_for_today(year) }
-  }
-
-  // So each column balances over the table's rows.
-  claim if succeeds {
-    result.totals.balances_over(result.municipalities)
-      and result.earlier.balances_over(result.municipalities)
-      and (every review in result.reviews { review.passed_on.balances_over(result.municipalities) })
-      and every year in result.schedule { year.balances_over(result.municipalities) }
-  }
-
-  // Each party's total is its differences from the years reviewed.
-  claim if succeeds {
-    every name: Text {
-      result.totals.amount(name) == result.reviews.sum(review => review.passed_on.amount(name))
-    }
-  }
-
-  claim if succeeds {
-    result.totals.canton == result.reviews.sum(review => review.passed_on.canton)
-  }
-
-  // In the end, each party has paid or received just its total and what was still due from before.
-  claim if succeeds {
-    every name: Text {
-      result.schedule.sum(year => year.amount(name))
-        == result.totals.amount(name) + result.earlier.amount(name)
-    }
-  }
-
-  claim if succeeds {
-    result.schedule.sum(year => year.canton) == result.totals.canton + result.earlier.canton
   }
 
   // The schedule ends with the last year in which anything is due.
@@ -407,14 +282,6 @@ pub fn correct(case: Case) -> Outcome fails Problem {
   claim if succeeds and case.settlements.is_empty() {
     result.schedule.size <= case.phasing.max_years
       and every year in result.schedule { year.has_payment() }
-  }
-
-  // Earlier installments keep their years, and new ones are phased around them, by the case's
-  // longest term, its rounding and its yearly limit for today's residents.
-  claim if succeeds {
-    any records: ValidRecords {
-      case.is_source_of(records) and case.is_phased(result, records)
-    }
   }
 
   records = case.validated()
@@ -428,6 +295,13 @@ pub fn correct(case: Case) -> Outcome fails Problem {
 
     invariant case.are_reruns(reviews, records)
     invariant every done in reviews { at > 0 and done.year <= affected[at - 1].0 }
+    invariant every done in reviews { case.is_for_today(done.passed_on) }
+    invariant every done in reviews { case.adds_up_to_rerun(done) }
+    invariant case.is_for_today(totals)
+    invariant totals.canton == reviews.sum(done => done.passed_on.canton)
+    invariant every name: Text {
+      totals.amount(name) == reviews.sum(done => done.passed_on.amount(name))
+    }
 
     if records.paid.get(year) is some(transfers) {
       review = case.review(year, in_force, transfers, records)
@@ -446,12 +320,16 @@ pub fn correct(case: Case) -> Outcome fails Problem {
   residents = records.corrected.residents(case.current_year, records.history)
   still_due = settlement.still_due(case.settlements, case.current_year, records.history)
   new_installments = case.phasing.schedule(totals, still_due, residents)
+  earlier = ledger.sum_of(still_due)
+  schedule = together(still_due, new_installments)
 
   municipalities = records.history.municipalities_in(case.current_year).keys().sorted()
   prove every name: Text {
     municipalities.has(name) == case.has_municipality(name, case.current_year)
   }
 
+  prove case.is_for_today(earlier)
+  prove every year in schedule { case.is_for_today(year) }
   prove every column: Ledger {
     if case.is_for_today(column) { column.balances_over(municipalities) }
   } by {
@@ -468,8 +346,8 @@ pub fn correct(case: Case) -> Outcome fails Problem {
     poolings: records.history.poolings(),
     municipalities,
     totals,
-    earlier: ledger.sum_of(still_due),
-    schedule: together(still_due, new_installments),
+    earlier,
+    schedule,
     new_installments,
     has_settlements: not case.settlements.is_empty(),
     has_corrections: not case.corrections.is_empty(),
@@ -490,7 +368,8 @@ pub fn Case.record(self, outcome: Outcome) -> Settlement fails Problem {
     ),
   }.tidied()
 
-  // It can repeat a settlement if that doesn't fit the case's other records.
+  // This keeps rule 11 of NOTES.md. The record can repeat a settlement, if that doesn't fit the
+  // case's other records.
   _ = Case { ..self, settlements: @settlements + [record] }.validated() catch problem {
     fail Problem.unrecordable(problem)
   }
