@@ -50,17 +50,17 @@ spec fn pool(dissolved: [Name], amounts: Amounts) -> Int {
 // Pools the amounts of the dissolved municipalities, and divides them among the successors.
 fn Merger.pass_on(self, edit amounts: Amounts) {
   claim @turns(old amounts, amounts)
-  claim amounts.values().sum() == (old amounts).values().sum()
-  claim if (old amounts).is_empty() { amounts.is_empty() }
 
+  // `turns` can't tell an amount of 0 from a name that isn't listed, so the rest say who's listed.
+  claim if (old amounts).is_empty() { amounts.is_empty() }
   claim every name, _ in amounts { (old amounts).has(name) or @successors.has(name) }
 
   // Nothing stays with a municipality that's gone.
   claim every name in @dissolved { @successors.has(name) or not amounts.has(name) }
 
-  // Nobody else gains or loses.
+  // Nobody else is added or dropped.
   claim every name: Name {
-    @dissolved.has(name) or @successors.has(name) or amounts.get(name) == (old amounts).get(name)
+    @dissolved.has(name) or @successors.has(name) or amounts.has(name) == (old amounts).has(name)
   }
 
   var pooled = 0

@@ -179,11 +179,6 @@ pub fn compare(paid: Ledger, rerun: Ledger, threshold: Threshold) -> Comparison 
     rerun.municipalities.has(name) or paid.municipalities.has(name)
   }
 
-  claim result.is_reopened == (threshold.measure.of(result.difference) >= threshold.francs)
-  claim every name: Text {
-    result.difference.amount(name) == rerun.amount(name) - paid.amount(name)
-  }
-
   // Once it's settled, everyone has what the rerun gives, or everyone keeps what was paid.
   spec final = if result.is_reopened { rerun } else { paid }
   claim paid.canton + result.to_settle().canton == final.canton
