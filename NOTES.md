@@ -21,7 +21,8 @@ There are none.
    differences add up to its rerun. Phasing and rounding change when a party pays, and never how
    much: its new installments add up to its "Total", and its "Due" columns to that plus "Earlier".
 7. **The formula.** Only the weak receive, only the strong pay, and nobody pays more than the
-   formula's rate. No municipality without residents in a year's window has a transfer for that year.
+   formula's rate. No municipality without residents in a year's window has a transfer for that
+   year.
 8. **The yearly limit.** A new installment never takes a municipality over its yearly limit, if the
    term allows that. Rounding never takes one over its limit, or further over it, whatever the term.
 9. **Checks.** No run succeeds in silence while a year that's checked has an unexplained amount. The
