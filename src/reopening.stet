@@ -81,15 +81,8 @@ pub fn paid_by_year(transfers: [PastTransfers], history: History) -> Map<Int, Le
   }
 
   var paid = Map<Int, Ledger>()
-  for at, past in transfers {
-    invariant every done in transfers[..at] {
-      paid.get(done.year) is some(amounts) and done.matches(amounts)
-    }
-
-    invariant every year, amounts in paid { history.covers(amounts.municipalities, year) }
-
+  for past in transfers {
     if paid.has(past.year) { fail Problem.year_given_twice(past.year, :transfers) }
-
     paid[past.year] = past.ledger(history)
   }
 

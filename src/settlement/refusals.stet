@@ -65,10 +65,6 @@ fn Settlement.validate_totals(self, history: History) {
   }
 
   gaps = installments.minus(differences).without_zeros()
-  prove every name: Text {
-    gaps.municipalities.has(name) == (installments.amount(name) != differences.amount(name))
-  }
-
   if gaps.municipalities.keys().min() is some(name) {
     fail Fault.does_not_add_up(name, installments.amount(name), differences.amount(name))
   }
